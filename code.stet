@@ -38,7 +38,7 @@ pub fn word_for(symbol: Symbol, before: Disparity) -> Word {
 }
 
 // Returns the symbol that a word stands for, or none if the word isn't in the code.
-pub fn symbol_for(word: Word) -> Symbol? { symbols_by_word[word] }
+pub fn symbol_for(word: Word) -> Symbol? { inverse.symbols[word] }
 
 // Returns the running disparity after a word of the code.
 pub fn disparity_after(word: Word, before: Disparity) -> Disparity {
@@ -62,7 +62,24 @@ const control_words: [Word; 4] = [
 ]
 
 const byte_words: [Word; 256] = assign_bytes()
-const symbols_by_word: [Symbol?; word_count] = invert_tables()
+const inverse = Inverse { symbols: invert_tables() }
+
+// The symbol for each word. The build tests that it undoes word_for, and has nothing else in it.
+type Inverse { symbols: [Symbol?; word_count] }
+  where every n in 0..256 { reads_back(symbols, :byte(u8(n))) },
+    reads_back(symbols, :control(:idle)) and reads_back(symbols, :control(:align)),
+    reads_back(symbols, :control(:start)) and reads_back(symbols, :control(:end)),
+    every n in 0..word_count {
+      if symbols[n] is some(symbol) { is_word_for(Word(n), symbol) }
+    }
+
+fn reads_back(symbols: [Symbol?; word_count], symbol: Symbol) -> Bool {
+  symbols[word_for(symbol, :negative)] == symbol and symbols[word_for(symbol, :positive)] == symbol
+}
+
+fn is_word_for(word: Word, symbol: Symbol) -> Bool {
+  word == word_for(symbol, :negative) or word == word_for(symbol, :positive)
+}
 
 // Lists the words that keep the line within its bounds wherever they're sent, in rising order.
 fn usable_words() -> List<Word> { List.filled_by(word_count, n => Word(n)).filter(is_usable) }

@@ -1,0 +1,133 @@
+// What the code guarantees for any sequence of symbols. The rules are stated on the bits of the
+// line, with their own numbers, and use none of the tests by which the words were chosen.
+
+import ./code { Disparity, Symbol, Word, disparity_after, symbol_for, word_for }
+
+// Every byte and control is read back as itself.
+pub proof fn symbols_read_back(symbol: Symbol, before: Disparity) {
+  claim symbol_for(word_for(symbol, before)) == symbol
+}
+
+// A word that's never sent isn't read as anything.
+pub proof fn only_sent_words_are_read(word: Word) {
+  claim if symbol_for(word) is some(symbol) {
+    word == word_for(symbol, :negative) or word == word_for(symbol, :positive)
+  }
+}
+
+// The running disparity is never more than three from zero.
+pub proof fn line_stays_balanced(symbols: [Symbol], at: Int) {
+  require 0 <= at
+  claim -3 <= running_disparity(symbols, at) <= 3
+
+  disparity_is_tracked(symbols, at / 10)
+  word_stays_balanced(symbol_at(symbols, at / 10), disparity_before(symbols, at / 10), at % 10)
+}
+
+// No six bits in a row are equal.
+pub proof fn runs_are_short(symbols: [Symbol], at: Int) {
+  require 0 <= at
+  claim 0 < ten_bits_at(symbols, at) >> 4 < 0b111111
+
+  word_is_sendable(symbol_at(symbols, at / 10), disparity_before(symbols, at / 10))
+  word_is_sendable(symbol_at(symbols, at / 10 + 1), disparity_before(symbols, at / 10 + 1))
+  pair_has_short_runs(sent_word(symbols, at / 10), sent_word(symbols, at / 10 + 1), at % 10)
+}
+
+// Ten bits read as an alignment word only where one was sent.
+pub proof fn alignment_is_never_imitated(symbols: [Symbol], at: Int) {
+  require 0 <= at
+  claim (symbol_for(ten_bits_at(symbols, at)) == Symbol.control(:align))
+    == (at % 10 == 0 and symbol_at(symbols, at / 10) == Symbol.control(:align))
+
+  symbols_read_back(symbol_at(symbols, at / 10), disparity_before(symbols, at / 10))
+  only_sent_words_are_read(ten_bits_at(symbols, at))
+  word_is_sendable(symbol_at(symbols, at / 10), disparity_before(symbols, at / 10))
+  word_is_sendable(symbol_at(symbols, at / 10 + 1), disparity_before(symbols, at / 10 + 1))
+  pair_hides_no_alignment(sent_word(symbols, at / 10), sent_word(symbols, at / 10 + 1), at % 10)
+}
+
+// The line idles after the last symbol.
+spec fn symbol_at(symbols: [Symbol], n: Int) -> Symbol {
+  if 0 <= n < symbols.size { symbols[n] } else { :control(:idle) }
+}
+
+spec fn disparity_before(symbols: [Symbol], n: Int) -> Disparity {
+  if n <= 0 { return :negative }
+  before = disparity_before(symbols, n - 1)
+  disparity_after(word_for(symbol_at(symbols, n - 1), before), before)
+}
+
+spec fn sent_word(symbols: [Symbol], n: Int) -> Word {
+  word_for(symbol_at(symbols, n), disparity_before(symbols, n))
+}
+
+spec fn ten_bits_at(symbols: [Symbol], at: Int) -> Word {
+  window(sent_word(symbols, at / 10), sent_word(symbols, at / 10 + 1), at.floor_mod(10))
+}
+
+// The ten bits that begin part of the way into the first of two words.
+spec fn window(first: Word, second: Word, offset: Int) -> Word {
+  require 0 <= offset < 10
+
+  Word((((u32(first) << 10) | u32(second)) >> (10 - offset)) & 1023)
+}
+
+// The ones less the zeros in the line's first bits, starting from -1.
+spec fn running_disparity(symbols: [Symbol], size: Int) -> Int {
+  rest = sent_word(symbols, size / 10) >> (10 - size.floor_mod(10))
+  -1 + 2 * (ones_in_words(symbols, size / 10) + rest.count_ones()) - size
+}
+
+spec fn ones_in_words(symbols: [Symbol], n: Int) -> Int {
+  if n <= 0 {
+    0
+  } else {
+    ones_in_words(symbols, n - 1) + sent_word(symbols, n - 1).count_ones()
+  }
+}
+
+spec fn level(disparity: Disparity) -> Int {
+  if disparity == :negative { -1 } else { 1 }
+}
+
+// No run of three at either end, and no run of five unless it's an alignment word.
+spec fn is_sendable(word: Word) -> Bool {
+  has_short_ends = 0 < word >> 7 < 0b111 and 0 < word & 0b111 < 0b111
+  is_alignment = word == 0b0010111110 or word == 0b1101000001
+  has_short_ends and (is_alignment or every at in 0..6 { 0 < (word >> at) & 0b11111 < 0b11111 })
+}
+
+proof fn word_is_sendable(symbol: Symbol, before: Disparity) {
+  claim is_sendable(word_for(symbol, before))
+}
+
+proof fn pair_has_short_runs(first: Word, second: Word, offset: Int) {
+  require 0 <= offset < 10, is_sendable(first), is_sendable(second)
+  claim 0 < window(first, second, offset) >> 4 < 0b111111 by bits
+}
+
+proof fn pair_hides_no_alignment(first: Word, second: Word, offset: Int) {
+  require 0 <= offset < 10, is_sendable(first), is_sendable(second)
+  claim if offset == 0 { window(first, second, offset) == first } by bits
+  claim if offset > 0 { window(first, second, offset) != 0b0010111110 } by bits
+  claim if offset > 0 { window(first, second, offset) != 0b1101000001 } by bits
+}
+
+proof fn word_stays_balanced(symbol: Symbol, before: Disparity, size: Int) {
+  require 0 <= size <= 10
+
+  spec word = word_for(symbol, before)
+  claim -3 <= level(before) + 2 * (word >> (10 - size)).count_ones() - size <= 3
+  claim level(before) + 2 * word.count_ones() - 10 == level(disparity_after(word, before))
+}
+
+proof fn disparity_is_tracked(symbols: [Symbol], n: Int) {
+  require 0 <= n
+  claim -1 + 2 * ones_in_words(symbols, n) - 10 * n == level(disparity_before(symbols, n))
+
+  if n > 0 {
+    disparity_is_tracked(symbols, n - 1)
+    word_stays_balanced(symbol_at(symbols, n - 1), disparity_before(symbols, n - 1), 10)
+  }
+}
