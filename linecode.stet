@@ -3,5 +3,7 @@
 pub module
 
 import ./code
+import ./encoder
 
 pub type Control = code.Control
+pub type Encoder = encoder.Encoder

@@ -1,0 +1,60 @@
+import random
+import ./bits { bits_of, plain_encode }
+
+type Step = bytes(List<u8>) | control(Control) | flush | take_whole_bytes
+
+test "a short line, worked by hand" {
+  var encoder = Encoder.new()
+  encoder.put_bytes([0, 255, 255])
+  encoder.put_control(:end)
+  align = "0010111110"
+  idle = "0101010101"
+
+  // The alignment word leaves the disparity at +1, so the first 255 leans down and the next up.
+  words = [align, "0010101011", "0011100010", "1100011101", "0010001011", idle, idle, idle]
+  expect bits_of(encoder.flush()) == words.join("")
+  expect encoder.flush() == []
+}
+
+test "the encoder agrees with a plain one" (steps: List<Step>) {
+  var encoder = Encoder.new(), line = List<u8>(), sent: List<Symbol> = [:control(:align)]
+  for step in steps + [:flush] {
+    match step {
+      :bytes(bytes) => {
+        encoder.put_bytes(bytes)
+        for byte in bytes { sent.push(:byte(byte)) }
+      }
+      :control(control) => {
+        encoder.put_control(control)
+        sent.push(:control(control))
+      }
+      :flush => {
+        line.append(encoder.flush())
+        while sent.size % 4 != 0 { sent.push(:control(:idle)) }
+      }
+      :take_whole_bytes => {
+        line.append(encoder.take_whole_bytes())
+        expect line.size == sent.size * 10 / 8
+      }
+    }
+  }
+
+  expect bits_of(line) == plain_encode(sent)
+}
+
+// This looks only at the bits that come out, and knows nothing of the tables.
+test "long and monotonous input stays within the bounds" {
+  var rng = random.new(1), encoder = Encoder.new()
+  for _ in 0..each(0..4) { encoder.put_control(:idle) }
+  for byte in 0..256 { encoder.put_bytes([u8(byte); 9]) }
+  encoder.put_bytes(rng.bytes(20_000))
+  bits = bits_of(encoder.flush())
+
+  var disparity = -1
+  for bit in bits.bytes {
+    disparity += if bit == '1' { 1 } else { -1 }
+    expect -3 <= disparity <= 3
+  }
+
+  expect not bits[10..].contains("00000") and not bits[10..].contains("11111")
+}
