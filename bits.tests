@@ -15,3 +15,29 @@ pub fn plain_encode(symbols: [Symbol]) -> Text {
 
   bits
 }
+
+// Packs bits into bytes. Any that don't fill the last byte are left off.
+pub fn line_of(bits: Str) -> List<u8> {
+  List.filled_by(bits.size / 8, i => u8(number_at(bits, 8 * i, 8)))
+}
+
+pub fn number_at(bits: Str, at: Int, size: Int) -> Int {
+  bits[at..at + size].parse_digits(2) else panic("not bits")
+}
+
+pub type Harm = flip(u16) | drop(u16) | insert(u16, Bool)
+
+// Damages some bits. A position wraps round to one that's there.
+pub fn harmed(bits: Str, harms: [Harm]) -> Text {
+  var out = copy bits.bytes
+  for harm in harms {
+    if out.is_empty() { break }
+    match harm {
+      :flip(at) => out[Int(at) % out.size] ^= 1
+      :drop(at) => out.remove(Int(at) % out.size)
+      :insert(at, is_one) => out.insert(Int(at) % out.size, if is_one { '1' } else { '0' })
+    }
+  }
+
+  out.into_text_lossy()
+}

@@ -3,7 +3,12 @@
 pub module
 
 import ./code
+import ./decoder
 import ./encoder
 
 pub type Control = code.Control
 pub type Encoder = encoder.Encoder
+pub type Decoder = decoder.Decoder
+pub type Event = decoder.Event
+pub type Fault = decoder.Fault
+pub type FaultKind = decoder.FaultKind

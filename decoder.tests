@@ -1,0 +1,153 @@
+import random
+import ./bits { Harm, harmed, line_of, number_at, plain_encode }
+import ./encoder { Encoder }
+
+type Seen = symbol(Symbol) | fault(Fault)
+type ChunkSize = Int where 1 <= it <= 300
+
+const align_up = "0010111110"
+const align_down = "1101000001"
+const idle = "0101010101"
+const zero = "0010101011"
+const last_byte_up = "1100011101"
+const last_byte_down = "0011100010"
+
+fn decoded(line: [u8], chunk_size: Int) -> List<Seen> {
+  var decoder = Decoder.new(), seen = List<Seen>()
+  for chunk in line.chunks(chunk_size) {
+    decoder.push(chunk, event => match event {
+      :bytes(bytes) => for byte in bytes { seen.push(:symbol(:byte(byte))) }
+      :control(control) => seen.push(:symbol(:control(control)))
+      :fault(fault) => seen.push(:fault(fault))
+    })
+  }
+
+  seen
+}
+
+// Decodes some words, with too few bits after them to make another.
+fn decoded_words(words: [Str]) -> List<Seen> { decoded(line_of(words.join("") + "0101010"), 1000) }
+
+fn fault(kind: FaultKind, at_bit: Int) -> Seen { :fault(Fault { kind, at_bit }) }
+
+const aligned = Seen.symbol(:control(:align))
+
+// The plain decoder, which looks for an alignment word at every bit.
+fn plain_decode(bits: Str) -> List<Seen> {
+  var seen = List<Seen>(), next_word: Int? = none, last_lean = 0
+  for at in 0..bits.size - 9 {
+    word = bits[at..at + 10]
+    is_align = word == align_up or word == align_down
+    if next_word != at {
+      if not is_align { continue }
+      if next_word is not none { seen.push(fault(:slip, at)) }
+      last_lean = 0
+    }
+
+    next_word = at + 10
+    lean = word.count("1") - 5
+    if code.symbol_for(Word(number_at(bits, at, 10))) is some(symbol) {
+      is_wrong = lean != 0 and lean == last_lean
+      if is_wrong { seen.push(fault(:wrong_disparity, at)) }
+      if is_align or not is_wrong { seen.push(:symbol(symbol)) }
+      if lean != 0 { last_lean = lean }
+    } else {
+      seen.push(fault(:illegal_word, at))
+      last_lean = 0
+    }
+  }
+
+  seen
+}
+
+// Mostly bytes, in runs of all lengths, with each control among them.
+fn traffic(seed: u32, size: Int) -> List<Symbol> {
+  var rng = random.new(seed), symbols: List<Symbol> = [:control(:align)]
+  for _ in 1..size {
+    symbols.push(
+      if rng.chance(0.06) { :control(Control.all[rng.below(4)]) } else { :byte(u8(rng.below(256))) }
+    )
+  }
+
+  symbols
+}
+
+test "on a clean line everything arrives as sent" (symbols: List<Symbol>, chunk_size: ChunkSize) {
+  var encoder = Encoder.new(), expected: List<Seen> = [aligned]
+  for symbol in symbols {
+    match symbol {
+      :byte(byte) => encoder.put_bytes([byte])
+      :control(control) => encoder.put_control(control)
+    }
+
+    expected.push(:symbol(symbol))
+  }
+
+  while expected.size % 4 != 0 { expected.push(:symbol(:control(:idle))) }
+  expect decoded(encoder.flush(), chunk_size) == expected
+}
+
+test "a decoder that joins at any bit skips to the next alignment word" {
+  before = plain_encode([:control(:align), :byte(255), :byte(7), :byte(200), :byte(255)])
+  joined = before[each(1..=before.size)..]
+  expect decoded_words([joined, align_down, zero]) == [aligned, :symbol(:byte(0))]
+}
+
+test "an alignment word that lacks its first bits isn't one" {
+  var decoder = Decoder.new()
+  decoder.push(line_of(align_up[2..] + zero + zero), _ => panic("nothing should be reported"))
+  expect not decoder.is_aligned
+  decoder.push(line_of(align_up + idle), _ => {})
+  expect decoder.is_aligned
+}
+
+// A few of them forge an alignment word with the end of the idle word, and show as a slip.
+test "every illegal word is reported, and gives no data" {
+  for n in 0..1024 {
+    if code.symbol_for(Word(n)) is not none { continue }
+    seen = decoded_words([align_up, idle, n.to_radix(2, 10)])
+    expect seen.has(fault(:illegal_word, 20))
+      or seen.any(each => each is :fault(Fault { kind: :slip, .. }))
+    expect not seen.any(each => each is :symbol(:byte(_)))
+  }
+}
+
+test "a word that leans the wrong way is reported once, and gives no data" {
+  expect decoded_words([align_up, zero, last_byte_up, last_byte_down])
+    == [aligned, :symbol(:byte(0)), fault(:wrong_disparity, 20), :symbol(:byte(255))]
+  expect decoded_words([align_up, align_up]) == [aligned, fault(:wrong_disparity, 10), aligned]
+}
+
+test "after an illegal word, the next may lean either way" {
+  expect decoded_words([align_up, "1111111111", each(last_byte_up, last_byte_down)])
+    == [aligned, fault(:illegal_word, 10), :symbol(:byte(255))]
+}
+
+test "a slip is reported at the next alignment word, which mends it" {
+  expect decoded_words([align_up, idle, "0", align_down, zero]) == [
+    aligned,
+    :symbol(:control(:idle)),
+    fault(:illegal_word, 20),
+    fault(:slip, 21),
+    aligned,
+    :symbol(:byte(0)),
+  ]
+}
+
+test "the decoder agrees with a plain one on a damaged line" (
+  seed: u32,
+  harms: List<Harm>,
+  chunk_size: ChunkSize,
+) {
+  damaged = harmed(plain_encode(traffic(seed, 120)), harms)
+  expect decoded(line_of(damaged), chunk_size) == plain_decode(damaged[..damaged.size / 8 * 8])
+}
+
+test "the decoder agrees with a plain one on noise" (noise: List<u8>, chunk_size: ChunkSize) {
+  line = line_of(align_up + bits.bits_of(noise))
+  expect decoded(line, chunk_size) == plain_decode(bits.bits_of(line))
+}
+
+test "a fault says what and where" {
+  expect "{Fault { kind: :illegal_word, at_bit: 20 }}" == "an illegal word at bit 20"
+}
