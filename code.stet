@@ -11,6 +11,10 @@ pub const word_size = 10
 pub const word_count = 1 << word_size
 pub const word_mask = word_count - 1
 
+// Four words fill five bytes exactly.
+pub const group_size = 4
+pub const packed_group_size = 5
+
 // The running disparity never goes further than this from zero, even inside a word.
 pub const max_disparity = 3
 

@@ -1,5 +1,6 @@
 import random
 import ./bits { Harm, harmed, line_of, number_at, plain_encode }
+import ./code { Symbol }
 import ./encoder { Encoder }
 
 type Seen = symbol(Symbol) | fault(Fault)
@@ -146,6 +147,30 @@ test "the decoder agrees with a plain one on a damaged line" (
 test "the decoder agrees with a plain one on noise" (noise: List<u8>, chunk_size: ChunkSize) {
   line = line_of(align_up + bits.bits_of(noise))
   expect decoded(line, chunk_size) == plain_decode(bits.bits_of(line))
+}
+
+// Generated inputs seldom fill the fast path's buffer.
+test "runs around the size of an event arrive whole" {
+  var rng = random.new(2), encoder = Encoder.new()
+  idle_count = each(0..4)
+  for _ in 0..idle_count { encoder.put_control(:idle) }
+  bytes = rng.bytes(each(run_capacity - 1, run_capacity, run_capacity + 1, 5 * run_capacity + 3))
+  encoder.put_bytes(bytes)
+  for _ in 0..8 { encoder.put_control(:idle) }
+
+  seen = decoded(encoder.flush(), 10_000)[1 + idle_count..]
+  expect seen[..bytes.size] == bytes.map(byte => Seen.symbol(:byte(byte)))
+  expect seen[bytes.size..].all(each => each is :symbol(:control(:idle)))
+}
+
+test "the decoder agrees with a plain one wherever a bit is flipped or lost" {
+  clean = plain_encode(traffic(3, 40))
+  for at in 0..clean.size {
+    for harm in [Harm.flip(u16(at)), :drop(u16(at))] {
+      line = line_of(harmed(clean, [harm]))
+      expect decoded(line, 1000) == plain_decode(bits.bits_of(line))
+    }
+  }
 }
 
 test "a fault says what and where" {

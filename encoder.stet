@@ -1,10 +1,8 @@
 // Turns bytes and controls into the line's bits, packed eight to a byte with the first bit highest.
 
-import ./code { Control, Disparity, Symbol, Word, word_mask, word_size }
-
-// Four words fill five bytes exactly.
-const group_size = 4
-const packed_group_size = 5
+import ./code {
+  Control, Disparity, Symbol, Word, group_size, packed_group_size, word_mask, word_size,
+}
 
 type SpareSize = Int where 0 <= it < 8
 

@@ -47,6 +47,17 @@ pub proof fn alignment_is_never_imitated(symbols: [Symbol], at: Int) {
   pair_hides_no_alignment(sent_word(symbols, at / 10), sent_word(symbols, at / 10 + 1), at % 10)
 }
 
+// Nor can one hide across any two legal words, however they lean. The decoder relies on this.
+pub proof fn legal_words_hide_no_alignment(first: Word, second: Word, offset: Int) {
+  require 0 < offset < 10, symbol_for(first) is not none, symbol_for(second) is not none
+  claim symbol_for(window(first, second, offset)) != Symbol.control(:align)
+
+  legal_word_is_sendable(first)
+  legal_word_is_sendable(second)
+  only_sent_words_are_read(window(first, second, offset))
+  pair_hides_no_alignment(first, second, offset)
+}
+
 // The line idles after the last symbol.
 spec fn symbol_at(symbols: [Symbol], n: Int) -> Symbol {
   if 0 <= n < symbols.size { symbols[n] } else { :control(:idle) }
@@ -100,6 +111,16 @@ spec fn is_sendable(word: Word) -> Bool {
 
 proof fn word_is_sendable(symbol: Symbol, before: Disparity) {
   claim is_sendable(word_for(symbol, before))
+}
+
+proof fn legal_word_is_sendable(word: Word) {
+  claim if symbol_for(word) is not none { is_sendable(word) }
+
+  if symbol_for(word) is some(symbol) {
+    only_sent_words_are_read(word)
+    word_is_sendable(symbol, :negative)
+    word_is_sendable(symbol, :positive)
+  }
 }
 
 proof fn pair_has_short_runs(first: Word, second: Word, offset: Int) {
