@@ -3,6 +3,7 @@
 import ./code {
   Control, Disparity, Symbol, Word, group_size, packed_group_size, word_mask, word_size,
 }
+import ./frame
 
 type SpareSize = Int where 0 <= it < 8
 
@@ -35,6 +36,19 @@ pub fn Encoder.put_bytes(edit self, bytes: [u8]) {
   grouped = bytes.size - bytes.size % group_size
   @put_groups(bytes[..grouped])
   for byte in bytes[grouped..] { @put_symbol(:byte(byte)) }
+}
+
+// Sends a payload for a Receiver, with alignment words before it and a checksum after it.
+pub fn Encoder.put_frame(edit self, payload: [u8]) {
+  require payload.size <= frame.max_payload_size
+
+  @put_control(:align)
+  @put_control(:align)
+  @put_control(:start)
+  @put_bytes(frame.header(payload))
+  @put_bytes(payload)
+  @put_bytes(frame.checksum(payload))
+  @put_control(:end)
 }
 
 // Returns the line since the last call, with up to three idle words added so that it ends on a

@@ -5,6 +5,8 @@ pub module
 import ./code
 import ./decoder
 import ./encoder
+import ./frame
+import ./receiver
 
 pub type Control = code.Control
 pub type Encoder = encoder.Encoder
@@ -12,3 +14,6 @@ pub type Decoder = decoder.Decoder
 pub type Event = decoder.Event
 pub type Fault = decoder.Fault
 pub type FaultKind = decoder.FaultKind
+pub type Receiver = receiver.Receiver
+pub type Arrival = receiver.Arrival
+pub type Damage = frame.Damage

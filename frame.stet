@@ -1,0 +1,64 @@
+// The format of a frame. On the line it's
+//
+//   :align :align :start  size  payload  checksum  :end
+//
+// The size counts the payload's bytes, and the checksum is the CRC-32 of the size and the payload.
+// Each takes four bytes, lowest first. What lies between :start and :end is called the body.
+//
+// The size and the second :align may look redundant, but one flipped bit can forge any control.
+// Without them it could cut out a part of a payload that happens to pass for a frame.
+
+import crc
+
+pub const header_size = 4
+pub const checksum_size = 4
+
+// The most that the header can express.
+pub const max_payload_size = 0xffff_ffff
+
+pub type Damage =
+  // The decoder reported a fault inside the frame.
+  | line_fault
+  // The frame was longer or shorter than its header says.
+  | wrong_size
+  | wrong_checksum
+  // Its header gives a size that's over the receiver's max_size.
+  | too_large
+  // A control other than :end came inside it, or the line ended.
+  | cut_short
+  // Part of a frame came without the three words that open one.
+  | missing_start
+
+Damage is Shown {
+  fn text(self) -> Text {
+    match self {
+      :line_fault => "a word in the frame was damaged"
+      :wrong_size => "the frame isn't the size that its header gives"
+      :wrong_checksum => "the frame's checksum is wrong"
+      :too_large => "the frame is larger than the receiver's max_size"
+      :cut_short => "the frame stopped before its end"
+      :missing_start => "the frame's start was missed"
+    }
+  }
+}
+
+pub fn header(payload: [u8]) -> [u8; header_size] { u32(payload.size).le_bytes() }
+
+pub fn checksum(payload: [u8]) -> [u8; checksum_size] {
+  crc.crc32(crc.crc32(0, header(payload)), payload).le_bytes()
+}
+
+// Returns what's wrong with the first part of a body, if it's already too long to be worth keeping.
+pub fn damage_in_part(part: [u8], max_size: Size) -> Damage? {
+  size = Int(try part.le32(0))
+  if size > max_size { return :too_large }
+  if part.size > header_size + size + checksum_size { :wrong_size } else { none }
+}
+
+// Returns what's wrong with a whole body.
+pub fn damage_in(body: [u8]) -> Damage? {
+  size = body.le32(0) else return :wrong_size
+  end = header_size + Int(size)
+  if body.size != end + checksum_size { return :wrong_size }
+  if body.load_le32(end) != crc.crc32(0, body[..end]) { :wrong_checksum } else { none }
+}
