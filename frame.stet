@@ -62,3 +62,17 @@ pub fn damage_in(body: [u8]) -> Damage? {
   if body.size != end + checksum_size { return :wrong_size }
   if body.load_le32(end) != crc.crc32(0, body[..end]) { :wrong_checksum } else { none }
 }
+
+// A good body is no longer good once any one of its bytes has changed.
+pub proof fn changed_byte_is_caught(body: [u8], at: Int, byte: u8) {
+  require damage_in(body) is none, 0 <= at < body.size, byte != body[at]
+  claim damage_in(body.with_item_at(at, byte)) is not none
+
+  spec end = body.size - checksum_size
+  if at < end {
+    crc.crc32_shows_change(0, body[..end], at, byte)
+    prove body.with_item_at(at, byte)[..end] == body[..end].with_item_at(at, byte)
+  } else {
+    prove body.with_item_at(at, byte)[..end] == body[..end]
+  }
+}
