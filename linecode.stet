@@ -3,6 +3,7 @@
 pub module
 
 import ./code
+import ./coupling
 import ./decoder
 import ./encoder
 import ./frame
@@ -17,3 +18,5 @@ pub type FaultKind = decoder.FaultKind
 pub type Receiver = receiver.Receiver
 pub type Arrival = receiver.Arrival
 pub type Damage = frame.Damage
+pub type Coupling = coupling.Coupling
+pub type CouplingOptions = coupling.CouplingOptions
