@@ -110,7 +110,11 @@ fn reserved_word(control: Control) -> Word {
 
 // Gives out the balanced words first, and then as many pairs as are still needed.
 fn assign_bytes() -> [Word; 256] {
-  free = (balanced_words + leaning_words).filter(word => not control_words.has(word))
+  // This is how an idle line reads after a slip, so it's left illegal.
+  slipped_idle = complement(reserved_word(:idle))
+  free = (balanced_words + leaning_words).filter(
+    word => not control_words.has(word) and word != slipped_idle
+  )
   var words = [Word(0); 256]
   words.copy_from(free[..256])
   words

@@ -3,9 +3,9 @@ import crc
 // These were worked out from the rules by a separate program. If they change, so has the format.
 test "the tables are the ones on the wire" {
   expect control_words == [0b0101010101, 0b0010111011, 0b1101110100, 0b0010111110]
-  expect byte_words[0] == 0b0010101011 and byte_words[160] == 0b1101010100
-  expect byte_words[161] == 0b0010111101 and byte_words[255] == 0b1100011101
-  expect crc.crc32(0, byte_words.flat_map(word => copy word.be_bytes()[..])) == 0x14016ecd
+  expect byte_words[0] == 0b0010101011 and byte_words[159] == 0b1101010100
+  expect byte_words[160] == 0b0010111101 and byte_words[255] == 0b1100011110
+  expect crc.crc32(0, byte_words.flat_map(word => copy word.be_bytes()[..])) == 0x55c0ca31
 }
 
 test "the rules leave more words than the code needs" {
@@ -37,7 +37,7 @@ test "a word stands for the symbol that it's sent for, and any other word for no
     }
   }
 
-  expect sent.size == 162 + 2 * 98
+  expect sent.size == 161 + 2 * 99
   for n in 0..word_count {
     expect (symbol_for(Word(n)) is not none) == sent.has(Word(n))
   }

@@ -10,8 +10,8 @@ const align_up = "0010111110"
 const align_down = "1101000001"
 const idle = "0101010101"
 const zero = "0010101011"
-const last_byte_up = "1100011101"
-const last_byte_down = "0011100010"
+const last_byte_up = "1100011110"
+const last_byte_down = "0011100001"
 
 fn decoded(line: [u8], chunk_size: Int) -> List<Seen> {
   var decoder = Decoder.new(), seen = List<Seen>()
@@ -133,6 +133,11 @@ test "a slip is reported at the next alignment word, which mends it" {
     aligned,
     :symbol(:byte(0)),
   ]
+}
+
+test "an idle line that has slipped gives faults, and no data" {
+  expect decoded_words([align_up, idle, idle[1..], idle, "0"])
+    == [aligned, :symbol(:control(:idle)), fault(:illegal_word, 20), fault(:illegal_word, 30)]
 }
 
 test "the decoder agrees with a plain one on a damaged line" (

@@ -26,8 +26,8 @@ pub type Damage =
   | too_large
   // A control other than :end came inside it, or the line ended.
   | cut_short
-  // Part of a frame came without the three words that open one.
-  | missing_start
+  // Words came without the three that open a frame: its opening was lost, or idling was damaged.
+  | outside_frame
 
 Damage is Shown {
   fn text(self) -> Text {
@@ -37,7 +37,7 @@ Damage is Shown {
       :wrong_checksum => "the frame's checksum is wrong"
       :too_large => "the frame is larger than the receiver's max_size"
       :cut_short => "the frame stopped before its end"
-      :missing_start => "the frame's start was missed"
+      :outside_frame => "some words were outside any frame"
     }
   }
 }

@@ -56,7 +56,7 @@ fn Assembler.add(edit self, event: Event, edit arrivals: List<Arrival>) {
 fn Assembler.add_bytes(edit self, bytes: [u8], edit arrivals: List<Arrival>) {
   match @state {
     :between_frames | :after_one_align | :after_two_aligns =>
-      arrivals.push(@drop_frame(:missing_start))
+      arrivals.push(@drop_frame(:outside_frame))
     :collecting => {
       @body.extend(bytes)
       if frame.damage_in_part(@body, @max_size) is some(damage) {
@@ -72,7 +72,7 @@ fn Assembler.add_control(edit self, control: Control, edit arrivals: List<Arriva
     (:collecting, :end) => arrivals.push(@end_frame())
     (:collecting, _) => arrivals.push(@drop_frame(:cut_short))
     (:after_two_aligns, :start) | (:discarding, _) | (_, :idle | :align) => {}
-    (_, :start | :end) => arrivals.push(@drop_frame(:missing_start))
+    (_, :start | :end) => arrivals.push(@drop_frame(:outside_frame))
   }
 
   @state = state_after(@state, control)

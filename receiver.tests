@@ -62,8 +62,8 @@ test "a byte that was changed to any other is caught, though each word is legal"
 
 test "a frame that lacks a part is dropped, with the reason" {
   body = as_symbols(tea)
-  expect received_symbols(body + [end]) == [:dropped(:missing_start)]
-  expect received_symbols([end]) == [:dropped(:missing_start)]
+  expect received_symbols(body + [end]) == [:dropped(:outside_frame)]
+  expect received_symbols([end]) == [:dropped(:outside_frame)]
   expect received_symbols(opening + body[..each(0..tea.size)] + [end]) == [:dropped(:wrong_size)]
   expect received_symbols(opening + body[..5] + [idle] + body[5..] + [end])
     == [:dropped(:cut_short)]
@@ -88,7 +88,7 @@ test "a false end after a checksum in the payload doesn't give a shorter frame" 
 test "a start without two alignment words right before it opens no frame" {
   forged: List<Symbol> =
     each([start], [idle, align, start], [align, idle, start], [idle, align, idle, align, start])
-  expect received_symbols(forged + as_symbols(tea) + [end]) == [:dropped(:missing_start)]
+  expect received_symbols(forged + as_symbols(tea) + [end]) == [:dropped(:outside_frame)]
 }
 
 test "one forged control can't cut a frame out of a payload" {
