@@ -69,10 +69,5 @@ pub proof fn changed_byte_is_caught(body: [u8], at: Int, byte: u8) {
   claim damage_in(body.with_item_at(at, byte)) is not none
 
   spec end = body.size - checksum_size
-  if at < end {
-    crc.crc32_shows_change(0, body[..end], at, byte)
-    prove body.with_item_at(at, byte)[..end] == body[..end].with_item_at(at, byte)
-  } else {
-    prove body.with_item_at(at, byte)[..end] == body[..end]
-  }
+  if at < end { crc.crc32_shows_change(0, body[..end], at, byte) }
 }

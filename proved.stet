@@ -29,7 +29,10 @@ pub proof fn runs_are_short(symbols: [Symbol], at: Int) {
   require 0 <= at
   claim 0 < ten_bits_at(symbols, at) >> 4 < 0b111111
 
+  // The bits begin in this word.
   word_is_sendable(symbol_at(symbols, at / 10), disparity_before(symbols, at / 10))
+
+  // They end in it or in the next.
   word_is_sendable(symbol_at(symbols, at / 10 + 1), disparity_before(symbols, at / 10 + 1))
   pair_has_short_runs(sent_word(symbols, at / 10), sent_word(symbols, at / 10 + 1), at % 10)
 }
@@ -40,9 +43,10 @@ pub proof fn alignment_is_never_imitated(symbols: [Symbol], at: Int) {
   claim (symbol_for(ten_bits_at(symbols, at)) == Symbol.control(:align))
     == (at % 10 == 0 and symbol_at(symbols, at / 10) == Symbol.control(:align))
 
-  symbols_read_back(symbol_at(symbols, at / 10), disparity_before(symbols, at / 10))
-  only_sent_words_are_read(ten_bits_at(symbols, at))
+  // The bits begin in this word.
   word_is_sendable(symbol_at(symbols, at / 10), disparity_before(symbols, at / 10))
+
+  // They end in it or in the next.
   word_is_sendable(symbol_at(symbols, at / 10 + 1), disparity_before(symbols, at / 10 + 1))
   pair_hides_no_alignment(sent_word(symbols, at / 10), sent_word(symbols, at / 10 + 1), at % 10)
 }
@@ -52,9 +56,6 @@ pub proof fn legal_words_hide_no_alignment(first: Word, second: Word, offset: In
   require 0 < offset < 10, symbol_for(first) is not none, symbol_for(second) is not none
   claim symbol_for(window(first, second, offset)) != Symbol.control(:align)
 
-  legal_word_is_sendable(first)
-  legal_word_is_sendable(second)
-  only_sent_words_are_read(window(first, second, offset))
   pair_hides_no_alignment(first, second, offset)
 }
 
@@ -111,16 +112,6 @@ spec fn is_sendable(word: Word) -> Bool {
 
 proof fn word_is_sendable(symbol: Symbol, before: Disparity) {
   claim is_sendable(word_for(symbol, before))
-}
-
-proof fn legal_word_is_sendable(word: Word) {
-  claim if symbol_for(word) is not none { is_sendable(word) }
-
-  if symbol_for(word) is some(symbol) {
-    only_sent_words_are_read(word)
-    word_is_sendable(symbol, :negative)
-    word_is_sendable(symbol, :positive)
-  }
 }
 
 proof fn pair_has_short_runs(first: Word, second: Word, offset: Int) {
