@@ -4,6 +4,8 @@ import ./code {
   Control, Disparity, Symbol, Word, group_size, packed_group_size, word_mask, word_size,
 }
 import ./frame
+import ./packer
+import ./rows { block_size, packed_block_size }
 
 type SpareSize = Int where 0 <= it < 8
 
@@ -33,8 +35,17 @@ pub fn Encoder.new() -> Encoder {
 pub fn Encoder.put_control(edit self, control: Control) { @put_symbol(:control(control)) }
 
 pub fn Encoder.put_bytes(edit self, bytes: [u8]) {
-  grouped = bytes.size - bytes.size % group_size
-  @put_groups(bytes[..grouped])
+  // Blocks have to begin on a whole byte of the line.
+  var at = 0
+  while at < bytes.size and @spare_size != 0 {
+    @put_symbol(:byte(bytes[at]))
+    at += 1
+  }
+
+  end = at + (bytes.size - at).round_down(block_size)
+  if at < end { @put_blocks(bytes[at..end]) }
+  grouped = end + (bytes.size - end).round_down(group_size)
+  @put_groups(bytes[end..grouped])
   for byte in bytes[grouped..] { @put_symbol(:byte(byte)) }
 }
 
@@ -73,6 +84,14 @@ fn Encoder.put_symbol(edit self, symbol: Symbol) {
   }
 
   @spare_size = size
+}
+
+fn Encoder.put_blocks(edit self, bytes: [u8]) {
+  start = @output.size
+  end = start + bytes.size / block_size * packed_block_size
+  @output.grow_to(end + packer.overshoot, 0)
+  @disparity = packer.pack_bytes(bytes, @disparity, edit @output[start..])
+  @output.truncate(end)
 }
 
 // The fast path. It has no branches, and no lookup waits for the disparity after the word before.

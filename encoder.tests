@@ -58,3 +58,20 @@ test "long and monotonous input stays within the bounds" {
 
   expect not bits[10..].contains("00000") and not bits[10..].contains("11111")
 }
+
+// Generated lists seldom fill a block.
+test "runs of bytes around the size of a block agree with the plain encoder" {
+  var rng = random.new(4), encoder = Encoder.new(), sent: List<Symbol> = [:control(:align)]
+  every_byte = List.filled_by(256, n => u8(n))
+  for bytes in [
+    rng.bytes(each(0..4)),
+    rng.bytes(each(63, 64, 67, 128, 1000)),
+    every_byte.repeat(5),
+  ] {
+    encoder.put_bytes(bytes)
+    for byte in bytes { sent.push(:byte(byte)) }
+  }
+
+  while sent.size % 4 != 0 { sent.push(:control(:idle)) }
+  expect bits_of(encoder.flush()) == plain_encode(sent)
+}

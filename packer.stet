@@ -1,0 +1,116 @@
+// Encodes a block of words at a time, in vectors.
+//
+// A vector lookup has 64 entries of one byte, so a word is found in two parts: its low eight bits,
+// and its top two.
+
+import masks
+import cpu/simd512
+import ./code { Disparity, Word, group_size, packed_group_size }
+import ./rows { Row, block_size, packed_block_size, row_at, row_by, store_row }
+
+// Each half of a block is stored as a whole row, which overshoots by this much.
+pub const overshoot = block_size - packed_block_size / 2
+
+const first_leaning_byte = u8(List.filled_by(256, byte_word).count(code.is_balanced))
+
+// The low bits for each quarter of the bytes.
+const lows_0 = row_by(k => low_of(byte_word(k)))
+const lows_1 = row_by(k => low_of(byte_word(64 + k)))
+const lows_2 = row_by(k => low_of(byte_word(128 + k)))
+const lows_3 = row_by(k => low_of(byte_word(192 + k)))
+
+// Four bytes share an entry of these. Their words rise, so one whose low bits are less than the
+// first's has carried into the top bits.
+const first_lows = row_by(k => low_of(byte_word(4 * k)))
+const first_tops = row_by(k => top_of(byte_word(4 * k)))
+
+data Block { lows: Row, tops: Row, leaning: u64 }
+
+// Encodes whole blocks of bytes, and returns the disparity after them.
+pub simd fn pack_bytes(bytes: [u8], before: Disparity, edit out: [u8]) -> Disparity {
+  require bytes.size % block_size == 0
+  require out.size >= bytes.size / block_size * packed_block_size + overshoot
+
+  simd512.enable()
+  var inverted = spread(before)
+  for n in 0..bytes.size / block_size {
+    block = byte_block(row_at(bytes, n * block_size))
+    store_block(block, edit inverted, edit out, n * packed_block_size)
+  }
+
+  gathered(inverted)
+}
+
+inline fn byte_block(bytes: Row) -> Block {
+  var lows = [u8(0); block_size], tops = [u8(0); block_size]
+  for k in 0..block_size {
+    byte = bytes[k]
+    var low = lows_0[byte & 63]
+    low = if byte >= 64 { lows_1[byte & 63] } else { low }
+    low = if byte >= 128 { lows_2[byte & 63] } else { low }
+    low = if byte >= 192 { lows_3[byte & 63] } else { low }
+    lows[k] = low
+    top = first_tops[byte >> 2]
+    tops[k] = if low < first_lows[byte >> 2] { top +% 1 } else { top }
+  }
+
+  Block { lows, tops, leaning: masks.bitmask_x64(k => bytes[k] >= first_leaning_byte) }
+}
+
+// Every bit of inverted is set if the disparity is positive, and none is otherwise.
+inline fn store_block(block: Block, edit inverted: u64, edit out: [u8], at: Int) {
+  require 0 <= at <= out.size - packed_block_size - overshoot
+
+  // A word that leans is inverted if it leaves the disparity negative.
+  positive_after = running_parity(block.leaning) ^ inverted
+  flips = block.leaning & ~positive_after
+  inverted = 0 -% (positive_after >> 63)
+
+  var lows = [u8(0); block_size], tops = [u8(0); block_size]
+  for k in 0..block_size {
+    lows[k] = if (flips >> k) & 1 == 1 { 255 - block.lows[k] } else { block.lows[k] }
+    tops[k] = if (flips >> k) & 1 == 1 { 3 -% block.tops[k] } else { block.tops[k] }
+  }
+
+  for half in 0..2 {
+    var words = [i16(0); 32], pairs = [u32(0); 16], groups = [u64(0); 8], packed = [u8(0); 64]
+    for k in 0..32 {
+      words[k] = i16.wrap(u16(lows[32 * half + k]) | (u16(tops[32 * half + k]) << 8))
+    }
+
+    for k in 0..16 {
+      pairs[k] = u32.wrap(i32(words[2 * k]) * 1024 + i32(words[2 * k + 1]))
+    }
+
+    for k in 0..8 {
+      groups[k] = (u64(pairs[2 * k]) << 20) | u64(pairs[2 * k + 1])
+    }
+
+    for k in 0..64 { packed[k] = u8.wrap(groups[k / 5 % 8] >> (32 - k % 5 * 8)) }
+    store_row(edit out, at + half * packed_block_size / 2, packed)
+  }
+}
+
+// Bit k of the result is the parity of bits 0 to k.
+inline fn running_parity(bits: u64) -> u64 {
+  var parity = bits
+  parity ^= parity <<% 1
+  parity ^= parity <<% 2
+  parity ^= parity <<% 4
+  parity ^= parity <<% 8
+  parity ^= parity <<% 16
+  parity ^ (parity <<% 32)
+}
+
+fn spread(disparity: Disparity) -> u64 {
+  if disparity == :positive { u64.max_value() } else { 0 }
+}
+
+fn gathered(inverted: u64) -> Disparity {
+  if inverted == 0 { :negative } else { :positive }
+}
+
+fn byte_word(byte: Int) -> Word { code.word_for(:byte(u8(byte)), :negative) }
+
+fn low_of(word: Word) -> u8 { u8(word & 255) }
+fn top_of(word: Word) -> u8 { u8(word >> 8) }

@@ -1,0 +1,29 @@
+// The rows of bytes that vector code works on.
+
+import ./code
+
+// Vector code takes this many words at a time.
+pub const block_size = 64
+pub const packed_block_size = block_size / code.group_size * code.packed_group_size
+
+pub type Row = [u8; block_size]
+
+pub fn row_by(item: fn(Int) -> u8) -> Row {
+  var row = [u8(0); block_size]
+  for k in 0..block_size { row[k] = item(k) }
+  row
+}
+
+pub inline fn row_at(bytes: [u8], at: Int) -> Row {
+  require 0 <= at <= bytes.size - block_size
+
+  var row = [u8(0); block_size]
+  for k in 0..block_size { row[k] = bytes[at + k] }
+  row
+}
+
+pub inline fn store_row(edit bytes: [u8], at: Int, row: Row) {
+  require 0 <= at <= bytes.size - block_size
+
+  for k in 0..block_size { bytes[at + k] = row[k] }
+}
