@@ -1,17 +1,37 @@
 // Turns bytes and controls into the line's bits, packed eight to a byte with the first bit highest.
+//
+// Vector code is only fast on a long stretch, so short frames and controls wait in a backlog, and
+// are encoded together when it's full or the caller takes the line.
 
-import ./code {
-  Control, Disparity, Symbol, Word, group_size, packed_group_size, word_mask, word_size,
-}
-import ./frame
+import hint
+import ./code { Control, Disparity, Symbol, group_size, packed_group_size, word_size }
+import ./frame { checksum_size, header_size, opening_size }
+import ./marks
 import ./packer
 import ./rows { block_size, packed_block_size }
+
+// The most words that wait. The backlog and the line that it becomes fit in the first-level cache.
+const max_backlog_size = 8192
+
+// A run of bytes this long is encoded where it is.
+const min_direct_size = 1024
 
 type SpareSize = Int where 0 <= it < 8
 
 // The sending end of one line. Use the same one for as long as the line is up, since it carries the
 // running disparity from each word to the next.
 pub type Encoder {
+  line: Line = Line {},
+
+  // The backlog is the first backlog_size words of these, and the marks after it are marks.byte.
+  // They have a block to spare, as vector code reads past the last word.
+  values: List<u8> = [],
+  marks: List<u8> = [],
+  backlog_size: Size = 0,
+}
+
+// What has been encoded.
+type Line {
   disparity: Disparity = :negative,
   output: List<u8> = [],
 
@@ -20,11 +40,6 @@ pub type Encoder {
   spare_size: SpareSize = 0,
 }
 
-// A byte's word from :negative, and the bits to invert from :positive, which are all or none.
-data Entry { word: Word, flip: Word }
-
-const entries: [Entry; 256] = make_entries()
-
 // Opens a line with an alignment word, as a decoder can read nothing until it has seen one.
 pub fn Encoder.new() -> Encoder {
   var encoder = Encoder {}
@@ -32,27 +47,54 @@ pub fn Encoder.new() -> Encoder {
   encoder
 }
 
-pub fn Encoder.put_control(edit self, control: Control) { @put_symbol(:control(control)) }
+pub inline fn Encoder.put_control(edit self, control: Control) {
+  at = @claim_room(1)
+  @marks[at] = marks.of(control)
+}
 
 pub fn Encoder.put_bytes(edit self, bytes: [u8]) {
-  // Blocks have to begin on a whole byte of the line.
-  var at = 0
-  while at < bytes.size and @spare_size != 0 {
-    @put_symbol(:byte(bytes[at]))
-    at += 1
-  }
-
-  end = at + (bytes.size - at).round_down(block_size)
-  if at < end { @put_blocks(bytes[at..end]) }
-  grouped = end + (bytes.size - end).round_down(group_size)
-  @put_groups(bytes[end..grouped])
-  for byte in bytes[grouped..] { @put_symbol(:byte(byte)) }
+  rest = if bytes.size >= min_direct_size { bytes[@put_directly(bytes)..] } else { bytes }
+  at = @claim_room(rest.size)
+  @values[at..at + rest.size].copy_from(rest)
 }
 
 // Sends a payload for a Receiver, with alignment words before it and a checksum after it.
 pub fn Encoder.put_frame(edit self, payload: [u8]) {
   require payload.size <= frame.max_payload_size
 
+  if payload.size >= min_direct_size {
+    @put_long_frame(payload)
+    return
+  }
+
+  at = @claim_room(payload.size + frame.overhead)
+  payload_start = at + opening_size + header_size
+  payload_end = payload_start + payload.size
+  @marks.store_le32(at, marks.opening)
+  @values.store_le32(payload_start - header_size, u32(payload.size))
+  @values[payload_start..payload_end].copy_from(payload)
+  @values[payload_end..payload_end + checksum_size].copy_from(frame.checksum(payload))
+  @marks[payload_end + checksum_size] = marks.end
+}
+
+// Returns the line since the last call, with up to three idle words added so that it ends on a
+// whole byte. Everything that was put is then on its way.
+pub fn Encoder.flush(edit self) -> List<u8> {
+  for _ in 0..(@line.words_to_whole_byte() - @backlog_size).floor_mod(group_size) {
+    @put_control(:idle)
+  }
+
+  @take_whole_bytes()
+}
+
+// Is like flush, but adds no idle words. The end of the last word may stay behind until more is
+// put.
+pub fn Encoder.take_whole_bytes(edit self) -> List<u8> {
+  @encode_backlog()
+  @line.output.take()
+}
+
+fn Encoder.put_long_frame(edit self, payload: [u8]) {
   @put_control(:align)
   @put_control(:align)
   @put_control(:start)
@@ -62,18 +104,72 @@ pub fn Encoder.put_frame(edit self, payload: [u8]) {
   @put_control(:end)
 }
 
-// Returns the line since the last call, with up to three idle words added so that it ends on a
-// whole byte. Everything that was put is then on its way.
-pub fn Encoder.flush(edit self) -> List<u8> {
-  while @spare_size != 0 { @put_control(:idle) }
-  @take_whole_bytes()
+// Encodes all but the last few bytes, and returns how many that was.
+fn Encoder.put_directly(edit self, bytes: [u8]) -> Size {
+  require bytes.size >= min_direct_size
+
+  // Room for the rest too saves moving the output when that follows.
+  @line.output.reserve(
+    (@backlog_size + bytes.size) / group_size * packed_group_size + 2 * packed_block_size
+  )
+  @encode_backlog()
+  start = @line.words_to_whole_byte()
+  for byte in bytes[..start] { @line.put_symbol(:byte(byte)) }
+
+  size = (bytes.size - start).round_down(block_size)
+  @line.put_groups(
+    size,
+    (before, edit out) => packer.pack_bytes(bytes[start..start + size], before, edit out),
+  )
+  start + size
 }
 
-// Is like flush, but adds no idle words. The end of the last word may stay behind until more is
-// put.
-pub fn Encoder.take_whole_bytes(edit self) -> List<u8> { @output.take() }
+// Adds some words to the backlog, and returns where they begin. They're marked as bytes.
+inline fn Encoder.claim_room(edit self, size: Size) -> Size {
+  if @backlog_size + size > @marks.size - block_size { @make_room(size) }
+  at = @backlog_size
+  @backlog_size += size
+  at
+}
 
-fn Encoder.put_symbol(edit self, symbol: Symbol) {
+fn Encoder.make_room(edit self, size: Size) {
+  hint.no_inline()
+  if @backlog_size + size > max_backlog_size { @encode_backlog() }
+  capacity = min(max(@backlog_size + size, 2 * @marks.size), max_backlog_size) + block_size
+  @values.grow_to(capacity, 0)
+  @marks.grow_to(capacity, marks.byte)
+}
+
+fn Encoder.encode_backlog(edit self) {
+  start = min(@line.words_to_whole_byte(), @backlog_size)
+  for at in 0..start { @line.put_symbol(marks.symbol_for(@marks[at], @values[at])) }
+
+  size = (@backlog_size - start).round_down(group_size)
+  if size > 0 {
+    @line.put_groups(
+      size,
+      (before, edit out) => packer.pack_words(
+        @marks[start..],
+        @values[start..],
+        size,
+        before,
+        edit out,
+      ),
+    )
+  }
+
+  for at in start + size..@backlog_size {
+    @line.put_symbol(marks.symbol_for(@marks[at], @values[at]))
+  }
+
+  @marks[..@backlog_size].fill(marks.byte)
+  @backlog_size = 0
+}
+
+// Each word leaves two more bits spare.
+fn Line.words_to_whole_byte(self) -> Int { (8 - @spare_size) % 8 / 2 }
+
+fn Line.put_symbol(edit self, symbol: Symbol) {
   word = code.word_for(symbol, @disparity)
   @disparity = code.disparity_after(word, @disparity)
   @recent_bits = (@recent_bits <<% word_size) | u64(word)
@@ -86,51 +182,13 @@ fn Encoder.put_symbol(edit self, symbol: Symbol) {
   @spare_size = size
 }
 
-fn Encoder.put_blocks(edit self, bytes: [u8]) {
+// Adds the words that pack encodes. It's given the disparity before them, and returns the one
+// after.
+fn Line.put_groups(edit self, word_count: Size, pack: fn(Disparity, edit [u8]) -> Disparity) {
+  require @spare_size == 0, word_count % group_size == 0
+
   start = @output.size
-  end = start + bytes.size / block_size * packed_block_size
-  @output.grow_to(end + packer.overshoot, 0)
-  @disparity = packer.pack_bytes(bytes, @disparity, edit @output[start..])
-  @output.truncate(end)
-}
-
-// The fast path. It has no branches, and no lookup waits for the disparity after the word before.
-fn Encoder.put_groups(edit self, bytes: [u8]) {
-  require bytes.size % group_size == 0
-
-  group_count = bytes.size / group_size
-  start = @output.size
-  end = start + group_count * packed_group_size
-
-  // Each group is stored as a u64, so the last one needs room for three more bytes.
-  @output.grow_to(end + 8 - packed_group_size, 0)
-  edit packed = @output[start..]
-  shift = 64 - group_size * word_size - @spare_size
-  var bits = @recent_bits, inverted: u16 = if @disparity == :positive { word_mask } else { 0 }
-  for group in 0..group_count {
-    var words = u64(0)
-    for i in 0..group_size {
-      entry = entries[bytes[group * group_size + i]]
-      words = (words <<% word_size) | u64(entry.word ^ (entry.flip & inverted))
-      inverted ^= entry.flip
-    }
-
-    bits = (bits <<% (group_size * word_size)) | words
-    packed.store_be64(group * packed_group_size, bits <<% shift)
-  }
-
-  @output.truncate(end)
-  @recent_bits = bits
-  @disparity = if inverted == 0 { :negative } else { :positive }
-}
-
-fn make_entries() -> [Entry; 256] {
-  var made = [Entry { word: 0, flip: 0 }; 256]
-  for byte in 0..256 {
-    symbol = Symbol.byte(u8(byte))
-    word = code.word_for(symbol, :negative)
-    made[byte] = Entry { word, flip: word ^ code.word_for(symbol, :positive) }
-  }
-
-  made
+  @output.grow_by(packer.room_for(word_count), 0)
+  @disparity = pack(@disparity, edit @output[start..])
+  @output.truncate(start + word_count / group_size * packed_group_size)
 }

@@ -1,7 +1,8 @@
+import crc
 import random
 import ./bits { bits_of, plain_encode }
 
-type Step = bytes(List<u8>) | control(Control) | flush | take_whole_bytes
+type Step = bytes(List<u8>) | frame(List<u8>) | control(Control) | flush | take_whole_bytes
 
 test "a short line, worked by hand" {
   var encoder = Encoder.new()
@@ -16,13 +17,24 @@ test "a short line, worked by hand" {
   expect encoder.flush() == []
 }
 
-test "the encoder agrees with a plain one" (steps: List<Step>) {
+fn plain_frame(payload: [u8]) -> List<Symbol> {
+  front = concat([u32(payload.size).le_bytes(), payload])
+  body = concat([front, crc.crc32(0, front).le_bytes()])
+  opening: List<Symbol> = [:control(:align), :control(:align), :control(:start)]
+  opening + body.map(byte => Symbol.byte(byte)) + [:control(:end)]
+}
+
+fn expect_plain_line(steps: [Step]) {
   var encoder = Encoder.new(), line = List<u8>(), sent: List<Symbol> = [:control(:align)]
   for step in steps + [:flush] {
     match step {
       :bytes(bytes) => {
         encoder.put_bytes(bytes)
         for byte in bytes { sent.push(:byte(byte)) }
+      }
+      :frame(payload) => {
+        encoder.put_frame(payload)
+        sent.append(plain_frame(payload))
       }
       :control(control) => {
         encoder.put_control(control)
@@ -42,6 +54,37 @@ test "the encoder agrees with a plain one" (steps: List<Step>) {
   expect bits_of(line) == plain_encode(sent)
 }
 
+test "the encoder agrees with a plain one" (steps: List<Step>) { expect_plain_line(steps) }
+
+// Generated lists seldom fill a block.
+test "runs of bytes around the size of a block agree with the plain encoder" {
+  var rng = random.new(4)
+  expect_plain_line([
+    :bytes(rng.bytes(each(0..4))),
+    :bytes(rng.bytes(each(63, 64, 67, 128, 1000))),
+    :bytes(List.filled_by(256, n => u8(n)).repeat(5)),
+  ])
+}
+
+test "a backlog that fills, or is passed by a long run, agrees with the plain encoder" {
+  var rng = random.new(each(0..12)), steps = List<Step>()
+  for _ in 0..60 {
+    size = if rng.chance(0.1) { min_direct_size + rng.between(-2, 70) } else { rng.below(700) }
+    steps.push(if rng.chance(0.5) { :bytes(rng.bytes(size)) } else { :frame(rng.bytes(size)) })
+    for _ in 0..rng.below(5) { steps.push(:control(Control.all[rng.below(4)])) }
+    if rng.chance(0.04) {
+      steps.push(if rng.chance(0.5) { :flush } else { :take_whole_bytes })
+    }
+  }
+
+  expect_plain_line(steps)
+}
+
+test "controls alone can fill the backlog" {
+  count = max_backlog_size + each(-2..=1)
+  expect_plain_line(List.filled_by(count, n => Step.control(Control.all[n % 7 % 4])))
+}
+
 // This looks only at the bits that come out, and knows nothing of the tables.
 test "long and monotonous input stays within the bounds" {
   var rng = random.new(1), encoder = Encoder.new()
@@ -57,21 +100,4 @@ test "long and monotonous input stays within the bounds" {
   }
 
   expect not bits[10..].contains("00000") and not bits[10..].contains("11111")
-}
-
-// Generated lists seldom fill a block.
-test "runs of bytes around the size of a block agree with the plain encoder" {
-  var rng = random.new(4), encoder = Encoder.new(), sent: List<Symbol> = [:control(:align)]
-  every_byte = List.filled_by(256, n => u8(n))
-  for bytes in [
-    rng.bytes(each(0..4)),
-    rng.bytes(each(63, 64, 67, 128, 1000)),
-    every_byte.repeat(5),
-  ] {
-    encoder.put_bytes(bytes)
-    for byte in bytes { sent.push(:byte(byte)) }
-  }
-
-  while sent.size % 4 != 0 { sent.push(:control(:idle)) }
-  expect bits_of(encoder.flush()) == plain_encode(sent)
 }

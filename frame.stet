@@ -10,8 +10,12 @@
 
 import crc
 
+pub const opening_size = 3
 pub const header_size = 4
 pub const checksum_size = 4
+
+// The words in a frame apart from its payload.
+pub const overhead = opening_size + header_size + checksum_size + 1
 
 // The most that the header can express.
 pub const max_payload_size = 0xffff_ffff

@@ -6,10 +6,11 @@
 import masks
 import cpu/simd512
 import ./code { Disparity, Word, group_size, packed_group_size }
+import ./marks
 import ./rows { Row, block_size, packed_block_size, row_at, row_by, store_row }
 
 // Each half of a block is stored as a whole row, which overshoots by this much.
-pub const overshoot = block_size - packed_block_size / 2
+const overshoot = block_size - packed_block_size / 2
 
 const first_leaning_byte = u8(List.filled_by(256, byte_word).count(code.is_balanced))
 
@@ -24,12 +25,21 @@ const lows_3 = row_by(k => low_of(byte_word(192 + k)))
 const first_lows = row_by(k => low_of(byte_word(4 * k)))
 const first_tops = row_by(k => top_of(byte_word(4 * k)))
 
+// These are indexed by a control's mark.
+const control_lows = row_by(mark => low_of(control_word(mark)))
+const control_tops = row_by(mark => top_of(control_word(mark)))
+
 data Block { lows: Row, tops: Row, leaning: u64 }
+
+// Returns how many bytes may be written in packing this many words.
+pub fn room_for(word_count: Size) -> Int {
+  word_count.ceil_div(block_size) * packed_block_size + overshoot
+}
 
 // Encodes whole blocks of bytes, and returns the disparity after them.
 pub simd fn pack_bytes(bytes: [u8], before: Disparity, edit out: [u8]) -> Disparity {
   require bytes.size % block_size == 0
-  require out.size >= bytes.size / block_size * packed_block_size + overshoot
+  require out.size >= room_for(bytes.size)
 
   simd512.enable()
   var inverted = spread(before)
@@ -39,6 +49,50 @@ pub simd fn pack_bytes(bytes: [u8], before: Disparity, edit out: [u8]) -> Dispar
   }
 
   gathered(inverted)
+}
+
+// Encodes the first count words, and returns the disparity after them.
+pub simd fn pack_words(
+  word_marks: [u8],
+  values: [u8],
+  count: Size,
+  before: Disparity,
+  edit out: [u8],
+) -> Disparity {
+  require word_marks.size >= count + block_size, values.size >= count + block_size
+  require out.size >= room_for(count)
+
+  simd512.enable()
+  var inverted = spread(before)
+  whole_count = count / block_size
+  for n in 0..whole_count {
+    block = word_block(row_at(word_marks, n * block_size), row_at(values, n * block_size))
+    store_block(block, edit inverted, edit out, n * packed_block_size)
+  }
+
+  if count % block_size != 0 {
+    at = whole_count * block_size
+    var block = word_block(row_at(word_marks, at), row_at(values, at))
+    block.leaning &= (u64(1) << (count % block_size)) - 1
+    store_block(block, edit inverted, edit out, whole_count * packed_block_size)
+  }
+
+  gathered(inverted)
+}
+
+inline fn word_block(word_marks: Row, values: Row) -> Block {
+  Block { lows: byte_lows, tops: byte_tops, leaning } = byte_block(values)
+  var lows = [u8(0); block_size], tops = [u8(0); block_size]
+  for k in 0..block_size {
+    mark = word_marks[k]
+    lows[k] = if mark != marks.byte { control_lows[mark & 63] } else { byte_lows[k] }
+    tops[k] = if mark != marks.byte { control_tops[mark & 63] } else { byte_tops[k] }
+  }
+
+  // Every control but :idle leans.
+  controls = masks.bitmask_x64(k => word_marks[k] != marks.byte)
+  leaning_controls = masks.bitmask_x64(k => word_marks[k] > marks.idle)
+  Block { lows, tops, leaning: (leaning & ~controls) | leaning_controls }
 }
 
 inline fn byte_block(bytes: Row) -> Block {
@@ -111,6 +165,11 @@ fn gathered(inverted: u64) -> Disparity {
 }
 
 fn byte_word(byte: Int) -> Word { code.word_for(:byte(u8(byte)), :negative) }
+
+fn control_word(mark: Int) -> Word {
+  if not (marks.idle <= mark <= marks.align) { return 0 }
+  code.word_for(:control(marks.control_for(u8(mark))), :negative)
+}
 
 fn low_of(word: Word) -> u8 { u8(word & 255) }
 fn top_of(word: Word) -> u8 { u8(word >> 8) }

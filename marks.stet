@@ -1,0 +1,25 @@
+// Vector code holds a stretch of the line as two lists of bytes, with an item in each for each
+// word. The word's mark says what kind it is, and if it's a byte then its value says which.
+
+import ./code { Control, Symbol }
+
+pub const byte: u8 = 0
+pub const idle = of(:idle)
+pub const start = of(:start)
+pub const end = of(:end)
+pub const align = of(:align)
+
+// The marks of a frame's first four words, as load_le32 reads them.
+pub const opening: u32 = [align, align, start, byte].load_le32(0)
+
+pub fn of(control: Control) -> u8 { u8(1 + Int(control)) }
+
+pub fn control_for(mark: u8) -> Control {
+  require idle <= mark <= align
+
+  Control.all[mark - 1]
+}
+
+pub fn symbol_for(mark: u8, value: u8) -> Symbol {
+  if mark == byte { :byte(value) } else { :control(control_for(mark)) }
+}
