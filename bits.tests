@@ -1,5 +1,6 @@
 // Helpers that show a line as text, one "0" or "1" for each bit.
 
+import random
 import ./code { Symbol }
 
 pub fn bits_of(line: [u8]) -> Text { line.map(byte => Int(byte).to_radix(2, 8)).join("") }
@@ -26,6 +27,18 @@ pub fn number_at(bits: Str, at: Int, size: Int) -> Int {
 }
 
 pub type Harm = flip(u16) | drop(u16) | insert(u16, Bool)
+
+// Mostly flips, as on a worn coupling.
+pub fn scattered_harms(edit rng: random.Rng, count: Size) -> List<Harm> {
+  List.filled_by(count, _ => {
+    at = u16(rng.below(1 << 16))
+    match rng.below(8) {
+      0 => Harm.drop(at)
+      1 => Harm.insert(at, rng.chance(0.5))
+      else => Harm.flip(at)
+    }
+  })
+}
 
 // Damages some bits. A position wraps round to one that's there.
 pub fn harmed(bits: Str, harms: [Harm]) -> Text {

@@ -3,9 +3,13 @@
 // An alignment word sets the word boundary wherever it appears. Damage can forge one, but then the
 // next real one puts the boundary back, so the decoder never needs more than that to recover.
 
-import ./code {
-  Control, Disparity, Word, group_size, packed_group_size, word_count, word_mask, word_size,
-}
+import masks
+import cpu/simd512
+import ./alignment
+import ./code { Control, Disparity, Word, word_mask, word_size }
+import ./marks
+import ./rows { block_size, row_at }
+import ./scanner
 
 // A run of bytes may be split over several events, and is only lent for the call.
 pub type Event = bytes([u8]) | control(Control) | fault(Fault)
@@ -40,191 +44,204 @@ pub type Decoder {
   pub readonly is_aligned: Bool = false,
 
   bits_read: Int = 0,
-  last_ten_bits: Word = 0,
+  recent_bits: u64 = 0,
   bits_past_boundary: Phase = 0,
 
   // This is none after an illegal word, until a word that leans shows what it is.
   disparity: Disparity? = none,
 }
 
-// The most bytes in one event.
-const run_capacity = 512
+// Some words that follow one another on the line. They're the first size items of marks and values,
+// and each of those has at least a block more, for vector code to read.
+internal data Batch { marks: [u8], values: [u8], size: Size, first_bit: Int }
 
-// What the fast path knows of a word. It stops at one that has a flag in its set of refused flags.
-// A word that leans replaces the lean in that set with its own, and a balanced word keeps it.
-data Entry { byte: u8, flags: u8, kept: u8 }
+// The most words in a batch, and so the most bytes in one event.
+const run_capacity = 2048
 
-const not_a_byte: u8 = 1
-const leans_up: u8 = 2
-const leans_down: u8 = 4
-const entries: [Entry; word_count] = make_entries()
+// Fewer words than this are read one at a time.
+const min_scan_size = 8
 
 pub fn Decoder.new() -> Decoder { Decoder {} }
 
 // Reads the next part of the line, and reports each word as soon as its last bit has come.
 pub fn Decoder.push(edit self, line: [u8], visit: fn(Event)) {
-  var at = 0, run = [u8(0); run_capacity]
-  while at < line.size * 8 {
-    if @is_after_legal_word() { at = @read_legal_words(line, at, edit run, visit) }
-    @read_bit(bit_at(line, at), visit)
-    at += 1
+  // Clearing the larger room would take longer than reading a short line.
+  if line.size <= block_size {
+    var room = [u8(0); 4 * block_size]
+    @read(
+      line,
+      edit room[..2 * block_size],
+      edit room[2 * block_size..],
+      batch => batch.report(visit),
+    )
+  } else {
+    var word_marks = [u8(0); run_capacity + block_size], values = [u8(0); run_capacity + block_size]
+    @read(line, edit word_marks, edit values, batch => batch.report(visit))
   }
+}
+
+// Is like push, but gives the words in batches, which it makes in word_marks and values.
+internal fn Decoder.read(
+  edit self,
+  line: [u8],
+  edit word_marks: [u8],
+  edit values: [u8],
+  visit: fn(Batch),
+) {
+  require word_marks.size == values.size > block_size
+
+  capacity = word_marks.size - block_size
+  var at: Size = 0, size: Size = 0, first_bit = 0
+  while at < line.size * 8 {
+    count = min((line.size * 8 - at) / word_size, capacity - size)
+    if count >= min_scan_size and size > 0 and @is_after_legal_word() {
+      taken =
+        scanner.scan(line, at, count, edit @disparity, edit word_marks[size..], edit values[size..])
+      if taken > 0 {
+        at += taken * word_size
+        size += taken
+        @bits_read += taken * word_size
+        @recent_bits = bits_at(line, at - word_size, word_size)
+      }
+    }
+
+    before = @bits_read
+    word = @read_word(line, at)
+    at += @bits_read - before
+    if word is some((mark, value)) {
+      if size == capacity or (size > 0 and mark == marks.slipped_align) {
+        visit(Batch { marks: word_marks, values, size, first_bit })
+        size = 0
+      }
+
+      if size == 0 { first_bit = @bits_read - word_size }
+      word_marks[size] = mark
+      values[size] = value
+      size += 1
+    }
+  }
+
+  if size > 0 { visit(Batch { marks: word_marks, values, size, first_bit }) }
 }
 
 fn Decoder.is_after_legal_word(self) -> Bool {
-  @is_aligned and @bits_past_boundary == 0 and code.symbol_for(@last_ten_bits) is not none
+  @is_aligned and @bits_past_boundary == 0 and code.symbol_for(@last_word()) is not none
 }
 
-// Reads whole words until one is illegal or the line is nearly used up, and returns the bit where
-// it stopped. No alignment word can hide across two legal words, so there's no need to look for
-// one.
-fn Decoder.read_legal_words(
-  edit self,
-  line: [u8],
-  start: Int,
-  edit run: [u8; run_capacity],
-  visit: fn(Event),
-) -> Int {
-  var at = start
-  while at / 8 + 8 <= line.size {
-    count = read_bytes(line, at, edit @disparity, edit run)
-    if count > 0 {
-      at += count * word_size
-      @bits_read += count * word_size
-      @last_ten_bits = word_at(line, at - word_size)
-      visit(:bytes(run[..count]))
-    } else {
-      word = word_at(line, at)
-      if code.symbol_for(word) is none { break }
-      at += word_size
-      @bits_read += word_size
-      @last_ten_bits = word
-      @read_word(visit)
-    }
-  }
+fn Decoder.last_word(self) -> Word { Word(@recent_bits & word_mask) }
 
-  at
-}
+// Reads from this bit to the next word boundary, to the end of an alignment word or to the end of
+// the line, whichever is first. If that completes a word, it returns its mark and its value.
+fn Decoder.read_word(edit self, line: [u8], at: Size) -> (u8, u8)? {
+  to_boundary = word_size - @bits_past_boundary
+  count = min(to_boundary, line.size * 8 - at)
+  bits = (@recent_bits <<% count) | bits_at(line, at, count)
 
-// The fast path. Decodes words into run for as long as each is a byte that leans as it should, and
-// returns how many it took.
-fn read_bytes(
-  line: [u8],
-  start: Int,
-  edit disparity: Disparity?,
-  edit run: [u8; run_capacity],
-) -> Size {
-  var refused = not_a_byte | match disparity {
-    some(:positive) => leans_up
-    some(:negative) => leans_down
-    none => 0
-  }
+  // An alignment word can't begin before the line does.
+  new_count = (@bits_read + count - (word_size - 1)).clamp(0, count)
+  endings = alignment.endings(bits) & ((u64(1) << new_count) - 1)
+  taken = if endings == 0 { count } else { count + 1 - endings.bit_width() }
+  @recent_bits = bits >> (count - taken)
+  @bits_read += taken
 
-  count = read_groups(line, start, edit refused, edit run)
-  if refused & leans_up != 0 { disparity = :positive }
-  if refused & leans_down != 0 { disparity = :negative }
-  count
-}
-
-inline fn read_groups(
-  line: [u8],
-  start: Int,
-  edit refused: u8,
-  edit run: [u8; run_capacity],
-) -> Size {
-  // Every group begins at the same bit of a byte, and is loaded as a u64.
-  packed = line[start / 8..]
-  shift = start % 8
-  group_count = min((packed.size - 8) / packed_group_size + 1, run_capacity / group_size)
-  for group in 0..group_count {
-    words = packed.load_be64(group * packed_group_size) <<% shift
-    for i in 0..group_size {
-      entry = entries[(words >> (64 - (i + 1) * word_size)) & word_mask]
-      if entry.flags & refused != 0 { return group * group_size + i }
-      refused = (refused & entry.kept) | entry.flags
-      run[group * group_size + i] = entry.byte
-    }
-  }
-
-  group_count * group_size
-}
-
-fn Decoder.read_bit(edit self, bit: u16, visit: fn(Event)) {
-  @last_ten_bits = ((@last_ten_bits <<% 1) | bit) & word_mask
-  @bits_read += 1
-  @bits_past_boundary = if @bits_past_boundary == word_size - 1 {
-    0
-  } else {
-    @bits_past_boundary + 1
-  }
-
-  is_in_step = @is_aligned and @bits_past_boundary == 0
-  if is_in_step {
-    @read_word(visit)
-  } else if @bits_read >= word_size and is_alignment(@last_ten_bits) {
-    if @is_aligned { visit(@fault(:slip)) }
-    @is_aligned = true
+  if @is_aligned and taken == to_boundary {
     @bits_past_boundary = 0
-    @disparity = none
-    @read_word(visit)
+    return @read_last_word()
   }
+
+  if endings == 0 {
+    @bits_past_boundary = (@bits_past_boundary + taken) % word_size
+    return none
+  }
+
+  mark = if @is_aligned { marks.slipped_align } else { marks.align }
+  @is_aligned = true
+  @bits_past_boundary = 0
+  @disparity = if code.leans_up(@last_word()) { :positive } else { :negative }
+  (mark, 0)
 }
 
-// Reports the word in last_ten_bits.
-fn Decoder.read_word(edit self, visit: fn(Event)) {
-  word = @last_ten_bits
+// Returns the mark and the value of the word that has just ended.
+fn Decoder.read_last_word(edit self) -> (u8, u8) {
+  word = @last_word()
   symbol = code.symbol_for(word) else {
     @disparity = none
-    visit(@fault(:illegal_word))
-    return
+    return (marks.illegal, 0)
   }
 
   if not code.is_balanced(word) {
     after: Disparity = if code.leans_up(word) { :positive } else { :negative }
     is_wrong = @disparity == after
     @disparity = after
-    if is_wrong {
-      visit(@fault(:wrong_disparity))
 
-      // An alignment word starts afresh, so earlier damage mustn't hide it.
-      if not is_alignment(word) { return }
+    // An alignment word starts afresh, so earlier damage mustn't hide it.
+    if is_wrong {
+      return (if symbol is :control(:align) { marks.wrong_align } else { marks.wrong_lean }, 0)
     }
   }
 
   match symbol {
-    :byte(byte) => visit(:bytes([byte]))
-    :control(control) => visit(:control(control))
+    :byte(byte) => (marks.byte, byte)
+    :control(control) => (marks.of(control), 0)
   }
 }
 
-fn Decoder.fault(self, kind: FaultKind) -> Event {
-  :fault(Fault { kind, at_bit: @bits_read - word_size })
+// Returns up to ten bits of the line as a number.
+fn bits_at(line: [u8], at: Size, count: Int) -> u64 {
+  require 0 <= count <= word_size, at + count <= line.size * 8
+
+  var bytes = u64(0)
+  end = (at + count + 7) / 8
+  for byte in line[at / 8..end] { bytes = (bytes <<% 8) | u64(byte) }
+  (bytes >> (end * 8 - at - count)) & ((u64(1) << count) - 1)
 }
 
-fn is_alignment(word: Word) -> Bool { code.symbol_for(word) is some(:control(:align)) }
-
-fn bit_at(line: [u8], at: Int) -> u16 { u16((line[at / 8] >> (7 - at % 8)) & 1) }
-
-fn word_at(line: [u8], at: Int) -> Word {
-  three_bytes = (u32(line.load_be16(at / 8)) << 8) | u32(line[at / 8 + 2])
-  Word((three_bytes >> (24 - word_size - at % 8)) & word_mask)
-}
-
-fn make_entries() -> [Entry; word_count] {
-  var made = [Entry { byte: 0, flags: not_a_byte, kept: 0 }; word_count]
-  for n in 0..word_count {
-    word = Word(n)
-    some(:byte(byte)) = code.symbol_for(word) else continue
-    made[word] = if code.is_balanced(word) {
-      Entry { byte, flags: 0, kept: not_a_byte | leans_up | leans_down }
+fn Batch.report(self, visit: fn(Event)) {
+  var at: Size = 0
+  while at < @size {
+    if @marks[at] == marks.byte {
+      end = @end_of_run(at)
+      visit(:bytes(@values[at..end]))
+      at = end
     } else {
-      Entry {
-        byte,
-        flags: if code.leans_up(word) { leans_up } else { leans_down },
-        kept: not_a_byte,
-      }
+      if @fault_at(at) is some(fault) { visit(:fault(fault)) }
+      if @control_at(at) is some(control) { visit(:control(control)) }
+      at += 1
     }
   }
+}
 
-  made
+// Returns where the words with the same mark as this one end.
+internal simd fn Batch.end_of_run(self, start: Size) -> Size {
+  simd512.enable()
+  mark = @marks[start]
+  var at = start
+  while at < @size {
+    row = row_at(@marks, at)
+    others = masks.bitmask_x64(k => row[k] != mark)
+    if others != 0 { return min(at + masks.first_set_bit(others), @size) }
+    at += block_size
+  }
+
+  @size
+}
+
+internal fn Batch.fault_at(self, at: Size) -> Fault? {
+  mark = @marks[at]
+  if mark < marks.illegal { return none }
+  kind: FaultKind = if mark == marks.illegal {
+    :illegal_word
+  } else if mark == marks.slipped_align {
+    :slip
+  } else {
+    :wrong_disparity
+  }
+
+  Fault { kind, at_bit: @first_bit + at * word_size }
+}
+
+internal fn Batch.control_at(self, at: Size) -> Control? {
+  mark = @marks[at]
+  if marks.idle <= mark <= marks.align { return marks.control_for(mark) }
+  if mark >= marks.wrong_align { :align } else { none }
 }

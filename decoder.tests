@@ -178,6 +178,40 @@ test "the decoder agrees with a plain one wherever a bit is flipped or lost" {
   }
 }
 
+// Generated lines are short, and their damage is close together.
+test "the decoder agrees with a plain one on a long line with scattered damage" {
+  seed = each(0..16)
+  var rng = random.new(seed)
+  clean = plain_encode(traffic(u32(seed), 3 * run_capacity))
+  damaged = harmed(clean, bits.scattered_harms(edit rng, [0, 3, 30, 300][seed % 4]))
+  line = line_of(damaged)
+  expected = plain_decode(bits.bits_of(line))
+  for chunk_size in [block_size, block_size + 1, 105, 1000, line.size] {
+    expect decoded(line, chunk_size) == expected
+  }
+}
+
+// The offset puts the words at each bit of a byte, and in different lanes of a block.
+test "vector code reads each of the 1,024 words as the plain decoder does" {
+  offset = each(0..8)
+  opening = "0".repeat(offset) + each(align_up, align_down)
+  for n in 0..1024 {
+    front = opening + idle.repeat(1 + (n + 9 * offset) % block_size)
+    line = line_of(front + n.to_radix(2, 10) + zero + last_byte_up + idle.repeat(10))
+    expect decoded(line, 1000) == plain_decode(bits.bits_of(line))
+  }
+}
+
+test "the disparity is remembered across blocks of balanced words" {
+  line = line_of(
+    each(align_up, align_down)
+      + zero.repeat(each(62, 63, 64, 65, 200))
+      + last_byte_up
+      + idle.repeat(20)
+  )
+  expect decoded(line, each(90, 1000)) == plain_decode(bits.bits_of(line))
+}
+
 test "a fault says what and where" {
   expect "{Fault { kind: :illegal_word, at_bit: 20 }}" == "an illegal word at bit 20"
 }

@@ -9,6 +9,12 @@ pub const start = of(:start)
 pub const end = of(:end)
 pub const align = of(:align)
 
+// These are for words that a decoder reports as faults. The last two are alignment words as well.
+pub const illegal: u8 = 5
+pub const wrong_lean: u8 = 6
+pub const wrong_align: u8 = 7
+pub const slipped_align: u8 = 8
+
 // The marks of a frame's first four words, as load_le32 reads them.
 pub const opening: u32 = [align, align, start, byte].load_le32(0)
 
