@@ -200,7 +200,7 @@ fn Batch.report(self, visit: fn(Event)) {
   var at: Size = 0
   while at < @size {
     if @marks[at] == marks.byte {
-      end = @end_of_run(at)
+      end = @end_of_bytes(at)
       visit(:bytes(@values[at..end]))
       at = end
     } else {
@@ -211,10 +211,13 @@ fn Batch.report(self, visit: fn(Event)) {
   }
 }
 
-// Returns where the words with the same mark as this one end.
-internal simd fn Batch.end_of_run(self, start: Size) -> Size {
+simd fn Batch.end_of_bytes(self, start: Size) -> Size {
   simd512.enable()
-  mark = @marks[start]
+  @skip(start, marks.byte)
+}
+
+// Returns where a run of words with this mark ends.
+internal inline fn Batch.skip(self, start: Size, mark: u8) -> Size {
   var at = start
   while at < @size {
     row = row_at(@marks, at)

@@ -1,14 +1,28 @@
 // Collects the frames on a line, and passes on only those that came through intact.
 
-import ./code { Control }
-import ./decoder { Decoder, Event, Fault }
-import ./frame { Damage }
+import cpu/simd512
+import ./code { Control, word_size }
+import ./decoder { Batch, Decoder, Fault }
+import ./frame { Damage, checksum_size, header_size, opening_size }
+import ./marks
+import ./rows { block_size }
+import ./window
+
+// The most words that are decoded at a time. They stay in the first-level cache.
+const max_batch_size = 4096
 
 // Damage that breaks a frame into pieces may be reported as more than one :dropped.
 pub type Arrival = frame(List<u8>) | dropped(Damage) | fault(Fault)
 
 // The receiving end of a line that carries frames.
-pub type Receiver { decoder: Decoder, assembler: Assembler }
+pub type Receiver {
+  decoder: Decoder,
+  assembler: Assembler,
+
+  // Room for the decoder's batches, which grows to suit the chunks.
+  marks: List<u8> = [],
+  values: List<u8> = [],
+}
 
 type State =
   | between_frames
@@ -29,7 +43,10 @@ pub fn Receiver.new(max_size: Size = frame.max_payload_size) -> Receiver {
 // Reads the next part of the line, and returns what it completed, in order.
 pub fn Receiver.push(edit self, line: [u8]) -> List<Arrival> {
   var arrivals = List<Arrival>()
-  @decoder.push(line, event => @assembler.add(event, edit arrivals))
+  room = min(line.size * 8 / word_size + 1, max_batch_size) + block_size
+  @marks.grow_to(room, 0)
+  @values.grow_to(room, 0)
+  @decoder.read(line, edit @marks, edit @values, batch => @assembler.add(batch, edit arrivals))
   arrivals
 }
 
@@ -38,18 +55,63 @@ pub fn Receiver.finish(take self) -> Damage? {
   if @assembler.state == :collecting { :cut_short } else { none }
 }
 
-fn Assembler.add(edit self, event: Event, edit arrivals: List<Arrival>) {
-  match event {
-    :bytes(bytes) => @add_bytes(bytes, edit arrivals)
-    :control(control) => @add_control(control, edit arrivals)
-    :fault(fault) => {
-      arrivals.push(:fault(fault))
-      match @state {
-        :collecting => arrivals.push(@drop_frame(:line_fault))
-        :after_one_align | :after_two_aligns => @state = :between_frames
-        :between_frames | :discarding => {}
-      }
+simd fn Assembler.add(edit self, batch: Batch, edit arrivals: List<Arrival>) {
+  simd512.enable()
+  var at: Size = 0
+  while at < batch.size {
+    if @state != :collecting and good_payload_size(batch, at, @max_size) is some(size) {
+      start = at + opening_size + header_size
+      arrivals.push(:frame(copy batch.values[start..start + size]))
+      @state = :between_frames
+      at = batch.skip(at + frame.overhead + size, marks.idle)
+    } else {
+      at = @add_next(batch, at, edit arrivals)
     }
+  }
+}
+
+// The fast path. Returns the size of the payload if a whole, good frame begins at this word.
+inline fn good_payload_size(batch: Batch, at: Size, max_size: Size) -> Size? {
+  if batch.marks.load_le32(at) != marks.opening { return none }
+  start = at + opening_size
+  size = Size(batch.values.load_le32(start))
+  checksum_start = start + header_size + size
+  end = checksum_start + checksum_size
+  is_good = end < batch.size
+    and size <= max_size
+    and batch.marks[end] == marks.end
+    and window.is_zero(batch.marks, start, end)
+    and window.crc32(batch.values, start, checksum_start) == batch.values.load_le32(checksum_start)
+  if is_good { size } else { none }
+}
+
+// Takes a run of bytes or of idle words, or else one word. Returns where the next word is.
+inline fn Assembler.add_next(
+  edit self,
+  batch: Batch,
+  at: Size,
+  edit arrivals: List<Arrival>,
+) -> Size {
+  mark = batch.marks[at]
+  if mark == marks.byte {
+    end = batch.skip(at, marks.byte)
+    @add_bytes(batch.values[at..end], edit arrivals)
+    return end
+  }
+
+  if batch.fault_at(at) is some(fault) { @add_fault(fault, edit arrivals) }
+  if batch.control_at(at) is some(control) { @add_control(control, edit arrivals) }
+
+  // Only the first idle word of a run changes anything.
+  if mark == marks.idle { batch.skip(at, marks.idle) } else { at + 1 }
+}
+
+fn Assembler.add_fault(edit self, fault: Fault, edit arrivals: List<Arrival>) {
+  arrivals.push(:fault(fault))
+  match @state {
+    :collecting => arrivals.push(@drop_frame(:line_fault))
+    :after_one_align | :after_two_aligns => @state = :between_frames
+    :between_frames | :discarding => {}
   }
 }
 

@@ -1,4 +1,5 @@
 import crc
+import random
 import ./bits { Harm, bits_of, harmed, line_of, plain_encode }
 import ./code { Symbol }
 import ./encoder { Encoder }
@@ -20,8 +21,12 @@ fn sent(payloads: [List<u8>]) -> List<u8> {
   encoder.flush()
 }
 
-fn received(line: [u8], chunk_size: Int = 1000) -> List<Arrival> {
-  var receiver = Receiver.new(), arrivals = List<Arrival>()
+fn received(
+  line: [u8],
+  chunk_size: Int = 1000,
+  max_size: Size = frame.max_payload_size,
+) -> List<Arrival> {
+  var receiver = Receiver.new(max_size), arrivals = List<Arrival>()
   for chunk in line.chunks(chunk_size) { arrivals.append(receiver.push(chunk)) }
   arrivals
 }
@@ -171,4 +176,106 @@ test "an intact frame arrives after any noise" (
   before = bits_of(noise) + bits_of([extra_bits])[..each(0..8)]
   line = line_of(before + bits_of(sent([payload]))[10..] + "0101010")
   expect received(line).last() == Arrival.frame(payload)
+}
+
+// The plain receiver, which takes a word at a time and has no fast path.
+type PlainReceiver {
+  max_size: Size,
+  arrivals: List<Arrival> = [],
+  aligns: Int = 0,
+  body: List<u8>? = none,
+  is_discarding: Bool = false,
+}
+
+fn PlainReceiver.discard(edit self, damage: Damage) {
+  if not @is_discarding { @arrivals.push(:dropped(damage)) }
+  @is_discarding = true
+  @body = none
+}
+
+fn PlainReceiver.add_byte(edit self, byte: u8) {
+  if edit @body is some(body) {
+    body.push(byte)
+    if frame.damage_in_part(body, @max_size) is some(damage) { @discard(damage) }
+  } else {
+    @discard(:outside_frame)
+  }
+
+  @aligns = 0
+}
+
+fn PlainReceiver.add_control(edit self, control: Control) {
+  if @body.take() is some(body) {
+    match if control == :end { frame.damage_in(body) } else { some(Damage.cut_short) } {
+      some(damage) => @discard(damage)
+      none => @arrivals.push(:frame(copy body[4..body.size - 4]))
+    }
+  } else if control == :start and @aligns >= 2 {
+    @body = some([])
+  } else if control is :start | :end {
+    @discard(:outside_frame)
+  }
+
+  if control is :align | :end { @is_discarding = false }
+  @aligns = if control == :align { @aligns + 1 } else { 0 }
+}
+
+fn plain_received(line: [u8], max_size: Size) -> List<Arrival> {
+  var decoder = Decoder.new(), receiver = PlainReceiver { max_size }
+  decoder.push(line, event => match event {
+    :bytes(bytes) => for byte in bytes { receiver.add_byte(byte) }
+    :control(control) => receiver.add_control(control)
+    :fault(fault) => {
+      receiver.arrivals.push(:fault(fault))
+      if receiver.body is not none { receiver.discard(:line_fault) }
+      receiver.aligns = 0
+    }
+  })
+
+  receiver.arrivals
+}
+
+// Frames with idling between them. Some have a word changed, added or lost, and every word is
+// legal.
+fn rough_traffic(edit rng: random.Rng, word_count: Size) -> List<Symbol> {
+  var symbols: List<Symbol> = [align]
+  while symbols.size < word_count {
+    payload = rng.bytes(rng.below([4, 60, 300][rng.below(3)]))
+    var words = opening
+      + as_symbols(concat([frame.header(payload), payload, frame.checksum(payload)]))
+      + [end]
+    at = if rng.chance(0.5) {
+      rng.below(words.size)
+    } else {
+      rng.between(-6, 7).floor_mod(words.size)
+    }
+
+    other = if rng.chance(0.5) {
+      Symbol.byte(u8(rng.below(256)))
+    } else {
+      :control(Control.all[rng.below(4)])
+    }
+
+    match rng.below(10) {
+      0 => words[at] = other
+      1 => words.insert(at, other)
+      2 => words.remove(at)
+      else => {}
+    }
+
+    symbols.append(words + [idle].repeat(rng.below([1, 5, 150][rng.below(3)])))
+  }
+
+  symbols
+}
+
+test "the receiver agrees with a plain one on rough traffic" (seed: u32, chunk_size: ChunkSize) {
+  var rng = random.new(seed)
+  clean = plain_encode(rough_traffic(edit rng, max_batch_size + 1000))
+  line = line_of(harmed(clean, bits.scattered_harms(edit rng, rng.below(30))))
+  max_size = if rng.chance(0.5) { rng.below(300) } else { frame.max_payload_size }
+  expected = plain_received(line, max_size)
+  for size in [chunk_size, 1000 + chunk_size, line.size] {
+    expect received(line, size, max_size) == expected
+  }
 }
