@@ -4,11 +4,13 @@
 // are encoded together when it's full or the caller takes the line.
 
 import hint
+import cpu/simd512
 import ./code { Control, Disparity, Symbol, group_size, packed_group_size, word_size }
 import ./frame { checksum_size, header_size, opening_size }
 import ./marks
 import ./packer
 import ./rows { block_size, packed_block_size }
+import ./window
 
 // The most words that wait. The backlog and the line that it becomes fit in the first-level cache.
 const max_backlog_size = 8192
@@ -28,6 +30,9 @@ pub type Encoder {
   values: List<u8> = [],
   marks: List<u8> = [],
   backlog_size: Size = 0,
+
+  // These come after the backlog. Callers put them one at a time, so they're only counted.
+  idle_count: Int where 0 <= it <= block_size = 0,
 }
 
 // What has been encoded.
@@ -48,8 +53,12 @@ pub fn Encoder.new() -> Encoder {
 }
 
 pub inline fn Encoder.put_control(edit self, control: Control) {
-  at = @claim_room(1)
-  @marks[at] = marks.of(control)
+  if control == :idle and @idle_count < block_size {
+    @idle_count += 1
+  } else {
+    hint.cold_path()
+    @mark_control(control)
+  }
 }
 
 pub fn Encoder.put_bytes(edit self, bytes: [u8]) {
@@ -59,9 +68,10 @@ pub fn Encoder.put_bytes(edit self, bytes: [u8]) {
 }
 
 // Sends a payload for a Receiver, with alignment words before it and a checksum after it.
-pub fn Encoder.put_frame(edit self, payload: [u8]) {
+pub simd fn Encoder.put_frame(edit self, payload: [u8]) {
   require payload.size <= frame.max_payload_size
 
+  simd512.enable()
   if payload.size >= min_direct_size {
     @put_long_frame(payload)
     return
@@ -73,14 +83,14 @@ pub fn Encoder.put_frame(edit self, payload: [u8]) {
   @marks.store_le32(at, marks.opening)
   @values.store_le32(payload_start - header_size, u32(payload.size))
   @values[payload_start..payload_end].copy_from(payload)
-  @values[payload_end..payload_end + checksum_size].copy_from(frame.checksum(payload))
   @marks[payload_end + checksum_size] = marks.end
+  @values.store_le32(payload_end, window.crc32(@values, payload_start - header_size, payload_end))
 }
 
 // Returns the line since the last call, with up to three idle words added so that it ends on a
 // whole byte. Everything that was put is then on its way.
 pub fn Encoder.flush(edit self) -> List<u8> {
-  for _ in 0..(@line.words_to_whole_byte() - @backlog_size).floor_mod(group_size) {
+  for _ in 0..(@line.words_to_whole_byte() - @backlog_size - @idle_count).floor_mod(group_size) {
     @put_control(:idle)
   }
 
@@ -90,8 +100,14 @@ pub fn Encoder.flush(edit self) -> List<u8> {
 // Is like flush, but adds no idle words. The end of the last word may stay behind until more is
 // put.
 pub fn Encoder.take_whole_bytes(edit self) -> List<u8> {
-  @encode_backlog()
+  @encode_all()
   @line.output.take()
+}
+
+fn Encoder.mark_control(edit self, control: Control) {
+  hint.no_inline()
+  at = @claim_room(1)
+  @marks[at] = marks.of(control)
 }
 
 fn Encoder.put_long_frame(edit self, payload: [u8]) {
@@ -110,9 +126,10 @@ fn Encoder.put_directly(edit self, bytes: [u8]) -> Size {
 
   // Room for the rest too saves moving the output when that follows.
   @line.output.reserve(
-    (@backlog_size + bytes.size) / group_size * packed_group_size + 2 * packed_block_size
+    (@backlog_size + @idle_count + bytes.size) / group_size * packed_group_size
+      + 2 * packed_block_size
   )
-  @encode_backlog()
+  @encode_all()
   start = @line.words_to_whole_byte()
   for byte in bytes[..start] { @line.put_symbol(:byte(byte)) }
 
@@ -126,21 +143,34 @@ fn Encoder.put_directly(edit self, bytes: [u8]) -> Size {
 
 // Adds some words to the backlog, and returns where they begin. They're marked as bytes.
 inline fn Encoder.claim_room(edit self, size: Size) -> Size {
-  if @backlog_size + size > @marks.size - block_size { @make_room(size) }
-  at = @backlog_size
-  @backlog_size += size
+  if @backlog_size + size + 2 * block_size > @marks.size { @make_room(size) }
+
+  // Two stores of a fixed size mark the idle words, without a branch on how many there are.
+  at = @backlog_size + @idle_count
+  @marks[@backlog_size..@backlog_size + block_size].fill(marks.idle)
+  @marks[at..at + block_size].fill(marks.byte)
+  @backlog_size = at + size
+  @idle_count = 0
   at
 }
 
 fn Encoder.make_room(edit self, size: Size) {
   hint.no_inline()
   if @backlog_size + size > max_backlog_size { @encode_backlog() }
-  capacity = min(max(@backlog_size + size, 2 * @marks.size), max_backlog_size) + block_size
+  needed = @backlog_size + size + 2 * block_size
+  if needed <= @marks.size { return }
+  capacity = min(max(needed, 2 * @marks.size), max_backlog_size + 2 * block_size)
   @values.grow_to(capacity, 0)
   @marks.grow_to(capacity, marks.byte)
 }
 
+fn Encoder.encode_all(edit self) {
+  _ = @claim_room(0)
+  @encode_backlog()
+}
+
 fn Encoder.encode_backlog(edit self) {
+  @line.output.reserve(packer.room_for(@backlog_size) + packed_group_size)
   start = min(@line.words_to_whole_byte(), @backlog_size)
   for at in 0..start { @line.put_symbol(marks.symbol_for(@marks[at], @values[at])) }
 

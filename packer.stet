@@ -44,6 +44,7 @@ pub simd fn pack_bytes(bytes: [u8], before: Disparity, edit out: [u8]) -> Dispar
   simd512.enable()
   var inverted = spread(before)
   for n in 0..bytes.size / block_size {
+    bytes.prefetch(n * block_size + 2048)
     block = byte_block(row_at(bytes, n * block_size))
     store_block(block, edit inverted, edit out, n * packed_block_size)
   }

@@ -39,6 +39,8 @@ pub simd fn scan(
   while done < end {
     var leans = Leans { up: 0, down: 0, balanced: 0 }
     if at + block_reach <= line.size {
+      line.prefetch(at + 2048)
+      line.prefetch(at + 2048 + 64)
       leans = read_block(line, at, shift, edit word_marks, edit values, done)
     } else {
       var padded = [u8(0); block_reach]
