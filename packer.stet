@@ -29,6 +29,7 @@ const first_tops = row_by(k => top_of(byte_word(4 * k)))
 const control_lows = row_by(mark => low_of(control_word(mark)))
 const control_tops = row_by(mark => top_of(control_word(mark)))
 
+// The words as they're sent from :negative, and a mask of those that lean.
 data Block { lows: Row, tops: Row, leaning: u64 }
 
 // Returns how many bytes may be written in packing this many words.
@@ -42,14 +43,10 @@ pub simd fn pack_bytes(bytes: [u8], before: Disparity, edit out: [u8]) -> Dispar
   require out.size >= room_for(bytes.size)
 
   simd512.enable()
-  var inverted = spread(before)
-  for n in 0..bytes.size / block_size {
-    bytes.prefetch(n * block_size + 2048)
-    block = byte_block(row_at(bytes, n * block_size))
-    store_block(block, edit inverted, edit out, n * packed_block_size)
-  }
-
-  gathered(inverted)
+  pack(bytes.size, before, edit out, at => {
+    bytes.prefetch(at + 2048)
+    byte_block(row_at(bytes, at))
+  })
 }
 
 // Encodes the first count words, and returns the disparity after them.
@@ -64,21 +61,30 @@ pub simd fn pack_words(
   require out.size >= room_for(count)
 
   simd512.enable()
-  var inverted = spread(before)
-  whole_count = count / block_size
-  for n in 0..whole_count {
-    block = word_block(row_at(word_marks, n * block_size), row_at(values, n * block_size))
-    store_block(block, edit inverted, edit out, n * packed_block_size)
+  pack(count, before, edit out, at => word_block(row_at(word_marks, at), row_at(values, at)))
+}
+
+// Each block is looked up a pass before it's stored, so that there's work to do while it's awaited.
+inline fn pack(
+  count: Size,
+  before: Disparity,
+  edit out: [u8],
+  block_at: fn(Int) -> Block,
+) -> Disparity {
+  require count > 0
+
+  last = (count - 1) / block_size
+  var block = block_at(0), positive_after = running_parity(block.leaning) ^ spread(before)
+  for n in 0..last {
+    next = block_at((n + 1) * block_size)
+    flips = block.leaning & ~positive_after
+    positive_after = running_parity(next.leaning) ^ (0 -% (positive_after >> 63))
+    store_block(block, flips, edit out, n * packed_block_size)
+    block = next
   }
 
-  if count % block_size != 0 {
-    at = whole_count * block_size
-    var block = word_block(row_at(word_marks, at), row_at(values, at))
-    block.leaning &= (u64(1) << (count % block_size)) - 1
-    store_block(block, edit inverted, edit out, whole_count * packed_block_size)
-  }
-
-  gathered(inverted)
+  store_block(block, block.leaning & ~positive_after, edit out, last * packed_block_size)
+  if (positive_after >> ((count - 1) % block_size)) & 1 == 1 { :positive } else { :negative }
 }
 
 inline fn word_block(word_marks: Row, values: Row) -> Block {
@@ -100,10 +106,10 @@ inline fn byte_block(bytes: Row) -> Block {
   var lows = [u8(0); block_size], tops = [u8(0); block_size]
   for k in 0..block_size {
     byte = bytes[k]
-    var low = lows_0[byte & 63]
-    low = if byte >= 64 { lows_1[byte & 63] } else { low }
-    low = if byte >= 128 { lows_2[byte & 63] } else { low }
-    low = if byte >= 192 { lows_3[byte & 63] } else { low }
+    is_odd_quarter = byte & 64 != 0
+    front = if is_odd_quarter { lows_1[byte & 63] } else { lows_0[byte & 63] }
+    back = if is_odd_quarter { lows_3[byte & 63] } else { lows_2[byte & 63] }
+    low = if i8.wrap(byte) < 0 { back } else { front }
     lows[k] = low
     top = first_tops[byte >> 2]
     tops[k] = if low < first_lows[byte >> 2] { top +% 1 } else { top }
@@ -112,14 +118,8 @@ inline fn byte_block(bytes: Row) -> Block {
   Block { lows, tops, leaning: masks.bitmask_x64(k => bytes[k] >= first_leaning_byte) }
 }
 
-// Every bit of inverted is set if the disparity is positive, and none is otherwise.
-inline fn store_block(block: Block, edit inverted: u64, edit out: [u8], at: Int) {
+inline fn store_block(block: Block, flips: u64, edit out: [u8], at: Int) {
   require 0 <= at <= out.size - packed_block_size - overshoot
-
-  // A word that leans is inverted if it leaves the disparity negative.
-  positive_after = running_parity(block.leaning) ^ inverted
-  flips = block.leaning & ~positive_after
-  inverted = 0 -% (positive_after >> 63)
 
   var lows = [u8(0); block_size], tops = [u8(0); block_size]
   for k in 0..block_size {
@@ -159,10 +159,6 @@ inline fn running_parity(bits: u64) -> u64 {
 
 fn spread(disparity: Disparity) -> u64 {
   if disparity == :positive { u64.max_value() } else { 0 }
-}
-
-fn gathered(inverted: u64) -> Disparity {
-  if inverted == 0 { :negative } else { :positive }
 }
 
 fn byte_word(byte: Int) -> Word { code.word_for(:byte(u8(byte)), :negative) }
