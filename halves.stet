@@ -18,11 +18,15 @@ pub const after_gap: u8 = 0x01
 pub const illegal: u8 = 0x7e
 pub const control: u8 = 0x80
 
+// This illegal flag is for a word with too many ones or too few.
+pub const unbalanced: u8 = 0x40
+
 // By a word's count of ones, what turns each of its halves into an index when xored with it.
 pub const toggles = row_by(ones => match ones - half_size {
   -1 => u8(leans | half_mask)
   1 => u8(leans)
-  else => 0
+  0 => 0
+  else => unbalanced
 })
 
 pub const low_ranks = row_by(low => u8(rank(low)))

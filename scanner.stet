@@ -5,20 +5,22 @@ import masks
 import cpu/simd512
 import ./alignment
 import ./code { Disparity, word_size }
-import ./halves
+import ./halves { half_size }
 import ./marks
 import ./rows { Row, block_size, packed_block_size, row_at, store_row }
 
 // Each half of a block is loaded as a whole row.
 const block_reach = packed_block_size / 2 + block_size
 
+const prefetch_distance = 2048
+
 type Shift = Int where 0 <= it < 8
 
-// Each mask has a bit for each word. A word that's in none of them is illegal.
-data Leans { up: u64, down: u64, balanced: u64 }
+// The high and low five bits of each word in a block.
+data Halves { highs: Row, lows: Row }
 
-// Each is 1 if the disparity is known to be that, and otherwise 0.
-data Known { positive: u64, negative: u64 }
+// Each mask has a bit for each word. An illegal word may be in the other two as well.
+data Leans { up: u64, down: u64, illegal: u64 }
 
 // Decodes up to count words, of which the first begins at bit start and follows a legal word.
 // Returns how many it took. It stops before an illegal word that may be part of an alignment word.
@@ -35,61 +37,67 @@ pub simd fn scan(
 
   simd512.enable()
   shift = Shift(start % 8)
-  var known = known_from(disparity), done: Size = 0, at: Size = start / 8, end = count
-  while done < end {
-    var leans = Leans { up: 0, down: 0, balanced: 0 }
-    if at + block_reach <= line.size {
-      line.prefetch(at + 2048)
-      line.prefetch(at + 2048 + 64)
-      leans = read_block(line, at, shift, edit word_marks, edit values, done)
-    } else {
-      var padded = [u8(0); block_reach]
-      padded[..line.size - at].copy_from(line[at..])
-      leans = read_block(padded, 0, shift, edit word_marks, edit values, done)
-    }
+  var is_known = disparity is not none, positive = u64(Int(disparity is some(:positive)))
+  var done: Size = 0, at: Size = start / 8, end = count
 
-    illegal = ~(leans.up | leans.down | leans.balanced)
-    wrong = wrong_leans(leans, known)
-    if illegal | wrong != 0 or end - done < block_size {
+  // Each block is unpacked a pass early, so that there's work to do while it's awaited.
+  var next = halves_at(line, at, shift)
+  while done < end {
+    leans = look_up(next, edit word_marks, edit values, done)
+    at += packed_block_size
+    if done + block_size < end { next = halves_at(line, at, shift) }
+
+    balanced = ~(leans.up | leans.down)
+    after_up = carried(leans.up, balanced, positive)
+    wrong = (leans.up & after_up) | (leans.down & ~after_up)
+    if leans.illegal | wrong == 0 and is_known and end - done >= block_size {
+      positive = (leans.up | (balanced & ~after_up)) >> 63
+    } else {
       hint.cold_path()
+      before: Disparity? = if not is_known {
+        none
+      } else if positive == 1 {
+        :positive
+      } else {
+        :negative
+      }
+
       taken = mark_faults(
         line,
         start + done * word_size,
         min(end - done, block_size),
-        illegal,
-        wrong,
+        leans,
+        before,
         edit word_marks[done..],
       )
-      if taken < block_size {
-        end = done + taken
-        leans = first_leans(leans, taken)
-      }
+      if taken < block_size { end = done + taken }
+      after = disparity_after(leans, taken, before)
+      is_known = after is not none
+      positive = u64(Int(after is some(:positive)))
     }
 
-    known = known_after(leans, known)
     done += block_size
-    at += packed_block_size
   }
 
-  disparity = if known.positive == 1 {
-    :positive
-  } else if known.negative == 1 {
-    :negative
-  } else {
-    none
-  }
-
+  disparity = if not is_known { none } else if positive == 1 { :positive } else { :negative }
   end
 }
 
-inline fn read_block(
-  packed: [u8],
-  at: Size,
-  shift: Shift,
-  edit word_marks: [u8],
-  edit values: [u8],
-  to: Size,
-) -> Leans {
+inline fn halves_at(line: [u8], at: Size, shift: Shift) -> Halves {
+  if at + block_reach <= line.size {
+    // This is often in the caller's next chunk.
+    line.prefetch(at + prefetch_distance)
+    line.prefetch(at + prefetch_distance + block_size)
+    return unpack(line, at, shift)
+  }
+
+  hint.cold_path()
+  var padded = [u8(0); block_reach]
+  padded[..line.size - at].copy_from(line[at..])
+  unpack(padded, 0, shift)
+}
+
+inline fn unpack(packed: [u8], at: Size, shift: Shift) -> Halves {
   front = groups_in(row_at(packed, at), shift)
   back = groups_in(row_at(packed, at + packed_block_size / 2), shift)
   evens = words_in(front, back, 0)
@@ -104,7 +112,12 @@ inline fn read_block(
   var highs = [u8(0); block_size], lows = [u8(0); block_size]
   for k in 0..block_size { highs[k] = u8.wrap(high_pairs[k / 2] >> (k % 2 * 8)) }
   for k in 0..block_size { lows[k] = u8.wrap(low_pairs[k / 2] >> (k % 2 * 8)) }
+  Halves { highs, lows }
+}
 
+// Stores the values and marks of a block's legal words.
+inline fn look_up(block: Halves, edit word_marks: [u8], edit values: [u8], to: Size) -> Leans {
+  Halves { highs, lows } = block
   var ones = [u8(0); block_size], flags = [u8(0); block_size]
   var block_values = [u8(0); block_size], block_marks = [u8(0); block_size]
   for k in 0..block_size {
@@ -112,7 +125,7 @@ inline fn read_block(
     toggle = halves.toggles[ones[k] & 63]
     high = (highs[k] ^ toggle) & 63
     low = (lows[k] ^ toggle) & 63
-    flags[k] = halves.high_flags[high] & halves.low_flags[low]
+    flags[k] = (halves.high_flags[high] & halves.low_flags[low]) | (toggle & halves.unbalanced)
     sum = halves.high_bases[high] +% halves.low_ranks[low]
     block_values[k] = sum -% (flags[k] & halves.after_gap)
     block_marks[k] = if flags[k] >= halves.control {
@@ -124,11 +137,10 @@ inline fn read_block(
 
   store_row(edit values, to, block_values)
   store_row(edit word_marks, to, block_marks)
-  legal = masks.bitmask_x64(k => flags[k] & halves.illegal == 0)
   Leans {
-    up: legal & masks.bitmask_x64(k => ones[k] == 6),
-    down: legal & masks.bitmask_x64(k => ones[k] == 4),
-    balanced: legal & masks.bitmask_x64(k => ones[k] == 5),
+    up: masks.bitmask_x64(k => ones[k] == half_size + 1),
+    down: masks.bitmask_x64(k => ones[k] == half_size - 1),
+    illegal: masks.bitmask_x64(k => flags[k] & halves.illegal != 0),
   }
 }
 
@@ -163,33 +175,25 @@ inline fn carried(leaning: u64, balanced: u64, before: u64) -> u64 {
   balanced +% ((leaning <<% 1) | before)
 }
 
-// Returns the words that lean the same way as the last one that leaned.
-inline fn wrong_leans(leans: Leans, before: Known) -> u64 {
-  (leans.up & carried(leans.up, leans.balanced, before.positive))
-    | (leans.down & carried(leans.down, leans.balanced, before.negative))
+// Returns the words that lean the same way as the last one that leaned, with no illegal word
+// between.
+inline fn wrong_leans(leans: Leans, before: Disparity?) -> u64 {
+  up = leans.up & ~leans.illegal
+  down = leans.down & ~leans.illegal
+  balanced = ~(up | down | leans.illegal)
+  after_up = carried(up, balanced, u64(Int(before is some(:positive))))
+  after_down = carried(down, balanced, u64(Int(before is some(:negative))))
+  (up & after_up) | (down & after_down)
 }
 
-inline fn known_after(leans: Leans, before: Known) -> Known {
-  Known {
-    positive: (leans.up | (leans.balanced & ~carried(leans.up, leans.balanced, before.positive)))
-      >> 63,
-    negative: (leans.down
-        | (leans.balanced & ~carried(leans.down, leans.balanced, before.negative)))
-      >> 63,
-  }
-}
-
-// Counts all but the first words as balanced, so that they change nothing.
-inline fn first_leans(leans: Leans, count: Int) -> Leans {
-  first = (u64(1) << count) - 1
-  Leans { up: leans.up & first, down: leans.down & first, balanced: leans.balanced | ~first }
-}
-
-fn known_from(disparity: Disparity?) -> Known {
-  Known {
-    positive: u64(Int(disparity is some(:positive))),
-    negative: u64(Int(disparity is some(:negative))),
-  }
+// Returns the disparity after a block's first count words.
+inline fn disparity_after(leans: Leans, count: Size, before: Disparity?) -> Disparity? {
+  if count == 0 { return before }
+  changes = (leans.up | leans.down | leans.illegal) & (u64.max_value() >> (block_size - count))
+  if changes == 0 { return before }
+  last = changes.bit_width() - 1
+  if (leans.illegal >> last) & 1 == 1 { return none }
+  if (leans.up >> last) & 1 == 1 { :positive } else { :negative }
 }
 
 // Marks the faults among a block's first count words, and returns how many words can be taken. No
@@ -198,16 +202,16 @@ inline fn mark_faults(
   line: [u8],
   start: Size,
   count: Size,
-  illegal: u64,
-  wrong: u64,
+  leans: Leans,
+  before: Disparity?,
   edit word_marks: [u8],
 ) -> Size {
-  var faults = illegal | wrong
+  var faults = leans.illegal | wrong_leans(leans, before)
   while masks.first_set_bit(faults) < count {
     k = masks.first_set_bit(faults)
     if may_hide_alignment(line, start + k * word_size) { return k }
     wrong_mark = if word_marks[k] == marks.align { marks.wrong_align } else { marks.wrong_lean }
-    word_marks[k] = if (illegal >> k) & 1 == 1 { marks.illegal } else { wrong_mark }
+    word_marks[k] = if (leans.illegal >> k) & 1 == 1 { marks.illegal } else { wrong_mark }
     faults = masks.clear_first_set_bit(faults)
   }
 
