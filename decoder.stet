@@ -51,9 +51,9 @@ pub type Decoder {
   disparity: Disparity? = none,
 }
 
-// Some words that follow one another on the line. They're the first size items of marks and values,
-// and each of those has at least a block more, for vector code to read.
-internal data Batch { marks: [u8], values: [u8], size: Size, first_bit: Int }
+// Some words that follow one another on the line. They're the items of marks and values from start
+// to end, and each of those has at least a block more, for vector code to read.
+internal data Batch { marks: [u8], values: [u8], start: Size, end: Size, first_bit: Int }
 
 // The most words in a batch, and so the most bytes in one event.
 const run_capacity = 2048
@@ -72,34 +72,37 @@ pub fn Decoder.push(edit self, line: [u8], visit: fn(Event)) {
       line,
       edit room[..2 * block_size],
       edit room[2 * block_size..],
+      0,
       batch => batch.report(visit),
     )
   } else {
     var word_marks = [u8(0); run_capacity + block_size], values = [u8(0); run_capacity + block_size]
-    @read(line, edit word_marks, edit values, batch => batch.report(visit))
+    @read(line, edit word_marks, edit values, 0, batch => batch.report(visit))
   }
 }
 
-// Is like push, but gives the words in batches, which it makes in word_marks and values.
+// Is like push, but gives the words in batches, which it makes in word_marks and values from
+// start on.
 internal fn Decoder.read(
   edit self,
   line: [u8],
   edit word_marks: [u8],
   edit values: [u8],
+  start: Size,
   visit: fn(Batch),
 ) {
-  require word_marks.size == values.size > block_size
+  require word_marks.size == values.size > start + block_size
 
-  capacity = word_marks.size - block_size
-  var at: Size = 0, size: Size = 0, first_bit = 0
+  limit = word_marks.size - block_size
+  var at: Size = 0, end = start, first_bit = 0
   while at < line.size * 8 {
-    count = min((line.size * 8 - at) / word_size, capacity - size)
-    if count >= min_scan_size and size > 0 and @is_after_legal_word() {
+    count = min((line.size * 8 - at) / word_size, limit - end)
+    if count >= min_scan_size and end > start and @is_after_legal_word() {
       taken =
-        scanner.scan(line, at, count, edit @disparity, edit word_marks[size..], edit values[size..])
+        scanner.scan(line, at, count, edit @disparity, edit word_marks[end..], edit values[end..])
       if taken > 0 {
         at += taken * word_size
-        size += taken
+        end += taken
         @bits_read += taken * word_size
         @recent_bits = bits_at(line, at - word_size, word_size)
       }
@@ -109,19 +112,21 @@ internal fn Decoder.read(
     word = @read_word(line, at)
     at += @bits_read - before
     if word is some((mark, value)) {
-      if size == capacity or (size > 0 and mark == marks.slipped_align) {
-        visit(Batch { marks: word_marks, values, size, first_bit })
-        size = 0
+      if end == limit or (end > start and mark == marks.slipped_align) {
+        visit(Batch { marks: word_marks, values, start, end, first_bit })
+        end = start
       }
 
-      if size == 0 { first_bit = @bits_read - word_size }
-      word_marks[size] = mark
-      values[size] = value
-      size += 1
+      if end == start { first_bit = @bits_read - word_size }
+      word_marks[end] = mark
+      values[end] = value
+      end += 1
     }
   }
 
-  if size > 0 { visit(Batch { marks: word_marks, values, size, first_bit }) }
+  if end > start {
+    visit(Batch { marks: word_marks, values, start, end, first_bit })
+  }
 }
 
 fn Decoder.is_after_legal_word(self) -> Bool {
@@ -197,8 +202,8 @@ fn bits_at(line: [u8], at: Size, count: Int) -> u64 {
 }
 
 fn Batch.report(self, visit: fn(Event)) {
-  var at: Size = 0
-  while at < @size {
+  var at = @start
+  while at < @end {
     if @marks[at] == marks.byte {
       end = @end_of_bytes(at)
       visit(:bytes(@values[at..end]))
@@ -219,14 +224,14 @@ simd fn Batch.end_of_bytes(self, start: Size) -> Size {
 // Returns where a run of words with this mark ends.
 internal inline fn Batch.skip(self, start: Size, mark: u8) -> Size {
   var at = start
-  while at < @size {
+  while at < @end {
     row = row_at(@marks, at)
     others = masks.bitmask_x64(k => row[k] != mark)
-    if others != 0 { return min(at + masks.first_set_bit(others), @size) }
+    if others != 0 { return min(at + masks.first_set_bit(others), @end) }
     at += block_size
   }
 
-  @size
+  @end
 }
 
 internal fn Batch.fault_at(self, at: Size) -> Fault? {
@@ -240,7 +245,7 @@ internal fn Batch.fault_at(self, at: Size) -> Fault? {
     :wrong_disparity
   }
 
-  Fault { kind, at_bit: @first_bit + at * word_size }
+  Fault { kind, at_bit: @first_bit + (at - @start) * word_size }
 }
 
 internal fn Batch.control_at(self, at: Size) -> Control? {

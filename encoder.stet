@@ -26,7 +26,7 @@ pub type Encoder {
   line: Line = Line {},
 
   // The backlog is the first backlog_size words of these, and the marks after it are marks.byte.
-  // They have a block to spare, as vector code reads past the last word.
+  // They have at least a block to spare, as vector code reads past the last word.
   values: List<u8> = [],
   marks: List<u8> = [],
   backlog_size: Size = 0,
@@ -134,10 +134,8 @@ fn Encoder.put_directly(edit self, bytes: [u8]) -> Size {
   for byte in bytes[..start] { @line.put_symbol(:byte(byte)) }
 
   size = (bytes.size - start).round_down(block_size)
-  @line.put_groups(
-    size,
-    (before, edit out) => packer.pack_bytes(bytes[start..start + size], before, edit out),
-  )
+  @line.disparity =
+    packer.pack_bytes(bytes[start..start + size], @line.disparity, edit @line.output)
   start + size
 }
 
@@ -170,22 +168,15 @@ fn Encoder.encode_all(edit self) {
 }
 
 fn Encoder.encode_backlog(edit self) {
+  if @backlog_size == 0 { return }
   @line.output.reserve(packer.room_for(@backlog_size) + packed_group_size)
   start = min(@line.words_to_whole_byte(), @backlog_size)
   for at in 0..start { @line.put_symbol(marks.symbol_for(@marks[at], @values[at])) }
 
   size = (@backlog_size - start).round_down(group_size)
   if size > 0 {
-    @line.put_groups(
-      size,
-      (before, edit out) => packer.pack_words(
-        @marks[start..],
-        @values[start..],
-        size,
-        before,
-        edit out,
-      ),
-    )
+    @line.disparity =
+      packer.pack_words(@marks[start..], @values[start..], size, @line.disparity, edit @line.output)
   }
 
   for at in start + size..@backlog_size {
@@ -210,15 +201,4 @@ fn Line.put_symbol(edit self, symbol: Symbol) {
   }
 
   @spare_size = size
-}
-
-// Adds the words that pack encodes. It's given the disparity before them, and returns the one
-// after.
-fn Line.put_groups(edit self, word_count: Size, pack: fn(Disparity, edit [u8]) -> Disparity) {
-  require @spare_size == 0, word_count % group_size == 0
-
-  start = @output.size
-  @output.grow_by(packer.room_for(word_count), 0)
-  @disparity = pack(@disparity, edit @output[start..])
-  @output.truncate(start + word_count / group_size * packed_group_size)
 }

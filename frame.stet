@@ -17,6 +17,9 @@ pub const checksum_size = 4
 // The words in a frame apart from its payload.
 pub const overhead = opening_size + header_size + checksum_size + 1
 
+// The CRC-32 of some bytes and four more is this just when those four are the CRC-32 of the rest.
+pub const good_body_crc = crc.crc32(0, crc.crc32(0, []).le_bytes())
+
 // The most that the header can express.
 pub const max_payload_size = 0xffff_ffff
 

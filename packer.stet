@@ -7,7 +7,7 @@ import masks
 import cpu/simd512
 import ./code { Disparity, Word, group_size, packed_group_size }
 import ./marks
-import ./rows { Row, block_size, packed_block_size, row_at, row_by, store_row }
+import ./rows { Row, block_size, packed_block_size, row_at, row_by }
 
 // Each half of a block is stored as a whole row, which overshoots by this much.
 const overshoot = block_size - packed_block_size / 2
@@ -37,28 +37,26 @@ pub fn room_for(word_count: Size) -> Int {
   word_count.ceil_div(block_size) * packed_block_size + overshoot
 }
 
-// Encodes whole blocks of bytes, and returns the disparity after them.
-pub simd fn pack_bytes(bytes: [u8], before: Disparity, edit out: [u8]) -> Disparity {
+// Adds whole blocks of bytes to the line, and returns the disparity after them.
+pub simd fn pack_bytes(bytes: [u8], before: Disparity, edit out: List<u8>) -> Disparity {
   require bytes.size % block_size == 0
-  require out.size >= room_for(bytes.size)
 
   simd512.enable()
   pack(bytes.size, before, edit out, at => {
-    bytes.prefetch(at + 2048)
+    bytes.prefetch(at + rows.prefetch_distance)
     byte_block(row_at(bytes, at))
   })
 }
 
-// Encodes the first count words, and returns the disparity after them.
+// Adds the first count words to the line, and returns the disparity after them.
 pub simd fn pack_words(
   word_marks: [u8],
   values: [u8],
   count: Size,
   before: Disparity,
-  edit out: [u8],
+  edit out: List<u8>,
 ) -> Disparity {
   require word_marks.size >= count + block_size, values.size >= count + block_size
-  require out.size >= room_for(count)
 
   simd512.enable()
   pack(count, before, edit out, at => word_block(row_at(word_marks, at), row_at(values, at)))
@@ -68,22 +66,26 @@ pub simd fn pack_words(
 inline fn pack(
   count: Size,
   before: Disparity,
-  edit out: [u8],
+  edit out: List<u8>,
   block_at: fn(Int) -> Block,
 ) -> Disparity {
-  require count > 0
+  require count > 0, count % group_size == 0
 
+  // Bit k of positive_after is the disparity after word k. A word that leans is inverted if it
+  // leaves that negative.
+  end = out.size + count / group_size * packed_group_size
   last = (count - 1) / block_size
   var block = block_at(0), positive_after = running_parity(block.leaning) ^ spread(before)
   for n in 0..last {
     next = block_at((n + 1) * block_size)
     flips = block.leaning & ~positive_after
     positive_after = running_parity(next.leaning) ^ (0 -% (positive_after >> 63))
-    store_block(block, flips, edit out, n * packed_block_size)
+    store_block(block, flips, edit out)
     block = next
   }
 
-  store_block(block, block.leaning & ~positive_after, edit out, last * packed_block_size)
+  store_block(block, block.leaning & ~positive_after, edit out)
+  out.truncate(end)
   if (positive_after >> ((count - 1) % block_size)) & 1 == 1 { :positive } else { :negative }
 }
 
@@ -118,9 +120,7 @@ inline fn byte_block(bytes: Row) -> Block {
   Block { lows, tops, leaning: masks.bitmask_x64(k => bytes[k] >= first_leaning_byte) }
 }
 
-inline fn store_block(block: Block, flips: u64, edit out: [u8], at: Int) {
-  require 0 <= at <= out.size - packed_block_size - overshoot
-
+inline fn store_block(block: Block, flips: u64, edit out: List<u8>) {
   var lows = [u8(0); block_size], tops = [u8(0); block_size]
   for k in 0..block_size {
     lows[k] = if (flips >> k) & 1 == 1 { 255 - block.lows[k] } else { block.lows[k] }
@@ -142,7 +142,8 @@ inline fn store_block(block: Block, flips: u64, edit out: [u8], at: Int) {
     }
 
     for k in 0..64 { packed[k] = u8.wrap(groups[k / 5 % 8] >> (32 - k % 5 * 8)) }
-    store_row(edit out, at + half * packed_block_size / 2, packed)
+    out.extend(packed)
+    out.truncate(out.size - overshoot)
   }
 }
 

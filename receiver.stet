@@ -1,15 +1,19 @@
 // Collects the frames on a line, and passes on only those that came through intact.
 
+import masks
 import cpu/simd512
 import ./code { Control, word_size }
 import ./decoder { Batch, Decoder, Fault }
 import ./frame { Damage, checksum_size, header_size, opening_size }
 import ./marks
-import ./rows { block_size }
-import ./window
+import ./rows { block_size, row_at }
+import ./window { window_size }
 
 // The most words that are decoded at a time. They stay in the first-level cache.
 const max_batch_size = 4096
+
+// A body up to this size is copied, so that its list can be used again.
+const max_reused_size = 4096
 
 // Damage that breaks a frame into pieces may be reported as more than one :dropped.
 pub type Arrival = frame(List<u8>) | dropped(Damage) | fault(Fault)
@@ -22,6 +26,9 @@ pub type Receiver {
   // Room for the decoder's batches, which grows to suit the chunks.
   marks: List<u8> = [],
   values: List<u8> = [],
+
+  // The next chunk is likely to have about as many arrivals as the last.
+  last_count: Size = 0,
 }
 
 type State =
@@ -43,10 +50,20 @@ pub fn Receiver.new(max_size: Size = frame.max_payload_size) -> Receiver {
 // Reads the next part of the line, and returns what it completed, in order.
 pub fn Receiver.push(edit self, line: [u8]) -> List<Arrival> {
   var arrivals = List<Arrival>()
-  room = min(line.size * 8 / word_size + 1, max_batch_size) + block_size
+  arrivals.reserve(min(@last_count + @last_count / 2, line.size))
+
+  // The words begin a window in, so that the first frames can be checked in one too.
+  room = window_size + min(line.size * 8 / word_size + 1, max_batch_size) + block_size
   @marks.grow_to(room, 0)
   @values.grow_to(room, 0)
-  @decoder.read(line, edit @marks, edit @values, batch => @assembler.add(batch, edit arrivals))
+  @decoder.read(
+    line,
+    edit @marks,
+    edit @values,
+    window_size,
+    batch => @assembler.add(batch, edit arrivals),
+  )
+  @last_count = arrivals.size
   arrivals
 }
 
@@ -57,32 +74,61 @@ pub fn Receiver.finish(take self) -> Damage? {
 
 simd fn Assembler.add(edit self, batch: Batch, edit arrivals: List<Arrival>) {
   simd512.enable()
-  var at: Size = 0
-  while at < batch.size {
-    if @state != :collecting and good_payload_size(batch, at, @max_size) is some(size) {
-      start = at + opening_size + header_size
-      arrivals.push(:frame(copy batch.values[start..start + size]))
-      @state = :between_frames
-      at = batch.skip(at + frame.overhead + size, marks.idle)
+  var at = batch.start
+  while at < batch.end {
+    if @state != :collecting
+        and at + opening_size < batch.end
+        and batch.marks.load_le32(at) == marks.opening {
+      at += opening_size
+      if good_payload_size(batch, at, @max_size) is some(size) {
+        start = at + header_size
+        arrivals.push(:frame(copy batch.values[start..start + size]))
+        @state = :between_frames
+        at = batch.skip(start + size + checksum_size + 1, marks.idle)
+      } else {
+        @state = :collecting
+      }
     } else {
       at = @add_next(batch, at, edit arrivals)
+      if @state == :discarding { at = pass_over(batch, at, edit arrivals) }
     }
   }
 }
 
-// The fast path. Returns the size of the payload if a whole, good frame begins at this word.
-inline fn good_payload_size(batch: Batch, at: Size, max_size: Size) -> Size? {
-  if batch.marks.load_le32(at) != marks.opening { return none }
-  start = at + opening_size
+// The fast path. Returns the payload's size if the words from here are a good body and then :end.
+inline fn good_payload_size(batch: Batch, start: Size, max_size: Size) -> Size? {
   size = Size(batch.values.load_le32(start))
-  checksum_start = start + header_size + size
-  end = checksum_start + checksum_size
-  is_good = end < batch.size
+  end = start + header_size + size + checksum_size
+  is_good = end < batch.end
     and size <= max_size
     and batch.marks[end] == marks.end
     and window.is_zero(batch.marks, start, end)
-    and window.crc32(batch.values, start, checksum_start) == batch.values.load_le32(checksum_start)
+    and window.crc32(batch.values, start, end) == frame.good_body_crc
   if is_good { size } else { none }
+}
+
+// Passes over the rest of a dropped frame, where only faults are reported. Returns where the next
+// :end or :align is.
+inline fn pass_over(batch: Batch, start: Size, edit arrivals: List<Arrival>) -> Size {
+  var at = start
+  while at < batch.end {
+    row = row_at(batch.marks, at)
+    var faults = masks.bitmask_x64(k => row[k] == marks.illegal)
+      | masks.bitmask_x64(k => row[k] == marks.wrong_lean)
+    stops = masks.bitmask_x64(k => row[k] >= marks.end) & ~faults
+    count = min(masks.first_set_bit(stops), batch.end - at)
+    while masks.first_set_bit(faults) < count {
+      arrivals.push(
+        :fault(batch.fault_at(at + masks.first_set_bit(faults)) else panic("it's marked"))
+      )
+      faults = masks.clear_first_set_bit(faults)
+    }
+
+    at += count
+    if stops != 0 { break }
+  }
+
+  at
 }
 
 // Takes a run of bytes or of idle words, or else one word. Returns where the next word is.
@@ -151,14 +197,20 @@ table state_after(state: State, control: Control) -> State {
 
 fn Assembler.end_frame(edit self) -> Arrival {
   if frame.damage_in(@body) is some(damage) { return @drop_frame(damage) }
+  if @body.size <= max_reused_size {
+    payload = copy @body[header_size..@body.size - checksum_size]
+    @body.clear()
+    return :frame(payload)
+  }
+
   var payload = @body.take()
-  payload.truncate(payload.size - frame.checksum_size)
-  payload.remove_range(0, frame.header_size)
+  payload.truncate(payload.size - checksum_size)
+  payload.remove_range(0, header_size)
   :frame(payload)
 }
 
 fn Assembler.drop_frame(edit self, damage: Damage) -> Arrival {
   @state = :discarding
-  @body = []
+  if @body.size <= max_reused_size { @body.clear() } else { @body = [] }
   :dropped(damage)
 }

@@ -6,6 +6,9 @@ import ./code
 pub const block_size = 64
 pub const packed_block_size = block_size / code.group_size * code.packed_group_size
 
+// How many bytes ahead to ask for input that may not be in the cache.
+pub const prefetch_distance = 2048
+
 pub type Row = [u8; block_size]
 
 pub fn row_by(item: fn(Int) -> u8) -> Row {

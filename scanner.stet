@@ -7,12 +7,10 @@ import ./alignment
 import ./code { Disparity, word_size }
 import ./halves { half_size }
 import ./marks
-import ./rows { Row, block_size, packed_block_size, row_at, store_row }
+import ./rows { Row, block_size, packed_block_size, prefetch_distance, row_at, store_row }
 
 // Each half of a block is loaded as a whole row.
 const block_reach = packed_block_size / 2 + block_size
-
-const prefetch_distance = 2048
 
 type Shift = Int where 0 <= it < 8
 

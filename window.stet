@@ -6,7 +6,7 @@ import masks
 import ./rows { Row, block_size, row_at, row_by, store_row }
 
 const row_count = 4
-const window_size = row_count * block_size
+pub const window_size = row_count * block_size
 
 // How far each byte of a row is from the end of that row.
 const distances = row_by(k => u8(block_size - 1 - k))
