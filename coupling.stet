@@ -74,7 +74,12 @@ pub fn Coupling.carry(edit self, line: [u8]) -> List<u8> {
 // their size. Otherwise it changes nothing, and returns 0.
 fn Coupling.carry_unharmed(edit self, line: [u8]) -> Size {
   likely_noise = min_headroom * @options.noise
-  if @options.slip_chance > 0.0 or likely_noise >= 1.0 - @options.wobble { return 0 }
+  if line.size < segment_size
+      or @options.slip_chance > 0.0
+      or likely_noise >= 1.0 - @options.wobble {
+    return 0
+  }
+
   segments = sag.survey(line, @average_drive, @options.sag_per_bit()) else return 0
 
   // No level in a segment is below its floor.
@@ -118,7 +123,7 @@ fn Coupling.look_for_weakest(edit self, line: [u8], segments: [sag.Segment], seg
   }
 }
 
-fn Coupling.carry_bits(edit self, line: [u8], edit received: List<u8>) {
+simd fn Coupling.carry_bits(edit self, line: [u8], edit received: List<u8>) {
   sag_per_bit = @options.sag_per_bit()
   for byte in line {
     gain = @options.gain(@bits_carried)

@@ -106,8 +106,13 @@ pub fn Encoder.take_whole_bytes(edit self) -> List<u8> {
 
 fn Encoder.mark_control(edit self, control: Control) {
   hint.no_inline()
-  at = @claim_room(1)
-  @marks[at] = marks.of(control)
+  if @idle_count == 0 and @backlog_size + block_size < @marks.size {
+    @backlog_size += 1
+  } else {
+    _ = @claim_room(1)
+  }
+
+  @marks[@backlog_size - 1] = marks.of(control)
 }
 
 fn Encoder.put_long_frame(edit self, payload: [u8]) {

@@ -7,7 +7,7 @@
 
 import ./code { Symbol, Word }
 import ./marks
-import ./rows { Row, block_size, row_by }
+import ./rows { Row, block_size, row_by, short_row_by }
 
 pub const half_size = code.word_size / 2
 pub const half_mask = (1 << half_size) - 1
@@ -22,7 +22,7 @@ pub const control: u8 = 0x80
 pub const unbalanced: u8 = 0x40
 
 // By a word's count of ones, what turns each of its halves into an index when xored with it.
-pub const toggles = row_by(ones => match ones - half_size {
+pub const toggles = short_row_by(ones => match ones - half_size {
   -1 => u8(leans | half_mask)
   1 => u8(leans)
   0 => 0

@@ -7,7 +7,7 @@ import masks
 import cpu/simd512
 import ./code { Disparity, Word, group_size, packed_group_size }
 import ./marks
-import ./rows { Row, block_size, packed_block_size, row_at, row_by }
+import ./rows { Row, block_size, packed_block_size, row_at, row_by, short_row_by }
 
 // Each half of a block is stored as a whole row, which overshoots by this much.
 const overshoot = block_size - packed_block_size / 2
@@ -26,8 +26,8 @@ const first_lows = row_by(k => low_of(byte_word(4 * k)))
 const first_tops = row_by(k => top_of(byte_word(4 * k)))
 
 // These are indexed by a control's mark.
-const control_lows = row_by(mark => low_of(control_word(mark)))
-const control_tops = row_by(mark => top_of(control_word(mark)))
+const control_lows = short_row_by(mark => low_of(control_word(mark)))
+const control_tops = short_row_by(mark => top_of(control_word(mark)))
 
 // The words as they're sent from :negative, and a mask of those that lean.
 data Block { lows: Row, tops: Row, leaning: u64 }
@@ -94,8 +94,8 @@ inline fn word_block(word_marks: Row, values: Row) -> Block {
   var lows = [u8(0); block_size], tops = [u8(0); block_size]
   for k in 0..block_size {
     mark = word_marks[k]
-    lows[k] = if mark != marks.byte { control_lows[mark & 63] } else { byte_lows[k] }
-    tops[k] = if mark != marks.byte { control_tops[mark & 63] } else { byte_tops[k] }
+    lows[k] = if mark != marks.byte { control_lows[mark & 15] } else { byte_lows[k] }
+    tops[k] = if mark != marks.byte { control_tops[mark & 15] } else { byte_tops[k] }
   }
 
   // Every control but :idle leans.

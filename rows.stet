@@ -17,6 +17,13 @@ pub fn row_by(item: fn(Int) -> u8) -> Row {
   row
 }
 
+// A table of this size takes a single instruction to read, even without AVX-512.
+pub fn short_row_by(item: fn(Int) -> u8) -> [u8; 16] {
+  var row = [u8(0); 16]
+  for k in 0..16 { row[k] = item(k) }
+  row
+}
+
 pub inline fn row_at(bytes: [u8], at: Int) -> Row {
   require 0 <= at <= bytes.size - block_size
 

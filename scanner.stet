@@ -120,7 +120,7 @@ inline fn look_up(block: Halves, edit word_marks: [u8], edit values: [u8], to: S
   var block_values = [u8(0); block_size], block_marks = [u8(0); block_size]
   for k in 0..block_size {
     ones[k] = u8(highs[k].count_ones()) + u8(lows[k].count_ones())
-    toggle = halves.toggles[ones[k] & 63]
+    toggle = halves.toggles[ones[k] & 15]
     high = (highs[k] ^ toggle) & 63
     low = (lows[k] ^ toggle) & 63
     flags[k] = (halves.high_flags[high] & halves.low_flags[low]) | (toggle & halves.unbalanced)
