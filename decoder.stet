@@ -4,7 +4,6 @@
 // next real one puts the boundary back, so the decoder never needs more than that to recover.
 
 import masks
-import cpu/simd512
 import ./alignment
 import ./code { Control, Disparity, Word, word_mask, word_size }
 import ./marks
@@ -44,6 +43,8 @@ pub type Decoder {
   pub readonly is_aligned: Bool = false,
 
   bits_read: Int = 0,
+
+  // At least the last ten bits, with the latest lowest.
   recent_bits: u64 = 0,
   bits_past_boundary: Phase = 0,
 
@@ -108,6 +109,7 @@ internal fn Decoder.read(
       }
     }
 
+    // This takes the words that the scanner can't: at a chunk's ends, and where the boundary moves.
     before = @bits_read
     word = @read_word(line, at)
     at += @bits_read - before
@@ -216,10 +218,7 @@ fn Batch.report(self, visit: fn(Event)) {
   }
 }
 
-simd fn Batch.end_of_bytes(self, start: Size) -> Size {
-  simd512.enable()
-  @skip(start, marks.byte)
-}
+simd fn Batch.end_of_bytes(self, start: Size) -> Size { @skip(start, marks.byte) }
 
 // Returns where a run of words with this mark ends.
 internal inline fn Batch.skip(self, start: Size, mark: u8) -> Size {

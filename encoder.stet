@@ -3,8 +3,6 @@
 // Vector code is only fast on a long stretch, so short frames and controls wait in a backlog, and
 // are encoded together when it's full or the caller takes the line.
 
-import hint
-import cpu/simd512
 import ./code { Control, Disparity, Symbol, group_size, packed_group_size, word_size }
 import ./frame { checksum_size, header_size, opening_size }
 import ./marks
@@ -56,7 +54,6 @@ pub inline fn Encoder.put_control(edit self, control: Control) {
   if control == :idle and @idle_count < block_size {
     @idle_count += 1
   } else {
-    hint.cold_path()
     @mark_control(control)
   }
 }
@@ -71,7 +68,6 @@ pub fn Encoder.put_bytes(edit self, bytes: [u8]) {
 pub simd fn Encoder.put_frame(edit self, payload: [u8]) {
   require payload.size <= frame.max_payload_size
 
-  simd512.enable()
   if payload.size >= min_direct_size {
     @put_long_frame(payload)
     return
@@ -105,7 +101,6 @@ pub fn Encoder.take_whole_bytes(edit self) -> List<u8> {
 }
 
 fn Encoder.mark_control(edit self, control: Control) {
-  hint.no_inline()
   if @idle_count == 0 and @backlog_size + block_size < @marks.size {
     @backlog_size += 1
   } else {
@@ -158,7 +153,6 @@ inline fn Encoder.claim_room(edit self, size: Size) -> Size {
 }
 
 fn Encoder.make_room(edit self, size: Size) {
-  hint.no_inline()
   if @backlog_size + size > max_backlog_size { @encode_backlog() }
   needed = @backlog_size + size + 2 * block_size
   if needed <= @marks.size { return }

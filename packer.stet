@@ -4,7 +4,6 @@
 // and its top two.
 
 import masks
-import cpu/simd512
 import ./code { Disparity, Word, group_size, packed_group_size }
 import ./marks
 import ./rows { Row, block_size, packed_block_size, row_at, row_by, short_row_by }
@@ -41,7 +40,6 @@ pub fn room_for(word_count: Size) -> Int {
 pub simd fn pack_bytes(bytes: [u8], before: Disparity, edit out: List<u8>) -> Disparity {
   require bytes.size % block_size == 0
 
-  simd512.enable()
   pack(bytes.size, before, edit out, at => {
     bytes.prefetch(at + rows.prefetch_distance)
     byte_block(row_at(bytes, at))
@@ -58,7 +56,6 @@ pub simd fn pack_words(
 ) -> Disparity {
   require word_marks.size >= count + block_size, values.size >= count + block_size
 
-  simd512.enable()
   pack(count, before, edit out, at => word_block(row_at(word_marks, at), row_at(values, at)))
 }
 

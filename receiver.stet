@@ -1,7 +1,6 @@
 // Collects the frames on a line, and passes on only those that came through intact.
 
 import masks
-import cpu/simd512
 import ./code { Control, word_size }
 import ./decoder { Batch, Decoder, Fault }
 import ./frame { Damage, checksum_size, header_size, opening_size }
@@ -73,7 +72,6 @@ pub fn Receiver.finish(take self) -> Damage? {
 }
 
 simd fn Assembler.add(edit self, batch: Batch, edit arrivals: List<Arrival>) {
-  simd512.enable()
   var at = batch.start
   while at < batch.end {
     if @state != :collecting
@@ -115,6 +113,8 @@ inline fn pass_over(batch: Batch, start: Size, edit arrivals: List<Arrival>) -> 
     row = row_at(batch.marks, at)
     var faults = masks.bitmask_x64(k => row[k] == marks.illegal)
       | masks.bitmask_x64(k => row[k] == marks.wrong_lean)
+
+    // The marks from marks.end up are :end, the kinds of :align, and those two faults.
     stops = masks.bitmask_x64(k => row[k] >= marks.end) & ~faults
     count = min(masks.first_set_bit(stops), batch.end - at)
     while masks.first_set_bit(faults) < count {

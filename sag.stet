@@ -4,8 +4,6 @@
 // part of the line, and starts early with a guess. By its own part the guess has usually faded to
 // the last bit, which is checked against the lane before.
 
-import cpu/simd512
-
 pub const segment_size = 128
 
 const lane_count = 32
@@ -53,7 +51,6 @@ simd fn follow(
   sag_per_bit: F64,
   edit lanes: [F64; lane_count],
 ) -> [F64; lane_count] {
-  simd512.enable()
   var averages = lanes, margins = [F64.infinity(); lane_count], loaded = [u64(0); lane_count]
   for at in 0..segment_size by 8 {
     for k in 0..lane_count {

@@ -1,8 +1,6 @@
 // Decodes a block of words at a time, in vectors.
 
-import hint
 import masks
-import cpu/simd512
 import ./alignment
 import ./code { Disparity, word_size }
 import ./halves { half_size }
@@ -21,7 +19,7 @@ data Halves { highs: Row, lows: Row }
 data Leans { up: u64, down: u64, illegal: u64 }
 
 // Decodes up to count words, of which the first begins at bit start and follows a legal word.
-// Returns how many it took. It stops before an illegal word that may be part of an alignment word.
+// Returns how many it took. It stops before a fault that may be part of an alignment word.
 pub simd fn scan(
   line: [u8],
   start: Size,
@@ -33,7 +31,6 @@ pub simd fn scan(
   require start + count * word_size <= line.size * 8
   require word_marks.size >= count + block_size, values.size >= count + block_size
 
-  simd512.enable()
   shift = Shift(start % 8)
   var is_known = disparity is not none, positive = u64(Int(disparity is some(:positive)))
   var done: Size = 0, at: Size = start / 8, end = count
@@ -51,15 +48,7 @@ pub simd fn scan(
     if leans.illegal | wrong == 0 and is_known and end - done >= block_size {
       positive = (leans.up | (balanced & ~after_up)) >> 63
     } else {
-      hint.cold_path()
-      before: Disparity? = if not is_known {
-        none
-      } else if positive == 1 {
-        :positive
-      } else {
-        :negative
-      }
-
+      before = disparity_from(is_known, positive)
       taken = mark_faults(
         line,
         start + done * word_size,
@@ -77,8 +66,12 @@ pub simd fn scan(
     done += block_size
   }
 
-  disparity = if not is_known { none } else if positive == 1 { :positive } else { :negative }
+  disparity = disparity_from(is_known, positive)
   end
+}
+
+fn disparity_from(is_known: Bool, positive: u64) -> Disparity? {
+  if not is_known { none } else if positive == 1 { :positive } else { :negative }
 }
 
 inline fn halves_at(line: [u8], at: Size, shift: Shift) -> Halves {
@@ -89,7 +82,6 @@ inline fn halves_at(line: [u8], at: Size, shift: Shift) -> Halves {
     return unpack(line, at, shift)
   }
 
-  hint.cold_path()
   var padded = [u8(0); block_reach]
   padded[..line.size - at].copy_from(line[at..])
   unpack(padded, 0, shift)
