@@ -32,46 +32,44 @@ pub simd fn scan(
   require word_marks.size >= count + block_size, values.size >= count + block_size
 
   shift = Shift(start % 8)
-  var is_known = disparity is not none, positive = u64(Int(disparity is some(:positive)))
-  var done: Size = 0, at: Size = start / 8, end = count
+  var done: Size = 0, at: Size = start / 8
+  loop {
+    var leans = Leans { up: 0, down: 0, illegal: 0 }
+    is_known = disparity is not none
+    var positive = u64(Int(disparity is some(:positive)))
 
-  // Each block is unpacked a pass early, so that there's work to do while it's awaited.
-  var next = halves_at(line, at, shift)
-  while done < end {
-    leans = look_up(next, edit word_marks, edit values, done)
-    at += packed_block_size
-    if done + block_size < end { next = halves_at(line, at, shift) }
+    // The hot loop takes blocks with no faults, except the last. It unpacks each one a pass early,
+    // so that there's work to do while that's awaited.
+    var next = halves_at(line, at, shift)
+    loop {
+      leans = look_up(next, edit word_marks, edit values, done)
+      at += packed_block_size
+      if done + block_size >= count or not is_known { break }
+      next = halves_at(line, at, shift)
 
-    balanced = ~(leans.up | leans.down)
-    after_up = carried(leans.up, balanced, positive)
-    wrong = (leans.up & after_up) | (leans.down & ~after_up)
-    if leans.illegal | wrong == 0 and is_known and end - done >= block_size {
+      balanced = ~(leans.up | leans.down)
+      after_up = carried(leans.up, balanced, positive)
+      if leans.illegal | (leans.up & after_up) | (leans.down & ~after_up) != 0 { break }
       positive = (leans.up | (balanced & ~after_up)) >> 63
-    } else {
-      before = disparity_from(is_known, positive)
-      taken = mark_faults(
-        line,
-        start + done * word_size,
-        min(end - done, block_size),
-        leans,
-        before,
-        edit word_marks[done..],
-      )
-      if taken < block_size { end = done + taken }
-      after = disparity_after(leans, taken, before)
-      is_known = after is not none
-      positive = u64(Int(after is some(:positive)))
+      done += block_size
     }
 
-    done += block_size
+    if is_known {
+      disparity = if positive == 1 { :positive } else { :negative }
+    }
+
+    taken = mark_faults(
+      line,
+      start + done * word_size,
+      min(count - done, block_size),
+      leans,
+      disparity,
+      edit word_marks[done..],
+    )
+    disparity = disparity_after(leans, taken, disparity)
+    done += taken
+    if taken < block_size or done == count { return done }
   }
-
-  disparity = disparity_from(is_known, positive)
-  end
-}
-
-fn disparity_from(is_known: Bool, positive: u64) -> Disparity? {
-  if not is_known { none } else if positive == 1 { :positive } else { :negative }
 }
 
 inline fn halves_at(line: [u8], at: Size, shift: Shift) -> Halves {
