@@ -28,7 +28,7 @@ For a whole dinner on a worn transformer, run `stet build demo/main.stet -o tmp/
 | `Encoder` | `put_frame`, `put_bytes` and `put_control` add to the line. `flush` returns it, padded with idle words to a whole byte. `take_whole_bytes` returns it without padding. |
 | `Receiver` | `push` takes the line in chunks of any size, and returns good frames, dropped frames and faults. `finish` says whether the line ended inside a frame. `Receiver.new(max_size: n)` limits a payload, which may otherwise be up to 2^32 - 1 bytes. |
 | `Decoder` | The layer below, for your own framing. `push` calls you with each run of bytes, control and fault. |
-| `Coupling` | `carry` takes a line across a transformer, whose sag, wobble, noise and clock slips are set by `CouplingOptions`. It counts the errors that it makes. |
+| `Coupling` | `carry` takes a line across a transformer, whose sag, wobble, noise and clock slips are set by `CouplingOptions`. It counts the errors that it makes. A long line may use all cores, which doesn't change the result. |
 
 Keep one `Encoder` and one `Receiver` or `Decoder` for each line. Nothing is resent for you.
 
@@ -52,22 +52,29 @@ For any sequence of bytes and controls, each sent as the word that the tables gi
 - An alignment word appears only where one was sent, even across a boundary between words.
 
 And for a frame (frame.stet):
-- A frame that passes the size and checksum test fails it if any one byte is changed.
+- A frame that passes the size and checksum test fails it if any one byte is changed. The receiver accepts most frames by a faster form of that test, which is only tested against it.
 
 ## What's only tested
 The proofs are about the tables and that one test, and not about the loops that use them.
-- `Encoder` and `Decoder` are compared with plain versions, on clean lines, damaged lines and noise, cut into chunks of many sizes. That covers packing the bits, tracking the disparity, finding word boundaries and reporting faults.
-- `Receiver` delivers every frame on a clean line, and delivers an intact frame whatever came before it. A bit that's flipped, lost or added anywhere in a sample frame is noticed, and costs no other frame.
-- `Coupling` is checked against its formulas for sag, wobble and noise.
+- `Encoder` and `Decoder` are compared with plain versions, on clean lines, damaged lines and noise, cut into chunks of many sizes. That covers packing the bits, tracking the disparity, finding word boundaries and reporting faults. Their vector code has smaller tables that are made from the proved ones, and those are tried on every byte and all 1,024 words.
+- `Receiver` delivers every frame on a clean line, and delivers an intact frame whatever came before it. A bit that's flipped, lost or added anywhere in a sample frame is noticed, and costs no other frame. It's also compared with a plain receiver on damaged traffic.
+- `Coupling` is checked against its formulas for sag, wobble and noise, and gives exactly the answers of a plain version that works out every bit.
+- test/load.sh checks the answers of optimized builds, with AVX-512 and without.
 - Indexes and sums that the compiler couldn't prove safe are checked at run time.
 
 ## Speed
-`stet build bench/main.stet -o tmp/bench && tmp/bench` times 64 MB. On one core of the machine that it was written on:
+Both ends work on 64 words at a time in vectors, and are fastest with AVX-512. They use one core. Flush after several frames and push chunks of a few KB to get the most from them.
 
-| MB of payload a second | Sending | Receiving |
+`stet build bench/load.stet -o tmp/load && tmp/load` times ten rounds of a busy restaurant. On the four-core machine that it was tuned on:
+
+| Milliseconds a round | AVX-512 | AVX2 |
 |-|-:|-:|
-| Plain bytes | 1,200 | 950 |
-| Frames of 1,024 bytes | 1,200 | 750 |
-| Frames of 32 bytes | 400 | 280 |
+| Sending 500,000 orders, which make 89 MB of line | 45 | 95 |
+| Receiving them clean | 30 | 75 |
+| Receiving them with one bit in 10,000 flipped, and clock slips | 43 | 90 |
+| Encoding and decoding 64 MB of plain bytes | 19 | 95 |
+| Carrying 1 MB of line across a new coupling | 11 | 13 |
 
-The receiver reads pure noise at 18 MB a second, and the simulated coupling carries 10.
+The receiver reads pure noise at 150 MB a second. The coupling takes 35 ms for that megabyte on one core, and 85 ms if it's noisy enough to make errors, can slip, or is given under a kilobyte at a time.
+
+bench/main.stet times 64 MB in single calls, and bench/odd.stet times tiny and unusual ones.
