@@ -8,6 +8,8 @@
 // The size and the second :align may look redundant, but one flipped bit can forge any control.
 // Without them it could cut out a part of a payload that happens to pass for a frame.
 
+part proofs/frame
+
 import crc
 
 pub const opening_size = 3
@@ -49,9 +51,34 @@ Damage is Shown {
   }
 }
 
-pub fn header(payload: [u8]) -> [u8; header_size] { u32(payload.size).le_bytes() }
+// The format, as claims use it: the body that carries a payload.
+pub spec fn body_for(payload: [u8]) -> [u8] {
+  front = four_bytes(payload.size) + payload
+  front + four_bytes(crc.crc32_of(0, front))
+}
+
+pub spec fn four_bytes(n: Int) -> [u8] {
+  [u8.wrap(n), u8.wrap(n >> 8), u8.wrap(n >> 16), u8.wrap(n >> 24)]
+}
+
+// Says whether these bytes are the body for some payload.
+pub spec fn is_good_body(body: [u8]) -> Bool {
+  opaque
+  8 <= body.size < (1 << 32) + 8 and body == body_for(body[4..body.size - 4])
+}
+
+pub fn header(payload: [u8]) -> [u8; header_size] {
+  require payload.size <= max_payload_size
+  claim result == four_bytes(payload.size)
+
+  u32(payload.size).le_bytes()
+}
 
 pub fn checksum(payload: [u8]) -> [u8; checksum_size] {
+  require payload.size <= max_payload_size
+  claim four_bytes(payload.size) + payload + result == body_for(payload)
+
+  proof crc.crc32_of_concatenation(0, four_bytes(payload.size), payload)
   crc.crc32(crc.crc32(0, header(payload)), payload).le_bytes()
 }
 
@@ -64,17 +91,30 @@ pub fn damage_in_part(part: [u8], max_size: Size) -> Damage? {
 
 // Returns what's wrong with a whole body.
 pub fn damage_in(body: [u8]) -> Damage? {
+  claim (result is none) == is_good_body(body)
+
+  proof good_body_by_parts(body)
   size = body.le32(0) else return :wrong_size
   end = header_size + Int(size)
   if body.size != end + checksum_size { return :wrong_size }
   if body.load_le32(end) != crc.crc32(0, body[..end]) { :wrong_checksum } else { none }
 }
 
+// The body that's sent for a payload is good.
+pub proof fn sent_body_is_good(payload: [u8]) {
+  require payload.size <= max_payload_size
+  claim is_good_body(body_for(payload))
+  claim body_for(payload).size == payload.size + 8
+  claim body_for(payload)[4..payload.size + 4] == payload
+}
+
 // A good body is no longer good once any one of its bytes has changed.
 pub proof fn changed_byte_is_caught(body: [u8], at: Int, byte: u8) {
-  require damage_in(body) is none, 0 <= at < body.size, byte != body[at]
-  claim damage_in(body.with_item_at(at, byte)) is not none
+  require is_good_body(body), 0 <= at < body.size, byte != body[at]
+  claim not is_good_body(body.with_item_at(at, byte))
 
+  good_body_by_parts(body)
+  good_body_by_parts(body.with_item_at(at, byte))
   spec end = body.size - checksum_size
   if at < end { crc.crc32_shows_change(0, body[..end], at, byte) }
 }
