@@ -55,6 +55,7 @@ pub type Decoder {
 // Some words that follow one another on the line. They're the items of marks and values from start
 // to end, and each of those has at least a block more, for vector code to read.
 internal data Batch { marks: [u8], values: [u8], start: Size, end: Size, first_bit: Int }
+  where start <= end, end + block_size <= marks.size, values.size == marks.size
 
 // The most words in a batch, and so the most bytes in one event.
 const run_capacity = 2048

@@ -108,6 +108,22 @@ pub proof fn sent_body_is_good(payload: [u8]) {
   claim body_for(payload)[4..payload.size + 4] == payload
 }
 
+// The receiver's fast path takes the CRC of a whole body, checksum and all.
+pub proof fn good_body_by_its_crc(body: [u8]) {
+  claim is_good_body(body)
+    == (body.size >= 8
+      and number_at(body, 0) == body.size - 8
+      and crc.crc32_of(0, body) == good_body_crc)
+
+  good_body_by_parts(body)
+  if body.size >= 8 {
+    spec end = body.size - 4
+    prove body == body[..end] + body[end..]
+    crc.crc32_of_concatenation(0, body[..end], body[end..])
+    checksum_cancels(crc.crc32_of(0, body[..end]), body[end..])
+  }
+}
+
 // A good body is no longer good once any one of its bytes has changed.
 pub proof fn changed_byte_is_caught(body: [u8], at: Int, byte: u8) {
   require is_good_body(body), 0 <= at < body.size, byte != body[at]

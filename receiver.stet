@@ -1,5 +1,6 @@
 // Collects the frames on a line, and passes on only those that came through intact.
 
+import crc
 import masks
 import ./code { Control, word_size }
 import ./decoder { Batch, Decoder, Fault }
@@ -95,14 +96,37 @@ simd fn Assembler.add(edit self, batch: Batch, edit arrivals: List<Arrival>) {
 
 // The fast path. Returns the payload's size if the words from here are a good body and then :end.
 inline fn good_payload_size(batch: Batch, start: Size, max_size: Size) -> Size? {
+  require start <= batch.end
+  claim if result is some(size) { size <= max_size and has_good_body(batch, start, size) }
+  claim every size in 0..=max_size {
+    if has_good_body(batch, start, size) { result == size }
+  }
+
   size = Size(batch.values.load_le32(start))
   end = start + header_size + size + checksum_size
+  prove every other in 0..batch.end - start - 8 {
+    frame.is_good_body(batch.values[start..start + other + 8])
+      == (other == size
+        and crc.crc32_of(0, batch.values[start..start + other + 8]) == frame.good_body_crc)
+  } by {
+    frame.good_body_by_its_crc(batch.values[start..start + other + 8])
+  }
+
   is_good = end < batch.end
     and size <= max_size
     and batch.marks[end] == marks.end
     and window.is_zero(batch.marks, start, end)
     and window.crc32(batch.values, start, end) == frame.good_body_crc
   if is_good { size } else { none }
+}
+
+spec fn has_good_body(batch: Batch, start: Size, size: Int) -> Bool {
+  end = start + size + 8
+  0 <= size
+    and end < batch.end
+    and (every at in start..end { batch.marks[at] == marks.byte })
+    and batch.marks[end] == marks.end
+    and frame.is_good_body(batch.values[start..end])
 }
 
 // Passes over the rest of a dropped frame, where only faults are reported. Returns where the next

@@ -26,6 +26,7 @@ pub fn short_row_by(item: fn(Int) -> u8) -> [u8; 16] {
 
 pub inline fn row_at(bytes: [u8], at: Int) -> Row {
   require 0 <= at <= bytes.size - block_size
+  claim every k in 0..block_size { result[k] == bytes[at + k] }
 
   var row = [u8(0); block_size]
   for k in 0..block_size { row[k] = bytes[at + k] }
@@ -34,6 +35,9 @@ pub inline fn row_at(bytes: [u8], at: Int) -> Row {
 
 pub inline fn store_row(edit bytes: [u8], at: Int, row: Row) {
   require 0 <= at <= bytes.size - block_size
+  claim every i in 0..bytes.size {
+    bytes[i] == if at <= i < at + block_size { row[i - at] } else { (old bytes)[i] }
+  }
 
   for k in 0..block_size { bytes[at + k] = row[k] }
 }
