@@ -1,6 +1,6 @@
 import random
 import ./bits { Harm, harmed, line_of, number_at, plain_encode }
-import ./code { Symbol }
+import ./code { Symbol, Word }
 import ./encoder { Encoder }
 
 type Seen = symbol(Symbol) | fault(Fault)

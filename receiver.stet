@@ -2,10 +2,12 @@
 
 import crc
 import masks
+import ./batch { Batch }
 import ./code { Control, word_size }
-import ./decoder { Batch, Decoder, Fault }
+import ./decoder { Fault }
 import ./frame { Damage, checksum_size, header_size, opening_size }
 import ./marks
+import ./reader { Reader }
 import ./rows { block_size, row_at }
 import ./window { window_size }
 
@@ -20,10 +22,10 @@ pub type Arrival = frame(List<u8>) | dropped(Damage) | fault(Fault)
 
 // The receiving end of a line that carries frames.
 pub type Receiver {
-  decoder: Decoder,
+  reader: Reader,
   assembler: Assembler,
 
-  // Room for the decoder's batches, which grows to suit the chunks.
+  // Room for the reader's batches, which grows to suit the chunks.
   marks: List<u8> = [],
   values: List<u8> = [],
 
@@ -44,7 +46,7 @@ type Assembler { max_size: Size, state: State = :between_frames, body: List<u8> 
 
 // A frame whose payload is over max_size is dropped, which limits the memory that a peer can fill.
 pub fn Receiver.new(max_size: Size = frame.max_payload_size) -> Receiver {
-  Receiver { decoder: Decoder.new(), assembler: Assembler { max_size } }
+  Receiver { reader: Reader.new(), assembler: Assembler { max_size } }
 }
 
 // Reads the next part of the line, and returns what it completed, in order.
@@ -56,13 +58,12 @@ pub fn Receiver.push(edit self, line: [u8]) -> List<Arrival> {
   room = window_size + min(line.size * 8 / word_size + 1, max_batch_size) + block_size
   @marks.grow_to(room, 0)
   @values.grow_to(room, 0)
-  @decoder.read(
-    line,
-    edit @marks,
-    edit @values,
-    window_size,
-    batch => @assembler.add(batch, edit arrivals),
-  )
+  var at: Size = 0
+  while at < line.size * 8 {
+    extent = @reader.next_batch(line, edit at, edit @marks, edit @values, window_size)
+    @assembler.add(Batch.of(@marks, @values, extent), edit arrivals)
+  }
+
   @last_count = arrivals.size
   arrivals
 }

@@ -2,6 +2,7 @@ import crc
 import random
 import ./bits { Harm, bits_of, harmed, line_of, plain_encode }
 import ./code { Symbol }
+import ./decoder { Decoder }
 import ./encoder { Encoder }
 
 type ChunkSize = Int where 1 <= it <= 300

@@ -1,0 +1,48 @@
+// The words that a Reader hands on at one time.
+
+import masks
+import ./code { Control, word_size }
+import ./decoder { Fault, FaultKind }
+import ./marks
+import ./rows { block_size, row_at }
+
+// The words are the items of marks and values from start to end, and each of those has at least a
+// block more, for vector code to read.
+pub data Batch { marks: [u8], values: [u8], start: Size, end: Size, first_bit: Int, slip_bit: Int }
+  where start <= end, end + block_size <= marks.size, values.size == marks.size
+
+// Where a batch is. Its words follow one another on the line from first_bit, except that the last
+// may be an alignment word that's out of step, at slip_bit.
+pub data Extent { start: Size, end: Size, first_bit: Int, slip_bit: Int }
+
+pub inline fn Batch.of(word_marks: [u8], values: [u8], extent: Extent) -> Batch {
+  Extent { start, end, first_bit, slip_bit } = extent
+  Batch { marks: word_marks, values, start, end, first_bit, slip_bit }
+}
+
+// Returns where a run of words with this mark ends.
+pub inline fn Batch.skip(self, start: Size, mark: u8) -> Size {
+  var at = start
+  while at < @end {
+    row = row_at(@marks, at)
+    others = masks.bitmask_x64(k => row[k] != mark)
+    if others != 0 { return min(at + masks.first_set_bit(others), @end) }
+    at += block_size
+  }
+
+  @end
+}
+
+pub fn Batch.fault_at(self, at: Size) -> Fault? {
+  mark = @marks[at]
+  if mark < marks.illegal { return none }
+  if mark == marks.slipped_align { return Fault { kind: :slip, at_bit: @slip_bit } }
+  kind: FaultKind = if mark == marks.illegal { :illegal_word } else { :wrong_disparity }
+  Fault { kind, at_bit: @first_bit + (at - @start) * word_size }
+}
+
+pub fn Batch.control_at(self, at: Size) -> Control? {
+  mark = @marks[at]
+  if marks.idle <= mark <= marks.align { return marks.control_for(mark) }
+  if mark >= marks.wrong_align { :align } else { none }
+}
