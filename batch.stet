@@ -9,7 +9,10 @@ import ./rows { block_size, row_at }
 // The words are the items of marks and values from start to end, and each of those has at least a
 // block more, for vector code to read.
 pub data Batch { marks: [u8], values: [u8], start: Size, end: Size, first_bit: Int, slip_bit: Int }
-  where start <= end, end + block_size <= marks.size, values.size == marks.size
+  where start <= end,
+    end + block_size <= marks.size,
+    values.size == marks.size,
+    first_bit + (end - start - 1) * word_size <= Int.max_value()
 
 // Where a batch is. Its words follow one another on the line from first_bit, except that the last
 // may be an alignment word that's out of step, at slip_bit.
@@ -22,8 +25,15 @@ pub inline fn Batch.of(word_marks: [u8], values: [u8], extent: Extent) -> Batch 
 
 // Returns where a run of words with this mark ends.
 pub inline fn Batch.skip(self, start: Size, mark: u8) -> Size {
+  require start <= @end
+  claim start <= result <= @end
+  claim every at in start..result { @marks[at] == mark }
+  claim result == @end or @marks[result] != mark
+
   var at = start
   while at < @end {
+    invariant at >= start and every i in start..min(at, @end) { @marks[i] == mark }
+
     row = row_at(@marks, at)
     others = masks.bitmask_x64(k => row[k] != mark)
     if others != 0 { return min(at + masks.first_set_bit(others), @end) }
@@ -34,6 +44,8 @@ pub inline fn Batch.skip(self, start: Size, mark: u8) -> Size {
 }
 
 pub fn Batch.fault_at(self, at: Size) -> Fault? {
+  require @start <= at < @end
+
   mark = @marks[at]
   if mark < marks.illegal { return none }
   if mark == marks.slipped_align { return Fault { kind: :slip, at_bit: @slip_bit } }
@@ -42,6 +54,8 @@ pub fn Batch.fault_at(self, at: Size) -> Fault? {
 }
 
 pub fn Batch.control_at(self, at: Size) -> Control? {
+  require at < @end
+
   mark = @marks[at]
   if marks.idle <= mark <= marks.align { return marks.control_for(mark) }
   if mark >= marks.wrong_align { :align } else { none }

@@ -59,8 +59,11 @@ pub fn Decoder.push(edit self, line: [u8], visit: fn(Event)) {
 fn Decoder.read(edit self, line: [u8], edit word_marks: [u8], edit values: [u8], visit: fn(Event)) {
   require word_marks.size == values.size > block_size
 
+  @reader.take_in(line)
   var at: Size = 0
   while at < line.size * 8 {
+    invariant @reader.can_count(line.size * 8 - at)
+
     extent = @reader.next_batch(line, edit at, edit word_marks, edit values, 0)
     report(Batch.of(word_marks, values, extent), visit)
   }
@@ -83,4 +86,9 @@ fn report(batch: Batch, visit: fn(Event)) {
   }
 }
 
-simd fn end_of_bytes(batch: Batch, start: Size) -> Size { batch.skip(start, marks.byte) }
+simd fn end_of_bytes(batch: Batch, start: Size) -> Size {
+  require start < batch.end, batch.marks[start] == marks.byte
+  claim start < result <= batch.end
+
+  batch.skip(start, marks.byte)
+}

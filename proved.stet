@@ -2,6 +2,8 @@
 // line, with their own numbers, and use none of the tests by which the words were chosen.
 
 import ./code { Disparity, Symbol, Word, disparity_after, symbol_for, word_for }
+import ./decoder { Decoder }
+import ./reader
 
 // Every byte and control is read back as itself.
 pub proof fn symbols_read_back(symbol: Symbol, before: Disparity) {
@@ -57,6 +59,15 @@ pub proof fn legal_words_hide_no_alignment(first: Word, second: Word, offset: In
   claim symbol_for(window(first, second, offset)) != Symbol.control(:align)
 
   pair_hides_no_alignment(first, second, offset)
+}
+
+// Nothing on the line can crash or hang a decoder. This isn't claimed by push itself, since what it
+// calls is up to its caller.
+pub fn decoder_survives(edit decoder: Decoder, line: [u8]) {
+  claim never panics except [reader.line_is_too_long]
+  claim terminates
+
+  decoder.push(line, _ => {})
 }
 
 // The line idles after the last symbol.

@@ -19,7 +19,7 @@ pub type Reader {
   // Until this is true, it's looking for its first alignment word, and skips what it reads.
   pub readonly is_aligned: Bool = false,
 
-  bits_read: Int = 0,
+  bits_read: Int where it >= 0 = 0,
 
   // At least the last ten bits, with the latest lowest.
   recent_bits: u64 = 0,
@@ -31,6 +31,20 @@ pub type Reader {
 
 pub fn Reader.new() -> Reader { Reader {} }
 
+// Call this with each part of the line, before its first batch.
+pub inline fn Reader.take_in(self, line: [u8]) {
+  claim @can_count(line.size * 8)
+
+  if @bits_read > Int.max_value() - line.size * 8 { line_is_too_long() }
+}
+
+pub spec fn Reader.can_count(self, more_bits: Int) -> Bool {
+  @bits_read + more_bits <= Int.max_value()
+}
+
+// A fault's position has to fit in an Int. At a gigabit a second, that lasts for 290 years.
+pub fn line_is_too_long() -> never { panic("the line has reached 2^63 bits") }
+
 // Reads on from bit at, until the line ends, the batch is full or the boundary slips. It makes the
 // batch in word_marks and values, from start on.
 pub inline fn Reader.next_batch(
@@ -41,11 +55,25 @@ pub inline fn Reader.next_batch(
   edit values: [u8],
   start: Size,
 ) -> Extent {
-  require word_marks.size == values.size > start + block_size
+  require word_marks.size == values.size > start + block_size, at < line.size * 8
+  proved require @can_count(line.size * 8 - at)
+  claim old at < at <= line.size * 8, @can_count(line.size * 8 - at)
+  claim result.start == start <= result.end <= word_marks.size - block_size
+  claim result.first_bit + (result.end - start - 1) * word_size <= Int.max_value()
 
   limit = word_marks.size - block_size
   var end = start, first_bit = 0
   while at < line.size * 8 {
+    invariant start <= end <= limit, old at <= at <= line.size * 8, at > old at or end == start
+    invariant @bits_read - at == old @bits_read - old at
+    invariant if end == start {
+      first_bit == 0
+    } else {
+      @is_aligned and first_bit + (end - start) * word_size == @bits_read - @bits_past_boundary
+    }
+
+    decreases line.size * 8 - at
+
     count = min((line.size * 8 - at) / word_size, limit - end)
     if count >= min_scan_size and end > start and @is_after_legal_word() {
       end += @scan(line, edit at, count, edit word_marks[end..], edit values[end..])
@@ -74,6 +102,9 @@ inline fn Reader.scan(
   edit word_marks: [u8],
   edit values: [u8],
 ) -> Size {
+  require at + count * word_size <= line.size * 8
+  require word_marks.size >= count + block_size, values.size >= count + block_size
+
   taken = scanner.scan(line, at, count, edit @disparity, edit word_marks, edit values)
   if taken > 0 {
     at += taken * word_size
@@ -93,6 +124,21 @@ fn Reader.last_word(self) -> Word { Word(@recent_bits & word_mask) }
 // Reads from this bit to the next word boundary, to the end of an alignment word or to the end of
 // the line, whichever is first. If that completes a word, it returns its mark and its value.
 fn Reader.read_word(edit self, line: [u8], edit at: Size) -> (u8, u8)? {
+  require at <= line.size * 8
+  proved require @can_count(line.size * 8 - at)
+  claim at <= line.size * 8, at > old at or at == line.size * 8, at >= old at
+  claim @bits_read - at == old @bits_read - old at
+  claim if result is some((mark, _)) {
+    @is_aligned
+      and @bits_past_boundary == 0
+      and (mark == marks.slipped_align
+        or not old @is_aligned
+        or at - old at + old @bits_past_boundary == word_size)
+  } else {
+    @is_aligned == old @is_aligned
+      and (not @is_aligned or @bits_past_boundary == old @bits_past_boundary + at - old at)
+  }
+
   to_boundary = word_size - @bits_past_boundary
   count = min(to_boundary, line.size * 8 - at)
   bits = (@recent_bits <<% count) | bits_at(line, at, count)

@@ -32,6 +32,7 @@ pub type Receiver {
   // The next chunk is likely to have about as many arrivals as the last.
   last_count: Size = 0,
 }
+  claim @marks.size == @values.size
 
 type State =
   | between_frames
@@ -51,6 +52,9 @@ pub fn Receiver.new(max_size: Size = frame.max_payload_size) -> Receiver {
 
 // Reads the next part of the line, and returns what it completed, in order.
 pub fn Receiver.push(edit self, line: [u8]) -> List<Arrival> {
+  claim never panics except [reader.line_is_too_long]
+  claim terminates
+
   var arrivals = List<Arrival>()
   arrivals.reserve(min(@last_count + @last_count / 2, line.size))
 
@@ -58,8 +62,11 @@ pub fn Receiver.push(edit self, line: [u8]) -> List<Arrival> {
   room = window_size + min(line.size * 8 / word_size + 1, max_batch_size) + block_size
   @marks.grow_to(room, 0)
   @values.grow_to(room, 0)
+  @reader.take_in(line)
   var at: Size = 0
   while at < line.size * 8 {
+    invariant @reader.can_count(line.size * 8 - at)
+
     extent = @reader.next_batch(line, edit at, edit @marks, edit @values, window_size)
     @assembler.add(Batch.of(@marks, @values, extent), edit arrivals)
   }
@@ -76,6 +83,9 @@ pub fn Receiver.finish(take self) -> Damage? {
 simd fn Assembler.add(edit self, batch: Batch, edit arrivals: List<Arrival>) {
   var at = batch.start
   while at < batch.end {
+    invariant batch.start <= at
+    decreases batch.end - at
+
     if @state != :collecting
         and at + opening_size < batch.end
         and batch.marks.load_le32(at) == marks.opening {
@@ -133,8 +143,14 @@ spec fn has_good_body(batch: Batch, start: Size, size: Int) -> Bool {
 // Passes over the rest of a dropped frame, where only faults are reported. Returns where the next
 // :end or :align is.
 inline fn pass_over(batch: Batch, start: Size, edit arrivals: List<Arrival>) -> Size {
+  require batch.start <= start <= batch.end
+  claim start <= result <= batch.end
+
   var at = start
   while at < batch.end {
+    invariant start <= at <= batch.end
+    decreases batch.end - at
+
     row = row_at(batch.marks, at)
     var faults = masks.bitmask_x64(k => row[k] == marks.illegal)
       | masks.bitmask_x64(k => row[k] == marks.wrong_lean)
@@ -143,9 +159,13 @@ inline fn pass_over(batch: Batch, start: Size, edit arrivals: List<Arrival>) -> 
     stops = masks.bitmask_x64(k => row[k] >= marks.end) & ~faults
     count = min(masks.first_set_bit(stops), batch.end - at)
     while masks.first_set_bit(faults) < count {
-      arrivals.push(
-        :fault(batch.fault_at(at + masks.first_set_bit(faults)) else panic("it's marked"))
-      )
+      invariant every k in 0..block_size {
+        if has_bit(faults, k) { row[k] >= marks.illegal }
+      }
+
+      decreases faults
+
+      arrivals.push(:fault(batch.fault_at(at + masks.first_set_bit(faults)) else never))
       faults = masks.clear_first_set_bit(faults)
     }
 
@@ -163,6 +183,9 @@ inline fn Assembler.add_next(
   at: Size,
   edit arrivals: List<Arrival>,
 ) -> Size {
+  require batch.start <= at < batch.end
+  claim at < result <= batch.end
+
   mark = batch.marks[at]
   if mark == marks.byte {
     end = batch.skip(at, marks.byte)

@@ -30,10 +30,15 @@ pub simd fn scan(
 ) -> Size {
   require start + count * word_size <= line.size * 8
   require word_marks.size >= count + block_size, values.size >= count + block_size
+  claim result <= count
 
   shift = Shift(start % 8)
   var done: Size = 0, at: Size = start / 8
   loop {
+    invariant done <= count, done % block_size == 0, 4 * (at - start / 8) == 5 * done
+    decreases count - done
+
+    spec first = done
     var leans = Leans { up: 0, down: 0, illegal: 0 }
     is_known = disparity is not none
     var positive = u64(Int(disparity is some(:positive)))
@@ -42,6 +47,9 @@ pub simd fn scan(
     // so that there's work to do while that's awaited.
     var next = halves_at(line, at, shift)
     loop {
+      invariant first <= done <= count, done % block_size == 0, 4 * (at - start / 8) == 5 * done
+      decreases count - done
+
       leans = look_up(next, edit word_marks, edit values, done)
       at += packed_block_size
       if done + block_size >= count or not is_known { break }
@@ -73,6 +81,8 @@ pub simd fn scan(
 }
 
 inline fn halves_at(line: [u8], at: Size, shift: Shift) -> Halves {
+  require at <= line.size
+
   if at + block_reach <= line.size {
     // This is often in the caller's next chunk.
     line.prefetch(at + prefetch_distance)
@@ -194,8 +204,12 @@ inline fn mark_faults(
   before: Disparity?,
   edit word_marks: [u8],
 ) -> Size {
+  claim result <= count
+
   var faults = leans.illegal | wrong_leans(leans, before)
   while masks.first_set_bit(faults) < count {
+    decreases faults
+
     k = masks.first_set_bit(faults)
     if may_hide_alignment(line, start + k * word_size) { return k }
     wrong_mark = if word_marks[k] == marks.align { marks.wrong_align } else { marks.wrong_lean }
