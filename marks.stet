@@ -27,5 +27,7 @@ pub fn control_for(mark: u8) -> Control {
 }
 
 pub fn symbol_for(mark: u8, value: u8) -> Symbol {
+  require mark <= align
+
   if mark == byte { :byte(value) } else { :control(control_for(mark)) }
 }

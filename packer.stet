@@ -3,8 +3,10 @@
 // A vector lookup has 64 entries of one byte, so a word is found in two parts: its low eight bits,
 // and its top two.
 
+part proofs/packer
+
 import masks
-import ./code { Disparity, Word, group_size, packed_group_size }
+import ./code { Disparity, Symbol, Word, group_size, packed_group_size }
 import ./marks
 import ./rows { Row, block_size, packed_block_size, row_at, row_by, short_row_by }
 
@@ -87,6 +89,11 @@ inline fn pack(
 }
 
 inline fn word_block(word_marks: Row, values: Row) -> Block {
+  claim every k in 0..block_size { result.tops[k] <= 3 }
+  claim every k in 0..block_size {
+    if word_marks[k] <= marks.align { result.holds(k, marks.symbol_for(word_marks[k], values[k])) }
+  }
+
   Block { lows: byte_lows, tops: byte_tops, leaning } = byte_block(values)
   var lows = [u8(0); block_size], tops = [u8(0); block_size]
   for k in 0..block_size {
@@ -102,19 +109,37 @@ inline fn word_block(word_marks: Row, values: Row) -> Block {
 }
 
 inline fn byte_block(bytes: Row) -> Block {
+  claim every k in 0..block_size { result.holds(k, :byte(bytes[k])) }
+
   var lows = [u8(0); block_size], tops = [u8(0); block_size]
   for k in 0..block_size {
-    byte = bytes[k]
-    is_odd_quarter = byte & 64 != 0
-    front = if is_odd_quarter { lows_1[byte & 63] } else { lows_0[byte & 63] }
-    back = if is_odd_quarter { lows_3[byte & 63] } else { lows_2[byte & 63] }
-    low = if i8.wrap(byte) < 0 { back } else { front }
-    lows[k] = low
-    top = first_tops[byte >> 2]
-    tops[k] = if low < first_lows[byte >> 2] { top +% 1 } else { top }
+    invariant every i in 0..k {
+      is_split(code.word_for(:byte(bytes[i]), :negative), lows[i], tops[i])
+    }
+
+    (lows[k], tops[k]) = byte_parts(bytes[k])
+  }
+
+  prove every k in 0..block_size {
+    (bytes[k] >= first_leaning_byte)
+      == not code.is_balanced(code.word_for(:byte(bytes[k]), :negative))
+  } by {
+    leaning_bytes_come_last(bytes[k])
   }
 
   Block { lows, tops, leaning: masks.bitmask_x64(k => bytes[k] >= first_leaning_byte) }
+}
+
+// Returns the low and top bits of a byte's word.
+inline fn byte_parts(byte: u8) -> (u8, u8) {
+  claim is_split(code.word_for(:byte(byte), :negative), result.0, result.1)
+
+  is_odd_quarter = byte & 64 != 0
+  front = if is_odd_quarter { lows_1[byte & 63] } else { lows_0[byte & 63] }
+  back = if is_odd_quarter { lows_3[byte & 63] } else { lows_2[byte & 63] }
+  low = if i8.wrap(byte) < 0 { back } else { front }
+  top = first_tops[byte >> 2]
+  (low, if low < first_lows[byte >> 2] { top +% 1 } else { top })
 }
 
 inline fn store_block(block: Block, flips: u64, edit out: List<u8>) {
