@@ -1,14 +1,16 @@
-// Turns bytes and controls into the line's bits, packed eight to a byte with the first bit highest.
+// Turns bytes and controls into the line's bits.
 //
 // Vector code is only fast on a long stretch, so short frames and controls wait in a backlog, and
 // are encoded together when it's full or the caller takes the line.
 
-import ./code { Control, Disparity, Symbol, group_size, packed_group_size, word_size }
+import ./code { Control, Symbol, group_size, packed_group_size }
 import ./frame { checksum_size, header_size, opening_size }
+import ./line { Line }
 import ./marks
 import ./packer
 import ./rows { block_size, packed_block_size }
 import ./window
+import ./wire
 
 // The most words that wait. The backlog and the line that it becomes fit in the first-level cache.
 const max_backlog_size = 8192
@@ -16,12 +18,10 @@ const max_backlog_size = 8192
 // A run of bytes this long is encoded where it is.
 const min_direct_size = 1024
 
-type SpareSize = Int where 0 <= it < 8
-
 // The sending end of one line. Use the same one for as long as the line is up, since it carries the
 // running disparity from each word to the next.
 pub type Encoder {
-  line: Line = Line {},
+  line: Line = Line.new(),
 
   // The backlog is the first backlog_size words of these, and the marks after it are marks.byte.
   // They have at least a block to spare, as vector code reads past the last word.
@@ -32,16 +32,11 @@ pub type Encoder {
   // These come after the backlog. Callers put them one at a time, so they're only counted.
   idle_count: Int where 0 <= it <= block_size = 0,
 }
-
-// What has been encoded.
-type Line {
-  disparity: Disparity = :negative,
-  output: List<u8> = [],
-
-  // The lowest spare_size bits of recent_bits don't fill a byte yet, so they aren't in output.
-  recent_bits: u64 = 0,
-  spare_size: SpareSize = 0,
-}
+  claim @values.size == @marks.size <= max_backlog_size + 2 * block_size
+  claim @backlog_size == 0 or @backlog_size + block_size <= @marks.size
+  claim every at, mark in @marks {
+    mark <= marks.align and (at < @backlog_size or mark == marks.byte)
+  }
 
 // Opens a line with an alignment word, as a decoder can read nothing until it has seen one.
 pub fn Encoder.new() -> Encoder {
@@ -97,7 +92,7 @@ pub fn Encoder.flush(edit self) -> List<u8> {
 // put.
 pub fn Encoder.take_whole_bytes(edit self) -> List<u8> {
   @encode_all()
-  @line.output.take()
+  @line.take_output()
 }
 
 fn Encoder.mark_control(edit self, control: Control) {
@@ -125,22 +120,30 @@ fn Encoder.put_directly(edit self, bytes: [u8]) -> Size {
   require bytes.size >= min_direct_size
 
   // Room for the rest too saves moving the output when that follows.
-  @line.output.reserve(
+  @line.reserve(
     (@backlog_size + @idle_count + bytes.size) / group_size * packed_group_size
       + 2 * packed_block_size
   )
   @encode_all()
   start = @line.words_to_whole_byte()
-  for byte in bytes[..start] { @line.put_symbol(:byte(byte)) }
+  spec encoded = @line.symbols
+  for at, byte in bytes[..start] {
+    invariant @line.symbols == encoded + wire.as_symbols(bytes)[..at]
+
+    @line.put_symbol(:byte(byte))
+  }
 
   size = (bytes.size - start).round_down(block_size)
-  @line.disparity =
-    packer.pack_bytes(bytes[start..start + size], @line.disparity, edit @line.output)
+  @line.put_blocks(bytes[start..start + size])
   start + size
 }
 
 // Adds some words to the backlog, and returns where they begin. They're marked as bytes.
 inline fn Encoder.claim_room(edit self, size: Size) -> Size {
+  require size < min_direct_size + frame.overhead
+  claim @idle_count == 0, @backlog_size == result + size, @backlog_size + block_size <= @marks.size
+  claim every at in result..@marks.size { @marks[at] == marks.byte }
+
   if @backlog_size + size + 2 * block_size > @marks.size { @make_room(size) }
 
   // Two stores of a fixed size mark the idle words, without a branch on how many there are.
@@ -153,6 +156,9 @@ inline fn Encoder.claim_room(edit self, size: Size) -> Size {
 }
 
 fn Encoder.make_room(edit self, size: Size) {
+  require size < min_direct_size + frame.overhead
+  claim @backlog_size + size + 2 * block_size <= @marks.size
+
   if @backlog_size + size > max_backlog_size { @encode_backlog() }
   needed = @backlog_size + size + 2 * block_size
   if needed <= @marks.size { return }
@@ -162,23 +168,32 @@ fn Encoder.make_room(edit self, size: Size) {
 }
 
 fn Encoder.encode_all(edit self) {
+  claim @backlog_size == 0, @idle_count == 0
+
   _ = @claim_room(0)
   @encode_backlog()
 }
 
 fn Encoder.encode_backlog(edit self) {
-  if @backlog_size == 0 { return }
-  @line.output.reserve(packer.room_for(@backlog_size) + packed_group_size)
-  start = min(@line.words_to_whole_byte(), @backlog_size)
-  for at in 0..start { @line.put_symbol(marks.symbol_for(@marks[at], @values[at])) }
+  claim @backlog_size == 0, @idle_count == old @idle_count
+  claim @line.symbols == old @line.symbols + (old self).backlog(old @backlog_size),
+    @line.taken == old @line.taken
 
-  size = (@backlog_size - start).round_down(group_size)
-  if size > 0 {
-    @line.disparity =
-      packer.pack_words(@marks[start..], @values[start..], size, @line.disparity, edit @line.output)
+  if @backlog_size == 0 { return }
+  @line.reserve(packer.room_for(@backlog_size) + packed_group_size)
+  start = min(@line.words_to_whole_byte(), @backlog_size)
+  spec backlog = @backlog(@backlog_size)
+  for at in 0..start {
+    invariant @line.symbols == old @line.symbols + backlog[..at], @line.taken == old @line.taken
+
+    @line.put_symbol(marks.symbol_for(@marks[at], @values[at]))
   }
 
+  size = (@backlog_size - start).round_down(group_size)
+  if size > 0 { @line.put_groups(@marks[start..], @values[start..], size) }
   for at in start + size..@backlog_size {
+    invariant @line.symbols == old @line.symbols + backlog[..at], @line.taken == old @line.taken
+
     @line.put_symbol(marks.symbol_for(@marks[at], @values[at]))
   }
 
@@ -186,18 +201,8 @@ fn Encoder.encode_backlog(edit self) {
   @backlog_size = 0
 }
 
-// Each word leaves two more bits spare.
-fn Line.words_to_whole_byte(self) -> Int { (8 - @spare_size) % 8 / 2 }
+spec fn Encoder.backlog(self, count: Int) -> [Symbol] {
+  require 0 <= count <= @marks.size
 
-fn Line.put_symbol(edit self, symbol: Symbol) {
-  word = code.word_for(symbol, @disparity)
-  @disparity = code.disparity_after(word, @disparity)
-  @recent_bits = (@recent_bits <<% word_size) | u64(word)
-  var size = @spare_size + word_size
-  while size >= 8 {
-    size -= 8
-    @output.push(u8.wrap(@recent_bits >> size))
-  }
-
-  @spare_size = size
+  marks.symbols_for(@marks, @values, count)
 }

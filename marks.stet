@@ -31,3 +31,16 @@ pub fn symbol_for(mark: u8, value: u8) -> Symbol {
 
   if mark == byte { :byte(value) } else { :control(control_for(mark)) }
 }
+
+// The symbols that the first count marks and values stand for.
+pub spec fn symbols_for(word_marks: [u8], values: [u8], count: Int) -> [Symbol] {
+  opaque
+
+  require 0 <= count <= word_marks.size, count <= values.size
+  claim result.size == count
+  claim every at in 0..count {
+    result[at] == symbol_for(min(word_marks[at], align), values[at])
+  }
+
+  range_list(0, count).map(at => symbol_for(min(word_marks[at], align), values[at]))
+}

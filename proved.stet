@@ -4,6 +4,7 @@
 import ./code { Disparity, Symbol, Word, disparity_after, symbol_for, word_for }
 import ./decoder { Decoder }
 import ./reader
+import ./wire { disparity_before, sent_word, symbol_at, ten_bits_at, window }
 
 // Every byte and control is read back as itself.
 pub proof fn symbols_read_back(symbol: Symbol, before: Disparity) {
@@ -68,32 +69,6 @@ pub fn decoder_survives(edit decoder: Decoder, line: [u8]) {
   claim terminates
 
   decoder.push(line, _ => {})
-}
-
-// The line idles after the last symbol.
-spec fn symbol_at(symbols: [Symbol], n: Int) -> Symbol {
-  if 0 <= n < symbols.size { symbols[n] } else { :control(:idle) }
-}
-
-spec fn disparity_before(symbols: [Symbol], n: Int) -> Disparity {
-  if n <= 0 { return :negative }
-  before = disparity_before(symbols, n - 1)
-  disparity_after(word_for(symbol_at(symbols, n - 1), before), before)
-}
-
-spec fn sent_word(symbols: [Symbol], n: Int) -> Word {
-  word_for(symbol_at(symbols, n), disparity_before(symbols, n))
-}
-
-spec fn ten_bits_at(symbols: [Symbol], at: Int) -> Word {
-  window(sent_word(symbols, at / 10), sent_word(symbols, at / 10 + 1), at.floor_mod(10))
-}
-
-// The ten bits that begin part of the way into the first of two words.
-spec fn window(first: Word, second: Word, offset: Int) -> Word {
-  require 0 <= offset < 10
-
-  Word((((u32(first) << 10) | u32(second)) >> (10 - offset)) & 1023)
 }
 
 // The ones less the zeros in the line's first bits, starting from -1.

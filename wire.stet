@@ -1,0 +1,70 @@
+// The line that some symbols make, as claims describe it. None of this is built into a program.
+
+part proofs/wire
+
+import ./code { Disparity, Symbol, Word, disparity_after, word_for }
+import ./frame
+
+// The line idles after the last symbol.
+pub spec fn symbol_at(symbols: [Symbol], n: Int) -> Symbol {
+  if 0 <= n < symbols.size { symbols[n] } else { :control(:idle) }
+}
+
+pub spec fn disparity_before(symbols: [Symbol], n: Int) -> Disparity {
+  if n <= 0 { return :negative }
+  before = disparity_before(symbols, n - 1)
+  disparity_after(word_for(symbol_at(symbols, n - 1), before), before)
+}
+
+pub spec fn sent_word(symbols: [Symbol], n: Int) -> Word {
+  word_for(symbol_at(symbols, n), disparity_before(symbols, n))
+}
+
+pub spec fn ten_bits_at(symbols: [Symbol], at: Int) -> Word {
+  window(sent_word(symbols, at / 10), sent_word(symbols, at / 10 + 1), at.floor_mod(10))
+}
+
+// The ten bits that begin part of the way into the first of two words.
+pub spec fn window(first: Word, second: Word, offset: Int) -> Word {
+  require 0 <= offset < 10
+
+  Word((((u32(first) << 10) | u32(second)) >> (10 - offset)) & 1023)
+}
+
+// The whole bytes of the line that carries these symbols, with the first bit highest.
+pub spec fn line_for(symbols: [Symbol]) -> [u8] {
+  opaque
+
+  claim result.size == symbols.size * 10 / 8
+  claim every at in 0..result.size { result[at] == line_byte(symbols, at) }
+
+  range_list(0, symbols.size * 10 / 8).map(at => line_byte(symbols, at))
+}
+
+pub spec fn line_byte(symbols: [Symbol], at: Int) -> u8 {
+  opaque
+  u8(ten_bits_at(symbols, 8 * at) >> 2)
+}
+
+pub spec fn as_symbols(bytes: [u8]) -> [Symbol] {
+  opaque
+
+  claim result.size == bytes.size
+  claim every at in 0..bytes.size { result[at] == :byte(bytes[at]) }
+
+  bytes.map(byte => Symbol.byte(byte))
+}
+
+pub spec fn idling(count: Int) -> [Symbol] {
+  opaque
+
+  claim result.size == max(count, 0)
+  claim every at in 0..count { result[at] == :control(:idle) }
+
+  range_list(0, count).map(_ => Symbol.control(:idle))
+}
+
+pub spec fn frame_for(payload: [u8]) -> [Symbol] {
+  opening: [Symbol] = [:control(:align), :control(:align), :control(:start)]
+  opening + as_symbols(frame.body_for(payload)) + [Symbol.control(:end)]
+}
