@@ -1,4 +1,3 @@
-import crc
 import random
 import ./bits { bits_of, plain_encode }
 
