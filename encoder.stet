@@ -46,6 +46,17 @@ internal spec fn Encoder.sent(self) -> [Symbol] {
 
 internal spec fn Encoder.taken(self) -> [u8] { @line.taken }
 
+internal proof fn encoder_gave_its_line(encoder: Encoder) {
+  claim encoder.taken().is_prefix_of(wire.line_for(encoder.sent()))
+
+  wire.line_only_grows(
+    encoder.line.symbols,
+    encoder.backlog(encoder.backlog_size) + idling(encoder.idle_count),
+  )
+  prove encoder.sent()
+    == encoder.line.symbols + (encoder.backlog(encoder.backlog_size) + idling(encoder.idle_count))
+}
+
 // Opens a line with an alignment word, as a decoder can read nothing until it has seen one.
 pub fn Encoder.new() -> Encoder {
   claim result.sent() == [Symbol.control(:align)], result.taken() == []

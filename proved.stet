@@ -3,8 +3,9 @@
 
 import ./code { Disparity, Symbol, Word, disparity_after, symbol_for, word_for }
 import ./decoder { Decoder }
+import ./encoder { Encoder, encoder_gave_its_line }
 import ./reader
-import ./wire { disparity_before, sent_word, symbol_at, ten_bits_at, window }
+import ./wire { bit, disparity_before, sent_word, symbol_at, ten_bits_at, window }
 
 // Every byte and control is read back as itself.
 pub proof fn symbols_read_back(symbol: Symbol, before: Disparity) {
@@ -60,6 +61,60 @@ pub proof fn legal_words_hide_no_alignment(first: Word, second: Word, offset: In
   claim symbol_for(window(first, second, offset)) != Symbol.control(:align)
 
   pair_hides_no_alignment(first, second, offset)
+}
+
+// Rules 2 to 4, of the very bytes that an Encoder has given out.
+pub proof fn encoder_stays_balanced(encoder: Encoder, size: Int) {
+  spec line = encoder.taken()
+
+  require 0 <= size <= 8 * line.size
+
+  claim -3 <= -1 + 2 * ones_in_bits(line, size) - size <= 3
+
+  encoder_gave_its_line(encoder)
+  ones_are_counted(encoder.sent(), line, size)
+  line_stays_balanced(encoder.sent(), size)
+}
+
+pub proof fn encoder_has_short_runs(encoder: Encoder, at: Int) {
+  spec line = encoder.taken()
+
+  require 0 <= at, at + 6 <= 8 * line.size
+
+  claim 0
+    < bit(line, at)
+      + bit(line, at + 1)
+      + bit(line, at + 2)
+      + bit(line, at + 3)
+      + bit(line, at + 4)
+      + bit(line, at + 5)
+    < 6
+
+  encoder_gave_its_line(encoder)
+  prove every k in 0..6 {
+    bit(line, at + k) == Int(ten_bits_at(encoder.sent(), at) >> (9 - k)) & 1
+  } by {
+    bit_is_in_window(encoder.sent(), line, at, k)
+  }
+
+  runs_are_short(encoder.sent(), at)
+  six_bits_differ(ten_bits_at(encoder.sent(), at))
+}
+
+pub proof fn encoder_imitates_no_alignment(encoder: Encoder, at: Int) {
+  spec line = encoder.taken()
+
+  require 0 <= at, at + 10 <= 8 * line.size
+
+  claim wire.is_alignment(wire.ten_bits(line, at))
+    == (at % 10 == 0 and encoder.sent()[at / 10] == :control(:align))
+
+  encoder_gave_its_line(encoder)
+  spec whole = wire.line_for(encoder.sent())
+  prove whole == line + whole[line.size..]
+  wire.bits_ignore_later(line, whole[line.size..], at)
+  wire.line_has_ten_bits(encoder.sent(), at)
+  alignment_is_never_imitated(encoder.sent(), at)
 }
 
 // Nothing on the line can crash or hang a decoder. This isn't claimed by push itself, since what it
@@ -128,4 +183,57 @@ proof fn disparity_is_tracked(symbols: [Symbol], n: Int) {
     disparity_is_tracked(symbols, n - 1)
     word_stays_balanced(symbol_at(symbols, n - 1), disparity_before(symbols, n - 1), 10)
   }
+}
+
+spec fn ones_in_bits(line: [u8], size: Int) -> Int {
+  if size <= 0 { 0 } else { ones_in_bits(line, size - 1) + bit(line, size - 1) }
+}
+
+proof fn one_more_bit(word: Word, size: Int) {
+  require 0 <= size < 10
+  claim (word >> (9 - size)).count_ones()
+    == (word >> (10 - size)).count_ones() + (Int(word >> (9 - size)) & 1) by bits
+}
+
+proof fn ones_are_counted(symbols: [Symbol], line: [u8], size: Int) {
+  require line.is_prefix_of(wire.line_for(symbols)), 0 <= size <= 8 * line.size
+  claim -1 + 2 * ones_in_bits(line, size) - size == running_disparity(symbols, size)
+
+  if size > 0 {
+    ones_are_counted(symbols, line, size - 1)
+    wire.line_has_bits(symbols, size - 1)
+    one_more_bit(sent_word(symbols, (size - 1) / 10), (size - 1) % 10)
+  }
+}
+
+proof fn bit_is_in_window(symbols: [Symbol], line: [u8], at: Int, k: Int) {
+  require line.is_prefix_of(wire.line_for(symbols)), 0 <= at, 0 <= k < 10, at + k < 8 * line.size
+  claim bit(line, at + k) == Int(ten_bits_at(symbols, at) >> (9 - k)) & 1
+
+  wire.line_has_bits(symbols, at + k)
+  window_has_bits(sent_word(symbols, at / 10), sent_word(symbols, at / 10 + 1), at % 10, k)
+}
+
+proof fn window_has_bits(first: Word, second: Word, offset: Int, k: Int) {
+  require 0 <= offset < 10, 0 <= k < 10
+  claim (window(first, second, offset) >> (9 - k)) & 1
+    == if offset + k < 10 {
+      (first >> (9 - offset - k)) & 1
+    } else {
+      (second >> (19 - offset - k)) & 1
+    } by bits
+}
+
+proof fn six_bits_differ(word: Word) {
+  require 0 < word >> 4 < 0b111111
+
+  spec bits = Int(word)
+  claim 0
+    < ((bits >> 9) & 1)
+      + ((bits >> 8) & 1)
+      + ((bits >> 7) & 1)
+      + ((bits >> 6) & 1)
+      + ((bits >> 5) & 1)
+      + ((bits >> 4) & 1)
+    < 6 by bits
 }

@@ -68,3 +68,30 @@ pub spec fn frame_for(payload: [u8]) -> [Symbol] {
   opening: [Symbol] = [:control(:align), :control(:align), :control(:start)]
   opening + as_symbols(frame.body_for(payload)) + [Symbol.control(:end)]
 }
+
+// These read any line, however it was made.
+pub spec fn bit(line: [u8], at: Int) -> Int {
+  Int(byte_at(line, at / 8) >> (7 - at.floor_mod(8))) & 1
+}
+
+pub spec fn ten_bits(line: [u8], at: Int) -> Word {
+  opaque
+  bits_in(
+    byte_at(line, at / 8),
+    byte_at(line, at / 8 + 1),
+    byte_at(line, at / 8 + 2),
+    at.floor_mod(8),
+  )
+}
+
+pub spec fn bits_in(first: u8, second: u8, third: u8, offset: Int) -> Word {
+  require 0 <= offset < 8
+
+  Word((((u32(first) << 16) | (u32(second) << 8) | u32(third)) >> (14 - offset)) & 1023)
+}
+
+pub spec fn byte_at(line: [u8], at: Int) -> u8 {
+  if 0 <= at < line.size { line[at] } else { 0 }
+}
+
+pub spec fn is_alignment(word: Word) -> Bool { word == 0b0010111110 or word == 0b1101000001 }

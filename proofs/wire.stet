@@ -47,3 +47,159 @@ pub proof fn line_only_grows(symbols: [Symbol], more: [Symbol]) {
     cases at % 5
   }
 }
+
+pub proof fn bits_ignore_later(line: [u8], more: [u8], at: Int) {
+  require 0 <= at, at + 10 <= 8 * line.size
+  claim ten_bits(line + more, at) == ten_bits(line, at)
+
+  unfold ten_bits(line + more, at)
+  unfold ten_bits(line, at)
+  third_byte_is_seldom_needed(
+    line[at / 8],
+    line[at / 8 + 1],
+    byte_at(line + more, at / 8 + 2),
+    at % 8,
+  )
+}
+
+proof fn third_byte_is_seldom_needed(first: u8, second: u8, third: u8, offset: Int) {
+  require 0 <= offset < 8
+  claim if offset < 7 {
+    bits_in(first, second, third, offset) == bits_in(first, second, 0, offset)
+  } by bits
+}
+
+// Any ten bits lie within two words, of which the second begins at a given place.
+pub proof fn bits_straddle(line: [u8], at: Int, offset: Int) {
+  require 0 <= at, 0 <= offset < 10
+  claim ten_bits(line, at + offset) == window(ten_bits(line, at), ten_bits(line, at + 10), offset)
+
+  bits_of_five_bytes(line, at / 8, at)
+  bits_of_five_bytes(line, at / 8, at + 10)
+  bits_of_five_bytes(line, at / 8, at + offset)
+  fields_straddle(five_bytes(line, at / 8), at % 8, offset)
+}
+
+spec fn five_bytes(line: [u8], at: Int) -> u64 {
+  opaque
+  (u64(byte_at(line, at)) << 32)
+    | (u64(byte_at(line, at + 1)) << 24)
+    | (u64(byte_at(line, at + 2)) << 16)
+    | (u64(byte_at(line, at + 3)) << 8)
+    | u64(byte_at(line, at + 4))
+}
+
+spec fn field(bits: u64, offset: Int) -> Word {
+  require 0 <= offset <= 30
+
+  Word((bits >> (30 - offset)) & 1023)
+}
+
+proof fn fields_straddle(bits: u64, at: Int, offset: Int) {
+  require 0 <= at < 8, 0 <= offset < 10
+  claim field(bits, at + offset) == window(field(bits, at), field(bits, at + 10), offset) by bits
+}
+
+proof fn bits_of_five_bytes(line: [u8], first: Int, at: Int) {
+  require 0 <= first, 8 * first <= at < 8 * first + 24
+  claim ten_bits(line, at) == field(five_bytes(line, first), at - 8 * first)
+
+  unfold ten_bits(line, at)
+  unfold five_bytes(line, first)
+  cases at - 8 * first
+}
+
+// Word k of a group of four.
+spec fn pick(a: Word, b: Word, c: Word, d: Word, k: Int) -> Word {
+  match k {
+    0 => a
+    1 => b
+    2 => c
+    else => d
+  }
+}
+
+proof fn group_has_words(a: Word, b: Word, c: Word, d: Word, k: Int, third: u8) {
+  require 0 <= k < 4
+  claim bits_in(group_byte(a, b, c, d, k), group_byte(a, b, c, d, k + 1), third, 2 * k)
+    == pick(a, b, c, d, k) by bits
+}
+
+proof fn group_has_bits(a: Word, b: Word, c: Word, d: Word, at: Int) {
+  require 0 <= at < 40
+  claim Int(group_byte(a, b, c, d, at / 8) >> (7 - at % 8)) & 1
+    == Int(pick(a, b, c, d, at / 10) >> (9 - at % 10)) & 1 by bits
+}
+
+pub proof fn line_has_words(symbols: [Symbol], n: Int) {
+  require 0 <= n, 10 * n + 10 <= 8 * line_for(symbols).size
+  claim ten_bits(line_for(symbols), 10 * n) == sent_word(symbols, n)
+
+  spec first = n / 4 * 4
+  spec at = n / 4 * 5 + n % 4
+  prove 10 * n / 8 == at, (10 * n).floor_mod(8) == 2 * (n % 4)
+  prove at / 5 * 4 == first, (at + 1) / 5 * 4 == first, at % 5 == n % 4, (at + 1) % 5 == n % 4 + 1
+  unfold ten_bits(line_for(symbols), 10 * n)
+  line_goes_by_groups(symbols, at)
+  line_goes_by_groups(symbols, at + 1)
+  group_has_words(
+    sent_word(symbols, first),
+    sent_word(symbols, first + 1),
+    sent_word(symbols, first + 2),
+    sent_word(symbols, first + 3),
+    n % 4,
+    byte_at(line_for(symbols), at + 2),
+  )
+  prove pick(
+    sent_word(symbols, first),
+    sent_word(symbols, first + 1),
+    sent_word(symbols, first + 2),
+    sent_word(symbols, first + 3),
+    n % 4,
+  ) == sent_word(symbols, n)
+}
+
+pub proof fn line_has_bits(symbols: [Symbol], at: Int) {
+  require 0 <= at < 8 * line_for(symbols).size
+  claim bit(line_for(symbols), at) == Int(sent_word(symbols, at / 10) >> (9 - at % 10)) & 1
+
+  spec first = at / 40 * 4
+  prove at / 8 / 5 * 4 == first, at / 8 % 5 == at % 40 / 8, at % 40 % 8 == at % 8
+  prove at % 40 % 10 == at % 10, at / 10 == first + at % 40 / 10
+  line_goes_by_groups(symbols, at / 8)
+  group_has_bits(
+    sent_word(symbols, first),
+    sent_word(symbols, first + 1),
+    sent_word(symbols, first + 2),
+    sent_word(symbols, first + 3),
+    at % 40,
+  )
+  prove pick(
+    sent_word(symbols, first),
+    sent_word(symbols, first + 1),
+    sent_word(symbols, first + 2),
+    sent_word(symbols, first + 3),
+    at % 40 / 10,
+  ) == sent_word(symbols, at / 10)
+}
+
+proof fn idling_is_implied(symbols: [Symbol], n: Int) {
+  claim disparity_before(symbols + idling(8), n) == disparity_before(symbols, n)
+  claim symbol_at(symbols + idling(8), n) == symbol_at(symbols, n)
+}
+
+pub proof fn line_has_ten_bits(symbols: [Symbol], at: Int) {
+  require 0 <= at, at + 10 <= 8 * line_for(symbols).size
+  claim ten_bits(line_for(symbols), at) == ten_bits_at(symbols, at)
+
+  // The bits may end in a word whose last bits haven't been given out yet.
+  spec longer = line_for(symbols + idling(8))
+  line_only_grows(symbols, idling(8))
+  prove longer == line_for(symbols) + longer[line_for(symbols).size..]
+  bits_ignore_later(line_for(symbols), longer[line_for(symbols).size..], at)
+  bits_straddle(longer, at / 10 * 10, at % 10)
+  line_has_words(symbols + idling(8), at / 10)
+  line_has_words(symbols + idling(8), at / 10 + 1)
+  idling_is_implied(symbols, at / 10)
+  idling_is_implied(symbols, at / 10 + 1)
+}
