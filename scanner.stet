@@ -1,11 +1,14 @@
 // Decodes a block of words at a time, in vectors.
 
+part proofs/scanner
+
 import masks
 import ./alignment
-import ./code { Disparity, word_size }
+import ./code { Disparity, Word, word_size }
 import ./halves { half_size }
 import ./marks
 import ./rows { Row, block_size, packed_block_size, prefetch_distance, row_at, store_row }
+import ./wire { ten_bits }
 
 // Each half of a block is loaded as a whole row.
 const block_reach = packed_block_size / 2 + block_size
@@ -14,6 +17,9 @@ type Shift = Int where 0 <= it < 8
 
 // The high and low five bits of each word in a block.
 data Halves { highs: Row, lows: Row }
+
+// What the tables say of one word.
+data Lane { ones: u8, flags: u8, value: u8, mark: u8 }
 
 // Each mask has a bit for each word. An illegal word may be in the other two as well.
 data Leans { up: u64, down: u64, illegal: u64 }
@@ -82,6 +88,7 @@ pub simd fn scan(
 
 inline fn halves_at(line: [u8], at: Size, shift: Shift) -> Halves {
   require at <= line.size
+  claim result.is_at(line, 8 * at + shift)
 
   if at + block_reach <= line.size {
     // This is often in the caller's next chunk.
@@ -92,17 +99,41 @@ inline fn halves_at(line: [u8], at: Size, shift: Shift) -> Halves {
 
   var padded = [u8(0); block_reach]
   padded[..line.size - at].copy_from(line[at..])
+  prove every k in 0..block_size {
+    ten_bits(padded, shift + 10 * k) == ten_bits(line, 8 * at + shift + 10 * k)
+  } by {
+    wire.same_bytes_same_bits(padded, line, at, shift + 10 * k)
+  }
+
   unpack(padded, 0, shift)
 }
 
 inline fn unpack(packed: [u8], at: Size, shift: Shift) -> Halves {
+  require at + block_reach <= packed.size
+  claim result.is_at(packed, 8 * at + shift)
+
   front = groups_in(row_at(packed, at), shift)
   back = groups_in(row_at(packed, at + packed_block_size / 2), shift)
   evens = words_in(front, back, 0)
   odds = words_in(front, back, 1)
+  prove every n in 0..32 {
+    grouped_word(front, n) == ten_bits(packed, 8 * at + shift + 10 * n)
+  } by {
+    wire.same_bytes_same_bits(row_at(packed, at), packed, at, shift + 10 * n)
+  }
+
+  prove every n in 0..32 {
+    grouped_word(back, n) == ten_bits(packed, 8 * at + shift + 10 * (n + 32))
+  } by {
+    wire.same_bytes_same_bits(row_at(packed, at + 40), packed, at + 40, shift + 10 * n)
+  }
 
   var high_pairs = [u16(0); 32], low_pairs = [u16(0); 32]
   for k in 0..32 {
+    invariant every i in 0..k {
+      high_pairs[i] == high_pair(evens[i], odds[i]) and low_pairs[i] == low_pair(evens[i], odds[i])
+    }
+
     high_pairs[k] = (evens[k] >> 11) | ((odds[k] >> 3) & 0x1f00)
     low_pairs[k] = ((evens[k] >> 6) & 0x1f) | ((odds[k] <<% 2) & 0x1f00)
   }
@@ -110,27 +141,45 @@ inline fn unpack(packed: [u8], at: Size, shift: Shift) -> Halves {
   var highs = [u8(0); block_size], lows = [u8(0); block_size]
   for k in 0..block_size { highs[k] = u8.wrap(high_pairs[k / 2] >> (k % 2 * 8)) }
   for k in 0..block_size { lows[k] = u8.wrap(low_pairs[k / 2] >> (k % 2 * 8)) }
+  prove every k in 0..block_size {
+    highs[k] < 32
+      and lows[k] < 32
+      and 32 * Int(highs[k]) + lows[k] == ten_bits(packed, 8 * at + shift + 10 * k)
+  } by {
+    pairs_split(evens[k / 2], odds[k / 2], k % 2)
+    prove word_of_rows(front, back, k) == ten_bits(packed, 8 * at + shift + 10 * k)
+  }
+
   Halves { highs, lows }
 }
 
 // Stores the values and marks of a block's legal words.
 inline fn look_up(block: Halves, edit word_marks: [u8], edit values: [u8], to: Size) -> Leans {
+  require to + block_size <= word_marks.size, to + block_size <= values.size
+  proved require every k in 0..block_size { block.highs[k] < 32 and block.lows[k] < 32 }
+  claim every k in 0..block_size { result.describes(k, block.word(k)) }
+  claim every at in to..to + block_size {
+    is_looked_up(block.word(at - to), word_marks[at], values[at])
+  }
+
+  claim word_marks[..to] == (old word_marks)[..to], values[..to] == (old values)[..to]
+
   Halves { highs, lows } = block
   var ones = [u8(0); block_size], flags = [u8(0); block_size]
   var block_values = [u8(0); block_size], block_marks = [u8(0); block_size]
   for k in 0..block_size {
-    ones[k] = u8(highs[k].count_ones()) + u8(lows[k].count_ones())
-    toggle = halves.toggles[ones[k] & 15]
-    high = (highs[k] ^ toggle) & 63
-    low = (lows[k] ^ toggle) & 63
-    flags[k] = (halves.high_flags[high] & halves.low_flags[low]) | (toggle & halves.unbalanced)
-    sum = halves.high_bases[high] +% halves.low_ranks[low]
-    block_values[k] = sum -% (flags[k] & halves.after_gap)
-    block_marks[k] = if flags[k] >= halves.control {
-      halves.control_marks[sum & 63]
-    } else {
-      marks.byte
+    invariant every i in 0..k {
+      Lane { ones: ones[i], flags: flags[i], value: block_values[i], mark: block_marks[i] }.is_for(
+        block.word(i)
+      )
     }
+
+    lane = look_up_lane(highs[k], lows[k])
+    proof lane_is_right(highs[k], lows[k])
+    ones[k] = lane.ones
+    flags[k] = lane.flags
+    block_values[k] = lane.value
+    block_marks[k] = lane.mark
   }
 
   store_row(edit values, to, block_values)
@@ -142,18 +191,41 @@ inline fn look_up(block: Halves, edit word_marks: [u8], edit values: [u8], to: S
   }
 }
 
+inline fn look_up_lane(high_half: u8, low_half: u8) -> Lane {
+  ones = u8(high_half.count_ones()) + u8(low_half.count_ones())
+  toggle = halves.toggles[ones & 15]
+  high = (high_half ^ toggle) & 63
+  low = (low_half ^ toggle) & 63
+  flags = (halves.high_flags[high] & halves.low_flags[low]) | (toggle & halves.unbalanced)
+  sum = halves.high_bases[high] +% halves.low_ranks[low]
+  mark = if flags >= halves.control { halves.control_marks[sum & 63] } else { marks.byte }
+  Lane { ones, flags, value: sum -% (flags & halves.after_gap), mark }
+}
+
 // Puts each of the first eight groups of four words at the top of a u64, and returns their bytes.
 inline fn groups_in(packed: Row, shift: Shift) -> Row {
+  claim every n in 0..32 { grouped_word(result, n) == ten_bits(packed, shift + 10 * n) }
+
   var reversed = [u8(0); block_size], groups = [u64(0); 8], bytes = [u8(0); block_size]
   for k in 0..block_size { reversed[k] = packed[k / 8 * 5 + 7 - k % 8] }
   for k in 0..8 { groups[k] = reversed.load_le64(8 * k) <<% shift }
   for k in 0..block_size { bytes[k] = u8.wrap(groups[k / 8] >> (k % 8 * 8)) }
+  prove every n in 0..32 { grouped_word(bytes, n) == ten_bits(packed, shift + 10 * n) } by {
+    spec g = n / 4
+    prove every i in 0..8 { reversed[8 * g + i] == packed[5 * g + 7 - i] }
+    prove groups[g] == packed.load_be64(5 * g) <<% shift
+    group_has_word(packed, g, shift, n % 4)
+    prove bytes[8 * g + 6 - n % 4] == u8.wrap(groups[g] >> ((6 - n % 4) * 8))
+    prove bytes[8 * g + 7 - n % 4] == u8.wrap(groups[g] >> ((7 - n % 4) * 8))
+  }
+
   bytes
 }
 
 // Puts every other word at the top of a u16, beginning with word 0 or 1.
 inline fn words_in(front: Row, back: Row, first: Int) -> [u16; 32] {
   require 0 <= first <= 1
+  claim every k in 0..32 { result[k] >> 6 == word_of_rows(front, back, 2 * k + first) }
 
   var bytes = [u8(0); block_size], words = [u16(0); 32]
   for k in 0..block_size {
@@ -163,6 +235,10 @@ inline fn words_in(front: Row, back: Row, first: Int) -> [u16; 32] {
 
   for k in 0..32 {
     words[k] = bytes.load_le16(2 * k) <<% (2 * first + k % 2 * 4)
+  }
+
+  prove every k in 0..32 { words[k] >> 6 == word_of_rows(front, back, 2 * k + first) } by {
+    cases first, k
   }
 
   words

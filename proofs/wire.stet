@@ -203,3 +203,36 @@ pub proof fn line_has_ten_bits(symbols: [Symbol], at: Int) {
   idling_is_implied(symbols, at / 10)
   idling_is_implied(symbols, at / 10 + 1)
 }
+
+// The part has the line's bytes from start on.
+pub proof fn same_bytes_same_bits(part: [u8], line: [u8], start: Int, at: Int) {
+  require 0 <= start, 0 <= at
+  require every i in at / 8..at / 8 + 3 { byte_at(part, i) == byte_at(line, start + i) }
+  claim ten_bits(part, at) == ten_bits(line, 8 * start + at)
+
+  prove (8 * start + at) / 8 == start + at / 8, (8 * start + at).floor_mod(8) == at % 8
+
+  unfold ten_bits(part, at)
+  unfold ten_bits(line, 8 * start + at)
+}
+
+pub proof fn bits_of_eight_bytes(line: [u8], start: Int, at: Int) {
+  require 0 <= start, start + 8 <= line.size, 0 <= at < 40
+  claim ten_bits(line, 8 * start + at) == (line.load_be64(start) >> (54 - at)) & 1023
+
+  spec bits = line.load_be64(start)
+  prove every i in 0..8 { line[start + i] == u8.wrap(bits >> (56 - 8 * i)) } by { cases i }
+  prove (8 * start + at) / 8 == start + at / 8, (8 * start + at).floor_mod(8) == at % 8
+  unfold ten_bits(line, 8 * start + at)
+  three_bytes_of_eight(bits, at / 8, at % 8)
+}
+
+proof fn three_bytes_of_eight(bits: u64, i: Int, offset: Int) {
+  require 0 <= i < 5, 0 <= offset < 8
+  claim bits_in(
+    u8.wrap(bits >> (56 - 8 * i)),
+    u8.wrap(bits >> (56 - 8 * (i + 1))),
+    u8.wrap(bits >> (56 - 8 * (i + 2))),
+    offset,
+  ) == (bits >> (54 - (8 * i + offset))) & 1023 by bits
+}
