@@ -2,6 +2,7 @@
 // word. The word's mark says what kind it is, and if it's a byte then its value says which.
 
 import ./code { Control, Symbol }
+import ./reading { Reading }
 
 pub const byte: u8 = 0
 pub const idle = of(:idle)
@@ -43,4 +44,23 @@ pub spec fn symbols_for(word_marks: [u8], values: [u8], count: Int) -> [Symbol] 
   }
 
   range_list(0, count).map(at => symbol_for(min(word_marks[at], align), values[at]))
+}
+
+// What a decoder reports for a mark and a value.
+pub spec fn reading_for(mark: u8, value: u8, at_bit: Int) -> Reading {
+  if mark <= align {
+    return Reading { at_bit, fault: none, symbol: symbol_for(mark, value) }
+  }
+
+  Reading {
+    at_bit,
+    fault: if mark == illegal {
+      :illegal_word
+    } else if mark == slipped_align {
+      :slip
+    } else {
+      :wrong_disparity
+    },
+    symbol: if mark >= wrong_align { :control(:align) } else { none },
+  }
 }

@@ -1,12 +1,13 @@
 // Decodes a block of words at a time, in vectors.
 
-part proofs/scanner
+part proofs/scanner, proofs/leans
 
 import masks
 import ./alignment
 import ./code { Disparity, Word, word_size }
 import ./halves { half_size }
 import ./marks
+import ./reading
 import ./rows { Row, block_size, packed_block_size, prefetch_distance, row_at, store_row }
 import ./wire { ten_bits }
 
@@ -24,6 +25,39 @@ data Lane { ones: u8, flags: u8, value: u8, mark: u8 }
 // Each mask has a bit for each word. An illegal word may be in the other two as well.
 data Leans { up: u64, down: u64, illegal: u64 }
 
+// The disparity after the first n words from bit start.
+pub spec fn disparity_at(line: [u8], start: Int, before: Disparity?, n: Int) -> Disparity? {
+  if n <= 0 { return before }
+  reading.disparity_after(
+    ten_bits(line, start + word_size * (n - 1)),
+    disparity_at(line, start, before, n - 1),
+  )
+}
+
+// A mark and a value are right for word n from bit start, and it hides no alignment word.
+pub spec fn is_scanned(
+  line: [u8],
+  start: Int,
+  before: Disparity?,
+  n: Int,
+  mark: u8,
+  value: u8,
+) -> Bool {
+  opaque
+  word = ten_bits(line, start + word_size * n)
+  marks.reading_for(mark, value, 0)
+      == reading.reading_of(word, disparity_at(line, start, before, n), 0)
+    and (code.symbol_for(word) is not none or is_clear(line, start + word_size * n))
+}
+
+// No alignment word overlaps the word at this bit, out of step with it.
+pub spec fn is_clear(line: [u8], at: Int) -> Bool {
+  opaque
+  at >= 9 and every other in at - 9..at + 10 {
+    other == at or not wire.is_alignment(ten_bits(line, other))
+  }
+}
+
 // Decodes up to count words, of which the first begins at bit start and follows a legal word.
 // Returns how many it took. It stops before a fault that may be part of an alignment word.
 pub simd fn scan(
@@ -36,12 +70,16 @@ pub simd fn scan(
 ) -> Size {
   require start + count * word_size <= line.size * 8
   require word_marks.size >= count + block_size, values.size >= count + block_size
-  claim result <= count
+  spec before = old disparity
+  claim result <= count, disparity == disparity_at(line, start, before, result)
+  claim every n in 0..result { is_scanned(line, start, before, n, word_marks[n], values[n]) }
 
   shift = Shift(start % 8)
   var done: Size = 0, at: Size = start / 8
   loop {
-    invariant done <= count, done % block_size == 0, 4 * (at - start / 8) == 5 * done
+    invariant done <= count, done % block_size == 0, 8 * at + shift == start + word_size * done
+    invariant disparity == disparity_at(line, start, before, done)
+    invariant every n in 0..done { is_scanned(line, start, before, n, word_marks[n], values[n]) }
     decreases count - done
 
     spec first = done
@@ -53,10 +91,25 @@ pub simd fn scan(
     // so that there's work to do while that's awaited.
     var next = halves_at(line, at, shift)
     loop {
-      invariant first <= done <= count, done % block_size == 0, 4 * (at - start / 8) == 5 * done
+      invariant first <= done <= count,
+        done % block_size == 0,
+        8 * at + shift == start + word_size * done
+      invariant positive <= 1,
+        disparity_at(line, start, before, done) == if is_known { known(positive) } else { none }
+      invariant next.is_at(line, start + word_size * done)
+      invariant every n in 0..done { is_scanned(line, start, before, n, word_marks[n], values[n]) }
       decreases count - done
 
       leans = look_up(next, edit word_marks, edit values, done)
+      prove leans.is_at(line, start + word_size * done) by {
+        unfold leans.is_at(line, start + word_size * done)
+      }
+
+      prove every n in done..done + block_size {
+        is_looked_up(ten_bits(line, start + word_size * n), word_marks[n], values[n])
+      }
+
+      prove every n in 0..done { is_scanned(line, start, before, n, word_marks[n], values[n]) }
       at += packed_block_size
       if done + block_size >= count or not is_known { break }
       next = halves_at(line, at, shift)
@@ -64,6 +117,13 @@ pub simd fn scan(
       balanced = ~(leans.up | leans.down)
       after_up = carried(leans.up, balanced, positive)
       if leans.illegal | (leans.up & after_up) | (leans.down & ~after_up) != 0 { break }
+      proof block_has_no_faults(line, start, before, done, leans, positive)
+      prove every n in done..done + block_size {
+        is_scanned(line, start, before, n, word_marks[n], values[n])
+      } by {
+        word_is_scanned(line, start, before, done, leans, n - done, word_marks[n], values[n])
+      }
+
       positive = (leans.up | (balanced & ~after_up)) >> 63
       done += block_size
     }
@@ -72,6 +132,7 @@ pub simd fn scan(
       disparity = if positive == 1 { :positive } else { :negative }
     }
 
+    spec looked_up = word_marks
     taken = mark_faults(
       line,
       start + done * word_size,
@@ -80,6 +141,13 @@ pub simd fn scan(
       disparity,
       edit word_marks[done..],
     )
+    prove every n in done..done + taken {
+      is_scanned(line, start, before, n, word_marks[n], values[n])
+    } by {
+      word_is_scanned(line, start, before, done, leans, n - done, looked_up[n], values[n])
+    }
+
+    proof masks_follow_disparity(line, start, before, done, leans, taken)
     disparity = disparity_after(leans, taken, disparity)
     done += taken
     if taken < block_size or done == count { return done }
@@ -157,6 +225,7 @@ inline fn unpack(packed: [u8], at: Size, shift: Shift) -> Halves {
 inline fn look_up(block: Halves, edit word_marks: [u8], edit values: [u8], to: Size) -> Leans {
   require to + block_size <= word_marks.size, to + block_size <= values.size
   proved require every k in 0..block_size { block.highs[k] < 32 and block.lows[k] < 32 }
+  claim result.up & result.down == 0
   claim every k in 0..block_size { result.describes(k, block.word(k)) }
   claim every at in to..to + block_size {
     is_looked_up(block.word(at - to), word_marks[at], values[at])
@@ -262,6 +331,8 @@ inline fn wrong_leans(leans: Leans, before: Disparity?) -> u64 {
 
 // Returns the disparity after a block's first count words.
 inline fn disparity_after(leans: Leans, count: Size, before: Disparity?) -> Disparity? {
+  require count <= block_size
+
   if count == 0 { return before }
   changes = (leans.up | leans.down | leans.illegal) & (u64.max_value() >> (block_size - count))
   if changes == 0 { return before }
@@ -280,10 +351,32 @@ inline fn mark_faults(
   before: Disparity?,
   edit word_marks: [u8],
 ) -> Size {
+  require count <= block_size, count <= word_marks.size
+  spec wrong = wrong_leans(leans, before)
   claim result <= count
+  claim every k in 0..result {
+    word_marks[k] == marked(leans.illegal, wrong, k, (old word_marks)[k])
+      and (not has_bit(leans.illegal, k) or is_clear(line, start + word_size * k))
+  }
 
   var faults = leans.illegal | wrong_leans(leans, before)
+  prove every k in 0..block_size {
+    has_bit(faults, k) == (has_bit(leans.illegal, k) or has_bit(wrong, k))
+  } by bits
+
+  spec var from = 0
   while masks.first_set_bit(faults) < count {
+    invariant 0 <= from <= count
+    invariant every k in 0..block_size {
+      has_bit(faults, k) == (k >= from and (has_bit(leans.illegal, k) or has_bit(wrong, k)))
+    }
+
+    invariant every k in from..count { word_marks[k] == (old word_marks)[k] }
+    invariant every k in 0..from {
+      word_marks[k] == marked(leans.illegal, wrong, k, (old word_marks)[k])
+        and (not has_bit(leans.illegal, k) or is_clear(line, start + word_size * k))
+    }
+
     decreases faults
 
     k = masks.first_set_bit(faults)
@@ -291,6 +384,7 @@ inline fn mark_faults(
     wrong_mark = if word_marks[k] == marks.align { marks.wrong_align } else { marks.wrong_lean }
     word_marks[k] = if (leans.illegal >> k) & 1 == 1 { marks.illegal } else { wrong_mark }
     faults = masks.clear_first_set_bit(faults)
+    spec from = k + 1
   }
 
   count
@@ -298,10 +392,14 @@ inline fn mark_faults(
 
 // Says whether an alignment word may overlap the word at this bit, out of step with it.
 inline fn may_hide_alignment(line: [u8], at: Size) -> Bool {
+  claim result or is_clear(line, at)
+
   from = at - (word_size - 1)
   bits = line.be64(from.floor_div(8)) else return true
 
   // The word itself ends at bit 9 of these.
   around = (bits <<% from.floor_mod(8)) >> (64 - (3 * word_size - 2))
-  alignment.endings(around) & 0b111111111_0_111111111 != 0
+  endings = alignment.endings(around)
+  proof if endings & 0b111111111_0_111111111 == 0 { no_alignment_around(line, at, endings) }
+  endings & 0b111111111_0_111111111 != 0
 }
