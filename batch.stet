@@ -4,6 +4,7 @@ import masks
 import ./code { Control, word_size }
 import ./decoder { Fault, FaultKind }
 import ./marks
+import ./reading { Reading }
 import ./rows { block_size, row_at }
 
 // The words are the items of marks and values from start to end, and each of those has at least a
@@ -59,4 +60,35 @@ pub fn Batch.control_at(self, at: Size) -> Control? {
   mark = @marks[at]
   if marks.idle <= mark <= marks.align { return marks.control_for(mark) }
   if mark >= marks.wrong_align { :align } else { none }
+}
+
+pub spec fn Batch.readings(self) -> [Reading] {
+  readings_in(@marks, @values, Extent {
+    start: @start,
+    end: @end,
+    first_bit: @first_bit,
+    slip_bit: @slip_bit,
+  })
+}
+
+// What a decoder has to report for a batch's words.
+pub spec fn readings_in(word_marks: [u8], values: [u8], extent: Extent) -> [Reading] {
+  opaque
+
+  require extent.start <= extent.end <= word_marks.size, extent.end <= values.size
+  claim result.size == extent.end - extent.start
+  claim every n in 0..result.size {
+    result[n] == extent.reading(n, word_marks[extent.start + n], values[extent.start + n])
+  }
+
+  range_list(0, extent.end - extent.start)
+    .map(n => extent.reading(n, word_marks[extent.start + n], values[extent.start + n]))
+}
+
+pub spec fn Extent.reading(self, n: Int, mark: u8, value: u8) -> Reading {
+  marks.reading_for(
+    mark,
+    value,
+    if mark == marks.slipped_align { @slip_bit } else { @first_bit + n * word_size },
+  )
 }

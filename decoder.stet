@@ -38,6 +38,7 @@ pub type Decoder {
 
   reader: Reader,
 }
+  claim @reader.is_in_step(0)
 
 // The most words in a batch, and so the most bytes in one event.
 const run_capacity = 2048
@@ -62,7 +63,7 @@ fn Decoder.read(edit self, line: [u8], edit word_marks: [u8], edit values: [u8],
   @reader.take_in(line)
   var at: Size = 0
   while at < line.size * 8 {
-    invariant @reader.can_count(line.size * 8 - at)
+    invariant @reader.is_reading(line, at)
 
     extent = @reader.next_batch(line, edit at, edit word_marks, edit values, 0)
     report(Batch.of(word_marks, values, extent), visit)

@@ -34,11 +34,11 @@ pub proof fn runs_are_short(symbols: [Symbol], at: Int) {
   claim 0 < ten_bits_at(symbols, at) >> 4 < 0b111111
 
   // The bits begin in this word.
-  word_is_sendable(symbol_at(symbols, at / 10), disparity_before(symbols, at / 10))
+  wire.word_is_sendable(symbol_at(symbols, at / 10), disparity_before(symbols, at / 10))
 
   // They end in it or in the next.
-  word_is_sendable(symbol_at(symbols, at / 10 + 1), disparity_before(symbols, at / 10 + 1))
-  pair_has_short_runs(sent_word(symbols, at / 10), sent_word(symbols, at / 10 + 1), at % 10)
+  wire.word_is_sendable(symbol_at(symbols, at / 10 + 1), disparity_before(symbols, at / 10 + 1))
+  wire.pair_has_short_runs(sent_word(symbols, at / 10), sent_word(symbols, at / 10 + 1), at % 10)
 }
 
 // Ten bits read as an alignment word only where one was sent.
@@ -48,19 +48,15 @@ pub proof fn alignment_is_never_imitated(symbols: [Symbol], at: Int) {
     == (at % 10 == 0 and symbol_at(symbols, at / 10) == Symbol.control(:align))
 
   // The bits begin in this word.
-  word_is_sendable(symbol_at(symbols, at / 10), disparity_before(symbols, at / 10))
+  wire.word_is_sendable(symbol_at(symbols, at / 10), disparity_before(symbols, at / 10))
 
   // They end in it or in the next.
-  word_is_sendable(symbol_at(symbols, at / 10 + 1), disparity_before(symbols, at / 10 + 1))
-  pair_hides_no_alignment(sent_word(symbols, at / 10), sent_word(symbols, at / 10 + 1), at % 10)
-}
-
-// Nor can one hide across any two legal words, however they lean. The decoder relies on this.
-pub proof fn legal_words_hide_no_alignment(first: Word, second: Word, offset: Int) {
-  require 0 < offset < 10, symbol_for(first) is not none, symbol_for(second) is not none
-  claim symbol_for(window(first, second, offset)) != Symbol.control(:align)
-
-  pair_hides_no_alignment(first, second, offset)
+  wire.word_is_sendable(symbol_at(symbols, at / 10 + 1), disparity_before(symbols, at / 10 + 1))
+  wire.pair_hides_no_alignment(
+    sent_word(symbols, at / 10),
+    sent_word(symbols, at / 10 + 1),
+    at % 10,
+  )
 }
 
 // Rules 2 to 4, of the very bytes that an Encoder has given out.
@@ -142,29 +138,6 @@ spec fn ones_in_words(symbols: [Symbol], n: Int) -> Int {
 
 spec fn level(disparity: Disparity) -> Int {
   if disparity == :negative { -1 } else { 1 }
-}
-
-// No run of three at either end, and no run of five unless it's an alignment word.
-spec fn is_sendable(word: Word) -> Bool {
-  has_short_ends = 0 < word >> 7 < 0b111 and 0 < word & 0b111 < 0b111
-  is_alignment = word == 0b0010111110 or word == 0b1101000001
-  has_short_ends and (is_alignment or every at in 0..6 { 0 < (word >> at) & 0b11111 < 0b11111 })
-}
-
-proof fn word_is_sendable(symbol: Symbol, before: Disparity) {
-  claim is_sendable(word_for(symbol, before))
-}
-
-proof fn pair_has_short_runs(first: Word, second: Word, offset: Int) {
-  require 0 <= offset < 10, is_sendable(first), is_sendable(second)
-  claim 0 < window(first, second, offset) >> 4 < 0b111111 by bits
-}
-
-proof fn pair_hides_no_alignment(first: Word, second: Word, offset: Int) {
-  require 0 <= offset < 10, is_sendable(first), is_sendable(second)
-  claim if offset == 0 { window(first, second, offset) == first } by bits
-  claim if offset > 0 { window(first, second, offset) != 0b0010111110 } by bits
-  claim if offset > 0 { window(first, second, offset) != 0b1101000001 } by bits
 }
 
 proof fn word_stays_balanced(symbol: Symbol, before: Disparity, size: Int) {

@@ -32,7 +32,7 @@ pub type Receiver {
   // The next chunk is likely to have about as many arrivals as the last.
   last_count: Size = 0,
 }
-  claim @marks.size == @values.size
+  claim @marks.size == @values.size, @reader.is_in_step(0)
 
 type State =
   | between_frames
@@ -65,7 +65,7 @@ pub fn Receiver.push(edit self, line: [u8]) -> List<Arrival> {
   @reader.take_in(line)
   var at: Size = 0
   while at < line.size * 8 {
-    invariant @reader.can_count(line.size * 8 - at)
+    invariant @reader.is_reading(line, at)
 
     extent = @reader.next_batch(line, edit at, edit @marks, edit @values, window_size)
     @assembler.add(Batch.of(@marks, @values, extent), edit arrivals)

@@ -69,19 +69,15 @@ pub spec fn frame_for(payload: [u8]) -> [Symbol] {
   opening + as_symbols(frame.body_for(payload)) + [Symbol.control(:end)]
 }
 
-// These read any line, however it was made.
+// These read any line, however it was made, as if it had zeros before and after it.
 pub spec fn bit(line: [u8], at: Int) -> Int {
-  Int(byte_at(line, at / 8) >> (7 - at.floor_mod(8))) & 1
+  Int(byte_at(line, at.floor_div(8)) >> (7 - at.floor_mod(8))) & 1
 }
 
 pub spec fn ten_bits(line: [u8], at: Int) -> Word {
   opaque
-  bits_in(
-    byte_at(line, at / 8),
-    byte_at(line, at / 8 + 1),
-    byte_at(line, at / 8 + 2),
-    at.floor_mod(8),
-  )
+  first = at.floor_div(8)
+  bits_in(byte_at(line, first), byte_at(line, first + 1), byte_at(line, first + 2), at.floor_mod(8))
 }
 
 pub spec fn bits_in(first: u8, second: u8, third: u8, offset: Int) -> Word {

@@ -49,16 +49,23 @@ pub proof fn line_only_grows(symbols: [Symbol], more: [Symbol]) {
 }
 
 pub proof fn bits_ignore_later(line: [u8], more: [u8], at: Int) {
-  require 0 <= at, at + 10 <= 8 * line.size
+  require at + 10 <= 8 * line.size
   claim ten_bits(line + more, at) == ten_bits(line, at)
 
+  spec first = at.floor_div(8)
   unfold ten_bits(line + more, at)
   unfold ten_bits(line, at)
   third_byte_is_seldom_needed(
-    line[at / 8],
-    line[at / 8 + 1],
-    byte_at(line + more, at / 8 + 2),
-    at % 8,
+    byte_at(line, first),
+    byte_at(line, first + 1),
+    byte_at(line + more, first + 2),
+    at.floor_mod(8),
+  )
+  third_byte_is_seldom_needed(
+    byte_at(line, first),
+    byte_at(line, first + 1),
+    byte_at(line, first + 2),
+    at.floor_mod(8),
   )
 }
 
@@ -71,13 +78,14 @@ proof fn third_byte_is_seldom_needed(first: u8, second: u8, third: u8, offset: I
 
 // Any ten bits lie within two words, of which the second begins at a given place.
 pub proof fn bits_straddle(line: [u8], at: Int, offset: Int) {
-  require 0 <= at, 0 <= offset < 10
+  require 0 <= offset < 10
   claim ten_bits(line, at + offset) == window(ten_bits(line, at), ten_bits(line, at + 10), offset)
 
-  bits_of_five_bytes(line, at / 8, at)
-  bits_of_five_bytes(line, at / 8, at + 10)
-  bits_of_five_bytes(line, at / 8, at + offset)
-  fields_straddle(five_bytes(line, at / 8), at % 8, offset)
+  spec first = at.floor_div(8)
+  bits_of_five_bytes(line, first, at)
+  bits_of_five_bytes(line, first, at + 10)
+  bits_of_five_bytes(line, first, at + offset)
+  fields_straddle(five_bytes(line, first), at - 8 * first, offset)
 }
 
 spec fn five_bytes(line: [u8], at: Int) -> u64 {
@@ -101,7 +109,7 @@ proof fn fields_straddle(bits: u64, at: Int, offset: Int) {
 }
 
 proof fn bits_of_five_bytes(line: [u8], first: Int, at: Int) {
-  require 0 <= first, 8 * first <= at < 8 * first + 24
+  require 8 * first <= at < 8 * first + 24
   claim ten_bits(line, at) == field(five_bytes(line, first), at - 8 * first)
 
   unfold ten_bits(line, at)
@@ -235,4 +243,36 @@ proof fn three_bytes_of_eight(bits: u64, i: Int, offset: Int) {
     u8.wrap(bits >> (56 - 8 * (i + 2))),
     offset,
   ) == (bits >> (54 - (8 * i + offset))) & 1023 by bits
+}
+
+// No run of three at either end, and no run of five unless it's an alignment word.
+pub spec fn is_sendable(word: Word) -> Bool {
+  has_short_ends = 0 < word >> 7 < 0b111 and 0 < word & 0b111 < 0b111
+  is_alignment = word == 0b0010111110 or word == 0b1101000001
+  has_short_ends and (is_alignment or every at in 0..6 { 0 < (word >> at) & 0b11111 < 0b11111 })
+}
+
+pub proof fn word_is_sendable(symbol: Symbol, before: Disparity) {
+  claim is_sendable(word_for(symbol, before))
+}
+
+pub proof fn pair_has_short_runs(first: Word, second: Word, offset: Int) {
+  require 0 <= offset < 10, is_sendable(first), is_sendable(second)
+  claim 0 < window(first, second, offset) >> 4 < 0b111111 by bits
+}
+
+pub proof fn pair_hides_no_alignment(first: Word, second: Word, offset: Int) {
+  require 0 <= offset < 10, is_sendable(first), is_sendable(second)
+  claim if offset == 0 { window(first, second, offset) == first } by bits
+  claim if offset > 0 { window(first, second, offset) != 0b0010111110 } by bits
+  claim if offset > 0 { window(first, second, offset) != 0b1101000001 } by bits
+}
+
+// No alignment word can hide across any two legal words, however they lean. The scanner relies on
+// this.
+pub proof fn legal_words_hide_no_alignment(first: Word, second: Word, offset: Int) {
+  require 0 < offset < 10, code.symbol_for(first) is not none, code.symbol_for(second) is not none
+  claim code.symbol_for(window(first, second, offset)) != Symbol.control(:align)
+
+  pair_hides_no_alignment(first, second, offset)
 }
