@@ -3,7 +3,7 @@ import ./bits { Harm, harmed, line_of, number_at, plain_encode }
 import ./code { Symbol, Word }
 import ./encoder { Encoder }
 
-type Seen = symbol(Symbol) | fault(Fault)
+type Report = symbol(Symbol) | fault(Fault)
 type ChunkSize = Int where 1 <= it <= 300
 
 const align_up = "0010111110"
@@ -13,8 +13,8 @@ const zero = "0010101011"
 const last_byte_up = "1100011110"
 const last_byte_down = "0011100001"
 
-fn decoded(line: [u8], chunk_size: Int) -> List<Seen> {
-  var decoder = Decoder.new(), seen = List<Seen>()
+fn decoded(line: [u8], chunk_size: Int) -> List<Report> {
+  var decoder = Decoder.new(), seen = List<Report>()
   for chunk in line.chunks(chunk_size) {
     decoder.push(chunk, event => match event {
       :bytes(bytes) => for byte in bytes { seen.push(:symbol(:byte(byte))) }
@@ -27,15 +27,17 @@ fn decoded(line: [u8], chunk_size: Int) -> List<Seen> {
 }
 
 // Decodes some words, with too few bits after them to make another.
-fn decoded_words(words: [Str]) -> List<Seen> { decoded(line_of(words.join("") + "0101010"), 1000) }
+fn decoded_words(words: [Str]) -> List<Report> {
+  decoded(line_of(words.join("") + "0101010"), 1000)
+}
 
-fn fault(kind: FaultKind, at_bit: Int) -> Seen { :fault(Fault { kind, at_bit }) }
+fn fault(kind: FaultKind, at_bit: Int) -> Report { :fault(Fault { kind, at_bit }) }
 
-const aligned = Seen.symbol(:control(:align))
+const aligned = Report.symbol(:control(:align))
 
 // The plain decoder, which looks for an alignment word at every bit.
-fn plain_decode(bits: Str) -> List<Seen> {
-  var seen = List<Seen>(), next_word: Int? = none, last_lean = 0
+fn plain_decode(bits: Str) -> List<Report> {
+  var seen = List<Report>(), next_word: Int? = none, last_lean = 0
   for at in 0..bits.size - 9 {
     word = bits[at..at + 10]
     is_align = word == align_up or word == align_down
@@ -74,7 +76,7 @@ fn traffic(seed: u32, size: Int) -> List<Symbol> {
 }
 
 test "on a clean line everything arrives as sent" (symbols: List<Symbol>, chunk_size: ChunkSize) {
-  var encoder = Encoder.new(), expected: List<Seen> = [aligned]
+  var encoder = Encoder.new(), expected: List<Report> = [aligned]
   for symbol in symbols {
     match symbol {
       :byte(byte) => encoder.put_bytes([byte])
@@ -164,7 +166,7 @@ test "runs around the size of an event arrive whole" {
   for _ in 0..8 { encoder.put_control(:idle) }
 
   seen = decoded(encoder.flush(), 10_000)[1 + idle_count..]
-  expect seen[..bytes.size] == bytes.map(byte => Seen.symbol(:byte(byte)))
+  expect seen[..bytes.size] == bytes.map(byte => Report.symbol(:byte(byte)))
   expect seen[bytes.size..].all(each => each is :symbol(:control(:idle)))
 }
 

@@ -76,3 +76,26 @@ pub spec fn progress(line: [u8], at_bit: Int) -> Progress {
 
 // All the words that end within a line.
 pub spec fn readings(line: [u8]) -> [Reading] { progress(line, 8 * line.size - 9).readings }
+
+// What a Decoder's events amount to, however its runs of bytes are split.
+pub spec type Seen = symbol(Symbol) | fault(FaultKind, Int)
+
+pub spec fn seen_in(readings: [Reading]) -> [Seen] {
+  last = readings.last() else return []
+  seen_in(readings[..readings.size - 1]) + last.seen()
+}
+
+pub spec fn Reading.seen(self) -> [Seen] {
+  faults: [Seen] = if @fault is some(kind) { [Seen.fault(kind, @at_bit)] } else { [] }
+  symbols: [Seen] = if @symbol is some(symbol) { [Seen.symbol(symbol)] } else { [] }
+  faults + symbols
+}
+
+pub spec fn seen_as(symbols: [Symbol]) -> [Seen] {
+  opaque
+
+  claim result.size == symbols.size
+  claim every at in 0..symbols.size { result[at] == :symbol(symbols[at]) }
+
+  symbols.map(symbol => Seen.symbol(symbol))
+}

@@ -37,3 +37,38 @@ pub proof fn alignment_words(word: Word) {
 pub proof fn unknown_until_aligned(line: [u8], at: Int) {
   claim progress(line, at).is_aligned or progress(line, at).disparity is none
 }
+
+pub proof fn seen_in_both(first: [Reading], second: [Reading]) {
+  claim seen_in(first + second) == seen_in(first) + seen_in(second)
+
+  if second.size > 0 {
+    seen_in_both(first, second[..second.size - 1])
+    prove (first + second)[..first.size + second.size - 1] == first + second[..second.size - 1]
+  }
+}
+
+pub proof fn seen_in_one_more(readings: [Reading], done: Int) {
+  require 0 <= done < readings.size
+  claim seen_in(readings[..done + 1]) == seen_in(readings[..done]) + readings[done].seen()
+
+  prove readings[..done + 1][..done] == readings[..done]
+}
+
+// The readings from start on are these symbols, with no fault.
+pub spec fn has_symbols(readings: [Reading], start: Int, symbols: [Symbol]) -> Bool {
+  0 <= start and start + symbols.size <= readings.size and every n in 0..symbols.size {
+    readings[start + n].fault is none and readings[start + n].symbol == symbols[n]
+  }
+}
+
+pub proof fn seen_in_symbols(readings: [Reading], done: Int, symbols: [Symbol]) {
+  require has_symbols(readings, done, symbols)
+  claim seen_in(readings[..done + symbols.size]) == seen_in(readings[..done]) + seen_as(symbols)
+
+  if symbols.size > 0 {
+    spec last = symbols.size - 1
+    seen_in_symbols(readings, done, symbols[..last])
+    seen_in_one_more(readings, done + last)
+    prove seen_as(symbols) == seen_as(symbols[..last]) + [Seen.symbol(symbols[last])]
+  }
+}
