@@ -64,6 +64,9 @@ pub spec fn four_bytes(n: Int) -> [u8] {
 // Says whether these bytes are the body for some payload.
 pub spec fn is_good_body(body: [u8]) -> Bool {
   opaque
+
+  claim if result { 8 <= body.size < (1 << 32) + 8 }
+
   8 <= body.size < (1 << 32) + 8 and body == body_for(body[4..body.size - 4])
 }
 

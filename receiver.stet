@@ -1,15 +1,20 @@
 // Collects the frames on a line, and passes on only those that came through intact.
 
+part proofs/receiver
+
 import crc
 import masks
+import ./assembly { arrivals_on }
 import ./batch { Batch }
 import ./code { Control, word_size }
 import ./decoder { Fault }
 import ./frame { Damage, checksum_size, header_size, opening_size }
 import ./marks
 import ./reader { Reader }
+import ./reading
 import ./rows { block_size, row_at }
 import ./window { window_size }
+import ./wire
 
 // The most words that are decoded at a time. They stay in the first-level cache.
 const max_batch_size = 4096
@@ -33,6 +38,12 @@ pub type Receiver {
   last_count: Size = 0,
 }
   claim @marks.size == @values.size, @reader.is_in_step(0)
+  claim @assembler.is_after(@reader.readings(), arrivals_on(@reader.heard, @assembler.max_size))
+
+// All of the line so far, and what a plain receiver would have returned for it.
+internal spec fn Receiver.heard(self) -> [u8] { @reader.heard }
+internal spec fn Receiver.max_size(self) -> Int { @assembler.max_size }
+internal spec fn Receiver.due(self) -> [Arrival] { arrivals_on(@heard(), @max_size()) }
 
 type State =
   | between_frames
@@ -47,11 +58,15 @@ type Assembler { max_size: Size, state: State = :between_frames, body: List<u8> 
 
 // A frame whose payload is over max_size is dropped, which limits the memory that a peer can fill.
 pub fn Receiver.new(max_size: Size = frame.max_payload_size) -> Receiver {
+  claim result.heard() == [], result.max_size() == max_size, result.due() == []
+
   Receiver { reader: Reader.new(), assembler: Assembler { max_size } }
 }
 
 // Reads the next part of the line, and returns what it completed, in order.
 pub fn Receiver.push(edit self, line: [u8]) -> List<Arrival> {
+  claim @heard() == (old self).heard() + line, @max_size() == (old self).max_size()
+  claim (old self).due() + result == @due()
   claim never panics except [reader.line_is_too_long]
   claim terminates
 
@@ -65,10 +80,21 @@ pub fn Receiver.push(edit self, line: [u8]) -> List<Arrival> {
   @reader.take_in(line)
   var at: Size = 0
   while at < line.size * 8 {
-    invariant @reader.is_reading(line, at)
+    invariant @reader.is_reading(line, at), @reader.heard == old @reader.heard + line
+    invariant @assembler.is_after(@reader.readings(), (old self).due() + arrivals)
+    invariant @assembler.max_size == old @assembler.max_size
 
+    spec (earlier, before) = (@reader.readings(), @assembler.plain(arrivals))
     extent = @reader.next_batch(line, edit at, edit @marks, edit @values, window_size)
     @assembler.add(Batch.of(@marks, @values, extent), edit arrivals)
+    spec added = Batch.of(@marks, @values, extent).readings()
+    proof assembly.one_after_another(
+      assembly.Assembly { max_size: @assembler.max_size },
+      earlier,
+      added,
+      added.size,
+    )
+    proof assembly.earlier_arrivals_stay(before, (old self).due(), added, added.size)
   }
 
   @last_count = arrivals.size
@@ -77,30 +103,56 @@ pub fn Receiver.push(edit self, line: [u8]) -> List<Arrival> {
 
 // Ends the line. Returns :cut_short if that loses a frame which had begun.
 pub fn Receiver.finish(take self) -> Damage? {
+  spec plain = assembly.assembled(reading.readings((old self).heard()), (old self).max_size())
+  claim result == if plain.body is none { none } else { some(Damage.cut_short) }
+
   if @assembler.state == :collecting { :cut_short } else { none }
 }
 
 simd fn Assembler.add(edit self, batch: Batch, edit arrivals: List<Arrival>) {
+  proved require @is_valid()
+  spec readings = batch.readings()
+  spec first = (old self).plain(old arrivals)
+  claim @is_valid(),
+    @max_size == old @max_size,
+    @plain(arrivals) == first.after_first(readings, readings.size)
+
   var at = batch.start
   while at < batch.end {
-    invariant batch.start <= at
+    invariant batch.start <= at <= batch.end, @is_valid(), @max_size == old @max_size
+    invariant @plain(arrivals) == first.after_first(readings, at - batch.start)
     decreases batch.end - at
 
     if @state != :collecting
         and at + opening_size < batch.end
         and batch.marks.load_le32(at) == marks.opening {
+      proof opening_is_three_marks(batch.marks, at)
+      proof assembly.frame_opens(first, readings, at - batch.start)
       at += opening_size
       if good_payload_size(batch, at, @max_size) is some(size) {
+        proof assembly.good_body_arrives(
+          first,
+          readings,
+          at - batch.start,
+          batch.values[at..at + size + 8],
+        )
+        prove batch.values[at..at + size + 8][4..size + 4] == batch.values[at + 4..at + 4 + size]
         start = at + header_size
         arrivals.push(:frame(copy batch.values[start..start + size]))
         @state = :between_frames
         at = batch.skip(start + size + checksum_size + 1, marks.idle)
+        proof assembly.ignored_words(
+          first,
+          readings,
+          start + size + 5 - batch.start,
+          at - batch.start,
+        )
       } else {
         @state = :collecting
       }
     } else {
-      at = @add_next(batch, at, edit arrivals)
-      if @state == :discarding { at = pass_over(batch, at, edit arrivals) }
+      at = @add_next(batch, at, edit arrivals, proof_only(first))
+      if @state == :discarding { at = pass_over(batch, at, edit arrivals, proof_only(first)) }
     }
   }
 }
@@ -142,13 +194,20 @@ spec fn has_good_body(batch: Batch, start: Size, size: Int) -> Bool {
 
 // Passes over the rest of a dropped frame, where only faults are reported. Returns where the next
 // :end or :align is.
-inline fn pass_over(batch: Batch, start: Size, edit arrivals: List<Arrival>) -> Size {
+inline fn pass_over(
+  batch: Batch,
+  start: Size,
+  edit arrivals: List<Arrival>,
+  first: ProofOnly<assembly.Assembly>,
+) -> Size {
   require batch.start <= start <= batch.end
+  proved require is_discarding_at(batch, first, start, arrivals)
+  claim is_discarding_at(batch, first, result, arrivals)
   claim start <= result <= batch.end
 
   var at = start
   while at < batch.end {
-    invariant start <= at <= batch.end
+    invariant start <= at <= batch.end, is_discarding_at(batch, first, at, arrivals)
     decreases batch.end - at
 
     row = row_at(batch.marks, at)
@@ -158,17 +217,28 @@ inline fn pass_over(batch: Batch, start: Size, edit arrivals: List<Arrival>) -> 
     // The marks from marks.end up are :end, the kinds of :align, and those two faults.
     stops = masks.bitmask_x64(k => row[k] >= marks.end) & ~faults
     count = min(masks.first_set_bit(stops), batch.end - at)
+    prove every k in 0..block_size { has_bit(faults, k) == is_bare_fault(row[k]) }
+    prove every k in 0..block_size {
+      has_bit(stops, k) == (row[k] >= marks.end and not is_bare_fault(row[k]))
+    }
+
+    spec var from = 0
     while masks.first_set_bit(faults) < count {
+      invariant 0 <= from <= count, is_discarding_at(batch, first, at + from, arrivals)
       invariant every k in 0..block_size {
-        if has_bit(faults, k) { row[k] >= marks.illegal }
+        has_bit(faults, k) == (k >= from and is_bare_fault(row[k]))
       }
 
       decreases faults
 
+      proof quiet_words_pass(batch, first, at + from, at + masks.first_set_bit(faults), arrivals)
+      proof bare_fault_passes(batch, first, at + masks.first_set_bit(faults), arrivals)
+      spec from = masks.first_set_bit(faults) + 1
       arrivals.push(:fault(batch.fault_at(at + masks.first_set_bit(faults)) else never))
       faults = masks.clear_first_set_bit(faults)
     }
 
+    proof quiet_words_pass(batch, first, at + from, at + count, arrivals)
     at += count
     if stops != 0 { break }
   }
@@ -182,25 +252,40 @@ inline fn Assembler.add_next(
   batch: Batch,
   at: Size,
   edit arrivals: List<Arrival>,
+  first: ProofOnly<assembly.Assembly>,
 ) -> Size {
   require batch.start <= at < batch.end
-  claim at < result <= batch.end
+  spec readings = batch.readings()
+  proved require @is_valid(), @plain(arrivals) == first.after_first(readings, at - batch.start)
+  claim at < result <= batch.end, @is_valid(), @max_size == old @max_size
+  claim @plain(arrivals) == first.after_first(readings, result - batch.start)
 
   mark = batch.marks[at]
   if mark == marks.byte {
     end = batch.skip(at, marks.byte)
     @add_bytes(batch.values[at..end], edit arrivals)
+    proof assembly.run_of_bytes(first, readings, at - batch.start, batch.values[at..end])
     return end
   }
 
   if batch.fault_at(at) is some(fault) { @add_fault(fault, edit arrivals) }
   if batch.control_at(at) is some(control) { @add_control(control, edit arrivals) }
 
+  proof unfold (old self).plain(old arrivals).after(readings[at - batch.start])
+  prove @plain(arrivals) == first.after_first(readings, at + 1 - batch.start)
+  if mark != marks.idle { return at + 1 }
+
   // Only the first idle word of a run changes anything.
-  if mark == marks.idle { batch.skip(at, marks.idle) } else { at + 1 }
+  end = batch.skip(at, marks.idle)
+  proof assembly.ignored_words(first, readings, at + 1 - batch.start, end - batch.start)
+  end
 }
 
 fn Assembler.add_fault(edit self, fault: Fault, edit arrivals: List<Arrival>) {
+  proved require @is_valid()
+  claim @is_valid(),
+    @plain(arrivals) == (old self).plain(old arrivals).after_fault(fault.kind, fault.at_bit)
+
   arrivals.push(:fault(fault))
   match @state {
     :collecting => arrivals.push(@drop_frame(:line_fault))
@@ -210,6 +295,9 @@ fn Assembler.add_fault(edit self, fault: Fault, edit arrivals: List<Arrival>) {
 }
 
 fn Assembler.add_bytes(edit self, bytes: [u8], edit arrivals: List<Arrival>) {
+  proved require @is_valid()
+  claim @is_valid(), @plain(arrivals) == (old self).plain(old arrivals).after_bytes(bytes)
+
   match @state {
     :between_frames | :after_one_align | :after_two_aligns =>
       arrivals.push(@drop_frame(:outside_frame))
@@ -224,6 +312,9 @@ fn Assembler.add_bytes(edit self, bytes: [u8], edit arrivals: List<Arrival>) {
 }
 
 fn Assembler.add_control(edit self, control: Control, edit arrivals: List<Arrival>) {
+  proved require @is_valid()
+  claim @is_valid(), @plain(arrivals) == (old self).plain(old arrivals).after_control(control)
+
   match (@state, control) {
     (:collecting, :end) => arrivals.push(@end_frame())
     (:collecting, _) => arrivals.push(@drop_frame(:cut_short))
