@@ -49,6 +49,74 @@ spec fn follows(word: Reading, next: Reading) -> Bool {
   }
 }
 
+// Rule 7. If the words of a frame crossed unharmed, it's returned by the push that brings its last
+// bit, whatever came before it and wherever in a byte it begins.
+pub fn intact_frame_arrives(
+  edit receiver: Receiver,
+  chunk: [u8],
+  payload: [u8],
+  at: Int,
+  sent: [Symbol],
+  first: Int,
+) -> List<Arrival> {
+  spec frame_words = wire.frame_for(payload)
+  claim if payload.size <= min(receiver.max_size(), 0xffff_ffff)
+      and has_words(receiver.heard(), at, sent, first, frame_words.size)
+      and sent[first..first + frame_words.size] == frame_words
+      and at + 10 * frame_words.size > 8 * (old receiver).heard().size {
+    result.has(:frame(payload))
+  }
+
+  proof if has_frame(receiver.heard() + chunk, at, sent, first, payload, receiver.max_size())
+      and at + 10 * frame_words.size > 8 * receiver.heard().size {
+    frame_is_among_arrivals(receiver.heard(), chunk, at, sent, first, payload, receiver.max_size())
+  }
+
+  receiver.push(chunk)
+}
+
+// The whole way, by the real calls: a payload that's sent is all that arrives.
+pub fn sent_frame_arrives(payload: [u8]) -> List<Arrival> {
+  require payload.size <= 0xffff_ffff
+  claim result == [Arrival.frame(payload)]
+
+  var encoder = Encoder.new(), receiver = Receiver.new()
+  encoder.put_frame(payload)
+  spec padding = (-encoder.sent().size).floor_mod(4)
+  line = encoder.flush()
+  prove encoder.sent() == traffic([Order { payload, idle_count: padding }]) by {
+    unfold traffic([Order { payload, idle_count: padding }]) 2
+  }
+
+  proof clean_frames_arrive([Order { payload, idle_count: padding }], receiver.max_size())
+  receiver.push(line)
+}
+
+// Rule 1 for frames. On a clean line that has been flushed, every frame arrives, and nothing else.
+pub proof fn clean_frames_arrive(orders: [Order], max_size: Int) {
+  require traffic(orders).size % 4 == 0
+  require every order in orders { order.payload.size <= min(max_size, 0xffff_ffff) }
+
+  spec arrivals = assembly.arrivals_on(wire.line_for(traffic(orders)), max_size)
+  claim arrivals.size == orders.size
+    and every n, order in orders { arrivals[n] is :frame(payload) and payload == order.payload }
+
+  spec line = wire.line_for(traffic(orders))
+  clean_line_is_read(traffic(orders), line)
+  prove traffic(orders)[..8 * line.size / 10] == traffic(orders)
+  traffic_is_assembled(reading.readings(line), orders, max_size)
+}
+
+// A frame, and the idle words after it.
+pub spec data Order { payload: List<u8>, idle_count: Int }
+
+spec fn traffic(orders: [Order]) -> [Symbol] {
+  claim result.first() == Symbol.control(:align)
+
+  last = orders.last() else return [Symbol.control(:align)]
+  traffic(orders[..orders.size - 1]) + wire.frame_for(last.payload) + wire.idling(last.idle_count)
+}
+
 // The line has count of the words that were sent, from word first on, unharmed from this bit.
 spec fn has_words(line: [u8], at: Int, sent: [Symbol], first: Int, count: Int) -> Bool {
   0 <= at

@@ -1,13 +1,16 @@
 // What the code guarantees for any sequence of symbols. The rules are stated on the bits of the
 // line, with their own numbers, and use none of the tests by which the words were chosen.
 
-part arriving, proofs/clean
+part arriving, proofs/clean, proofs/intact
 
+import ./assembly { Assembly }
 import ./code { Disparity, Symbol, Word, disparity_after, symbol_for, word_for }
 import ./decoder { Decoder }
 import ./encoder { Encoder, encoder_gave_its_line }
+import ./frame
 import ./reader
 import ./reading { Reading, progress }
+import ./receiver { Arrival, Receiver }
 import ./wire { bit, disparity_before, sent_word, symbol_at, ten_bits, ten_bits_at, window }
 
 // Every byte and control is read back as itself.
