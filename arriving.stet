@@ -49,6 +49,43 @@ spec fn follows(word: Reading, next: Reading) -> Bool {
   }
 }
 
+// Rule 6. Whatever is on the line, a payload is only returned if its whole frame is there, with the
+// right size and checksum, and ends in this chunk.
+pub fn only_whole_frames_arrive(edit receiver: Receiver, chunk: [u8]) -> List<Arrival> {
+  spec heard = (old receiver).heard()
+  claim every arrival in result {
+    if arrival is :frame(payload) {
+      payload.size <= receiver.max_size()
+        and has_frame_ending(heard + chunk, 8 * heard.size, 8 * (heard.size + chunk.size), payload)
+    }
+  }
+
+  proof reading.progress_ignores_later(heard, chunk, 8 * heard.size - 9)
+  proof new_frames_are_on_the_line(
+    heard + chunk,
+    8 * heard.size,
+    8 * (heard.size + chunk.size),
+    receiver.max_size(),
+  )
+  arrivals = receiver.push(chunk)
+  prove every n in 0..arrivals.size { arrivals[n] == receiver.due()[(old receiver).due().size + n] }
+  arrivals
+}
+
+// The payload's frame is on the line, and its last bit is between these two.
+spec fn has_frame_ending(line: [u8], from: Int, to: Int, payload: [u8]) -> Bool {
+  opaque
+  any end in from + 1..to + 1 { shows(line, end, wire.frame_for(payload)) }
+}
+
+// The words that end before this bit stand for these symbols.
+spec fn shows(line: [u8], end: Int, symbols: [Symbol]) -> Bool {
+  opaque
+  start = end - 10 * symbols.size
+  0 <= start
+    and every n in 0..symbols.size { symbol_for(ten_bits(line, start + 10 * n)) == symbols[n] }
+}
+
 // Rule 7. If the words of a frame crossed unharmed, it's returned by the push that brings its last
 // bit, whatever came before it and wherever in a byte it begins.
 pub fn intact_frame_arrives(

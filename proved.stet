@@ -1,7 +1,7 @@
 // What the code guarantees for any sequence of symbols. The rules are stated on the bits of the
 // line, with their own numbers, and use none of the tests by which the words were chosen.
 
-part arriving, proofs/clean, proofs/intact
+part arriving, proofs/clean, proofs/intact, proofs/genuine
 
 import ./assembly { Assembly }
 import ./code { Disparity, Symbol, Word, disparity_after, symbol_for, word_for }
