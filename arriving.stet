@@ -97,8 +97,8 @@ pub fn intact_frame_arrives(
   first: Int,
 ) -> List<Arrival> {
   spec frame_words = wire.frame_for(payload)
-  claim if payload.size <= min(receiver.max_size(), 0xffff_ffff)
-      and has_words(receiver.heard(), at, sent, first, frame_words.size)
+  claim if payload.size <= min((old receiver).max_size(), 0xffff_ffff)
+      and has_words((old receiver).heard() + chunk, at, sent, first, frame_words.size)
       and sent[first..first + frame_words.size] == frame_words
       and at + 10 * frame_words.size > 8 * (old receiver).heard().size {
     result.has(:frame(payload))
