@@ -67,6 +67,8 @@ pub fn Encoder.new() -> Encoder {
 }
 
 pub inline fn Encoder.put_control(edit self, control: Control) {
+  claim never panics
+  claim terminates
   claim @sent() == (old self).sent() + [Symbol.control(control)], @taken() == (old self).taken()
 
   if control == :idle and @idle_count < block_size {
@@ -77,6 +79,8 @@ pub inline fn Encoder.put_control(edit self, control: Control) {
 }
 
 pub fn Encoder.put_bytes(edit self, bytes: [u8]) {
+  claim never panics
+  claim terminates
   claim @sent() == (old self).sent() + as_symbols(bytes), @taken() == (old self).taken()
 
   rest = if bytes.size >= min_direct_size { bytes[@put_directly(bytes)..] } else { bytes }
@@ -90,6 +94,8 @@ pub fn Encoder.put_bytes(edit self, bytes: [u8]) {
 // Sends a payload for a Receiver, with alignment words before it and a checksum after it.
 pub simd fn Encoder.put_frame(edit self, payload: [u8]) {
   require payload.size <= frame.max_payload_size
+  claim never panics
+  claim terminates
   claim @sent() == (old self).sent() + wire.frame_for(payload), @taken() == (old self).taken()
 
   if payload.size >= min_direct_size {
@@ -118,6 +124,8 @@ pub simd fn Encoder.put_frame(edit self, payload: [u8]) {
 // Returns the line since the last call, with up to three idle words added so that it ends on a
 // whole byte. Everything that was put is then on its way.
 pub fn Encoder.flush(edit self) -> List<u8> {
+  claim never panics
+  claim terminates
   claim @sent() == (old self).sent() + idling((-(old self).sent().size).floor_mod(4))
   claim @taken() == (old self).taken() + result, @taken() == wire.line_for(@sent())
 
@@ -133,6 +141,8 @@ pub fn Encoder.flush(edit self) -> List<u8> {
 // Is like flush, but adds no idle words. The end of the last word may stay behind until more is
 // put.
 pub fn Encoder.take_whole_bytes(edit self) -> List<u8> {
+  claim never panics
+  claim terminates
   claim @sent() == (old self).sent()
   claim @taken() == (old self).taken() + result, @taken() == wire.line_for(@sent())
 
