@@ -18,8 +18,11 @@ pub data Batch { marks: [u8], values: [u8], start: Size, end: Size, first_bit: I
 // Where a batch is. Its words follow one another on the line from first_bit, except that the last
 // may be an alignment word that's out of step, at slip_bit.
 pub data Extent { start: Size, end: Size, first_bit: Int, slip_bit: Int }
+  where start <= end, first_bit + (end - start - 1) * word_size <= Int.max_value()
 
 pub inline fn Batch.of(word_marks: [u8], values: [u8], extent: Extent) -> Batch {
+  require extent.end + block_size <= word_marks.size, values.size == word_marks.size
+
   Extent { start, end, first_bit, slip_bit } = extent
   Batch { marks: word_marks, values, start, end, first_bit, slip_bit }
 }

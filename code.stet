@@ -115,6 +115,7 @@ fn assign_bytes() -> [Word; 256] {
   free = (balanced_words + leaning_words).filter(
     word => not control_words.has(word) and word != slipped_idle
   )
+  if free.size < 256 { panic("the rules leave a word for each byte") }
   var words = [Word(0); 256]
   words.copy_from(free[..256])
   words
@@ -133,9 +134,15 @@ pub fn all_symbols() -> List<Symbol> {
   List.filled_by(256, n => Symbol.byte(u8(n))) + Control.all.map(each => Symbol.control(each))
 }
 
-fn is_one(word: Word, at: Int) -> Bool { (word >> (word_size - 1 - at)) & 1 == 1 }
+fn is_one(word: Word, at: Int) -> Bool {
+  require 0 <= at < word_size
+
+  (word >> (word_size - 1 - at)) & 1 == 1
+}
 
 fn run_lengths(word: Word) -> List<Int> {
+  claim result.size > 0
+
   var runs: List<Int> = [1]
   for at in 1..word_size {
     if is_one(word, at) == is_one(word, at - 1) { runs[runs.size - 1] += 1 } else { runs.push(1) }
@@ -147,6 +154,8 @@ fn run_lengths(word: Word) -> List<Int> {
 fn longest_run(word: Word) -> Int { run_lengths(word).max() else panic("a word has a run") }
 
 fn stays_in_bounds(word: Word, start: Int) -> Bool {
+  require -1 <= start <= 1
+
   var disparity = start
   for at in 0..word_size {
     disparity += if is_one(word, at) { 1 } else { -1 }

@@ -45,11 +45,11 @@ pub type Coupling {
 
   options: CouplingOptions,
   rng: random.Rng,
-  bits_carried: Int = 0,
+  bits_carried: Int where it >= 0 = 0,
   average_drive: F64 = 0.0,
 
   // The bits that don't fill a byte yet, below a one that marks where they begin.
-  spare_bits: u16 = 1,
+  spare_bits: u16 where it < 0x100 = 1,
 }
 
 pub fn Coupling.new(options: CouplingOptions = CouplingOptions {}) -> Coupling {
@@ -73,6 +73,8 @@ pub fn Coupling.carry(edit self, line: [u8]) -> List<u8> {
 // The fast path. If no bit in the line's whole segments goes wrong, it carries them and returns
 // their size. Otherwise it changes nothing, and returns 0.
 fn Coupling.carry_unharmed(edit self, line: [u8]) -> Size {
+  claim result <= line.size
+
   likely_noise = min_headroom * @options.noise
   if line.size < segment_size
       or @options.slip_chance > 0.0
@@ -99,22 +101,26 @@ fn Coupling.carry_unharmed(edit self, line: [u8]) -> Size {
 
   @rng = drawn.rng
   @average_drive = segments[segments.size - 1].average_after
-  @bits_carried += 8 * size
+  @bits_carried = @bit_at(size)
   size
 }
 
 // Returns a gain that's no more than any in this segment of what's about to be carried.
-fn Coupling.least_gain(self, segment: Int) -> F64 {
+fn Coupling.least_gain(self, segment: Size) -> F64 {
+  require segment * segment_size <= 1 << 56
+
   // The gain changes fastest a quarter of a turn in. The small number allows for rounding.
   drift = @options.wobble * pi * F64(8 * segment_size) / F64(@options.bits_per_turn) + 1e-12
-  max(@options.gain(@bits_carried + 8 * segment * segment_size) - drift, 1.0 - @options.wobble)
+  max(@options.gain(@bit_at(segment * segment_size)) - drift, 1.0 - @options.wobble)
 }
 
-fn Coupling.look_for_weakest(edit self, line: [u8], segments: [sag.Segment], segment: Int) {
+fn Coupling.look_for_weakest(edit self, line: [u8], segments: [sag.Segment], segment: Size) {
+  require segment < segments.size, segments.size * segment_size <= line.size
+
   sag_per_bit = @options.sag_per_bit()
   var average = if segment == 0 { @average_drive } else { segments[segment - 1].average_after }
   for at in segment * segment_size..(segment + 1) * segment_size {
-    gain = @options.gain(@bits_carried + 8 * at)
+    gain = @options.gain(@bit_at(at))
     for place in reverse 0..8 {
       drive = drive_for((line[at] >> place) & 1 == 1)
       average += (drive - average) * sag_per_bit
@@ -132,8 +138,15 @@ simd fn Coupling.carry_bits(edit self, line: [u8], edit received: List<u8>) {
       for _ in 0..@times_read() { @store_bit(is_one, edit received) }
     }
 
-    @bits_carried += 8
+    @bits_carried = @bit_at(1)
   }
+}
+
+// Returns where on the line a byte of what's about to be carried begins.
+fn Coupling.bit_at(self, byte: Size) -> Int {
+  claim result >= 0
+
+  @bits_carried.checked_add(8 * byte) else panic("the line has reached 2^63 bits")
 }
 
 fn CouplingOptions.sag_per_bit(self) -> F64 { 1.0 - (-1.0 / @sag_bits).exp() }
@@ -152,7 +165,7 @@ fn Coupling.carry_bit(edit self, is_one: Bool, gain: F64, sag_per_bit: F64) -> B
   @weakest_level = min(@weakest_level, level * drive)
 
   reads_as_one = level + @options.noise * @rng.normal() > 0.0
-  @wrong_bits += Int(reads_as_one != is_one)
+  if reads_as_one != is_one { @wrong_bits += 1 }
   reads_as_one
 }
 
@@ -163,9 +176,7 @@ fn Coupling.times_read(edit self) -> Int {
 }
 
 fn Coupling.store_bit(edit self, is_one: Bool, edit received: List<u8>) {
-  @spare_bits = (@spare_bits << 1) | u16(Int(is_one))
-  if @spare_bits >= 0x100 {
-    received.push(u8(@spare_bits - 0x100))
-    @spare_bits = 1
-  }
+  bits = (@spare_bits << 1) | u16(Int(is_one))
+  if bits >= 0x100 { received.push(u8(bits - 0x100)) }
+  @spare_bits = if bits >= 0x100 { 1 } else { bits }
 }

@@ -33,8 +33,8 @@ pub type Encoder {
   // These come after the backlog. Callers put them one at a time, so they're only counted.
   idle_count: Int where 0 <= it <= block_size = 0,
 }
-  claim @values.size == @marks.size <= max_backlog_size + 2 * block_size
-  claim @backlog_size == 0 or @backlog_size + block_size <= @marks.size
+  where values.size == marks.size <= max_backlog_size + 2 * block_size,
+    backlog_size == 0 or backlog_size + block_size <= marks.size
   claim every at, mark in @marks {
     mark <= marks.align and (at < @backlog_size or mark == marks.byte)
   }

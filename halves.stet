@@ -13,6 +13,8 @@ pub const half_size = code.word_size / 2
 pub const half_mask = (1 << half_size) - 1
 const leans = 1 << half_size
 
+type Index = Int where 0 <= it < block_size
+
 // The sum is one too high, as the code skipped a word with the same high half.
 pub const after_gap: u8 = 0x01
 pub const illegal: u8 = 0x7e
@@ -42,10 +44,10 @@ data Flags { high: Row, low: Row }
 const flags = make_flags()
 
 // Lists the low indexes that make a word with the right count of ones for this high one.
-fn lows_for(high: Int) -> List<Int> {
+fn lows_for(high: Int) -> List<Index> {
   ones = half_size + high / leans - (high & half_mask).count_ones()
   List
-    .filled_by(leans, low => (high & leans) | low)
+    .filled_by(leans, low => Index((high & leans) | low))
     .filter(low => (low & half_mask).count_ones() == ones)
 }
 
@@ -57,7 +59,9 @@ const used_lows = List
   .filled_by(block_size, high => lows_for(high).filter(low => symbol_at(high, low) is not none))
   .flatten()
 
-fn rank(low: Int) -> Int {
+fn rank(low: Index) -> Int {
+  claim 0 <= result <= low
+
   List
     .filled_by(low, n => n)
     .count(
@@ -75,21 +79,22 @@ fn base(high: Int) -> u8 {
   0
 }
 
-fn sum(high: Int, low: Int) -> u8 { high_bases[high] +% low_ranks[low] }
+fn sum(high: Index, low: Index) -> u8 { high_bases[high] +% low_ranks[low] }
 
 fn make_flags() -> Flags {
   var made = Flags { high: [0; block_size], low: [0; block_size] }
 
   // High halves that go with the same low ones share the six illegal flags. Each set of low halves
   // that one of them refuses gets a flag.
-  var refused_sets = Map<List<Int>, List<List<Int>>>()
+  var refused_sets = Map<List<Index>, List<List<Index>>>()
   for high in 0..block_size {
     lows = lows_for(high)
     refused = lows.filter(low => symbol_at(high, low) is none)
     edit sets = refused_sets.get_or_insert(lows, [])
     sets.push_unique(refused)
-    flag = u8(2) << (sets.find(refused) else panic("it was just added"))
-    if flag & illegal == 0 { panic("the code needs more flags") }
+    place = sets.find(refused) else panic("it was just added")
+    if place >= illegal.count_ones() { panic("the code needs more flags") }
+    flag = u8(2) << place
 
     for low in lows {
       word_flags = match symbol_at(high, low) {

@@ -28,9 +28,20 @@ pub data Drawn { rng: Rng, bit_count: Int = 0, furthest: F64 = 0.0 }
 pub fn draw(rng: Rng, bit_count: Size) -> Drawn {
   var drawn = Drawn { rng }
   loop {
+    invariant 0 <= drawn.bit_count <= bit_count
+    decreases bit_count - drawn.bit_count
+
     count = (bit_count - drawn.bit_count) / part_limit
     if count < 2 { break }
-    for part in draw_parts(drawn.rng, count) { drawn.add(part) }
+    before = drawn.bit_count
+    for done, part in draw_parts(drawn.rng, count) {
+      invariant before <= drawn.bit_count <= before + done * part_limit
+
+      drawn.add(part)
+    }
+
+    // Only a generator that had jumped back to where it was could cause this.
+    if drawn.bit_count <= before { break }
   }
 
   drawn.add(draw_until(drawn.rng, bit_count - drawn.bit_count, none))
@@ -39,6 +50,8 @@ pub fn draw(rng: Rng, bit_count: Size) -> Drawn {
 
 // Returns up to count parts, each of which begins where the one before ended.
 fn draw_parts(rng: Rng, count: Size, settling_bits: Size = usual_settling_bits) -> List<Drawn> {
+  claim result.size <= count, result.all(part => 0 <= part.bit_count <= part_limit)
+
   var guesses: List<Rng> = [rng]
   for n in 0..count { guesses.push(jumped(guesses[n])) }
   starts = parallel.filled_by(count + 1, n => if n == 0 {
@@ -60,6 +73,8 @@ fn draw_parts(rng: Rng, count: Size, settling_bits: Size = usual_settling_bits) 
 
 // Draws for this many bits, or until the generator is the same as goal.
 simd fn draw_until(rng: Rng, max_bits: Size, goal: Rng?) -> Drawn {
+  claim 0 <= result.bit_count <= max_bits
+
   // No generator's state is all zeros.
   goal_state = goal.map(each => each.stand_in()) else (0, 0, 0, 0)
   var next = rng, furthest = 0.0, bit_count = 0
@@ -74,6 +89,9 @@ simd fn draw_until(rng: Rng, max_bits: Size, goal: Rng?) -> Drawn {
 }
 
 fn Drawn.add(edit self, part: Drawn) {
+  require 0 <= @bit_count + part.bit_count <= Int.max_value()
+  claim @bit_count == old @bit_count + part.bit_count
+
   @rng = part.rng
   @bit_count += part.bit_count
   @furthest = max(@furthest, part.furthest)

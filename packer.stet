@@ -288,7 +288,11 @@ fn spread(disparity: Disparity) -> u64 {
   if disparity == :positive { u64.max_value() } else { 0 }
 }
 
-fn byte_word(byte: Int) -> Word { code.word_for(:byte(u8(byte)), :negative) }
+fn byte_word(byte: Int) -> Word {
+  require 0 <= byte < 256
+
+  code.word_for(:byte(u8(byte)), :negative)
+}
 
 fn control_word(mark: Int) -> Word {
   if not (marks.idle <= mark <= marks.align) { return 0 }

@@ -1,10 +1,15 @@
 // What the code guarantees for any sequence of symbols. The rules are stated on the bits of the
 // line, with their own numbers, and use none of the tests by which the words were chosen.
 
+// So the gate refuses any index or sum that isn't proved safe, in any module that this imports. In
+// linecode.stet, this line would make each program that uses the package prove them again.
+must only panic explicitly
+
 part arriving, proofs/clean, proofs/intact, proofs/genuine
 
 import ./assembly { Assembly }
 import ./code { Disparity, Symbol, Word, disparity_after, symbol_for, word_for }
+import ./coupling
 import ./decoder { Decoder }
 import ./encoder { Encoder, encoder_gave_its_line }
 import ./frame

@@ -90,7 +90,6 @@ pub inline fn Reader.next_batch(
   proved require @is_reading(line, at)
   claim old at < at, @is_reading(line, at), @heard == old @heard
   claim result.start == start <= result.end <= word_marks.size - block_size
-  claim result.first_bit + (result.end - start - 1) * word_size <= Int.max_value()
   claim @readings() == (old self).readings() + batch.readings_in(word_marks, values, result)
 
   spec earlier = @readings()

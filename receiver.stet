@@ -36,8 +36,8 @@ pub type Receiver {
 
   // The next chunk is likely to have about as many arrivals as the last.
   last_count: Size = 0,
-}
-  claim @marks.size == @values.size, @reader.is_in_step(0)
+} where marks.size == values.size
+  claim @reader.is_in_step(0)
   claim @assembler.is_after(@reader.readings(), arrivals_on(@reader.heard, @assembler.max_size))
 
 // All of the line so far, and what a plain receiver would have returned for it.
@@ -116,10 +116,12 @@ simd fn Assembler.add(edit self, batch: Batch, edit arrivals: List<Arrival>) {
   claim @is_valid(),
     @max_size == old @max_size,
     @plain(arrivals) == first.after_first(readings, readings.size)
+  claim terminates
 
   var at = batch.start
   while at < batch.end {
-    invariant batch.start <= at <= batch.end, @is_valid(), @max_size == old @max_size
+    invariant batch.start <= at <= batch.end
+    invariant @is_valid(), @max_size == old @max_size
     invariant @plain(arrivals) == first.after_first(readings, at - batch.start)
     decreases batch.end - at
 
@@ -207,7 +209,8 @@ inline fn pass_over(
 
   var at = start
   while at < batch.end {
-    invariant start <= at <= batch.end, is_discarding_at(batch, first, at, arrivals)
+    invariant start <= at <= batch.end
+    invariant is_discarding_at(batch, first, at, arrivals)
     decreases batch.end - at
 
     row = row_at(batch.marks, at)
@@ -257,7 +260,8 @@ inline fn Assembler.add_next(
   require batch.start <= at < batch.end
   spec readings = batch.readings()
   proved require @is_valid(), @plain(arrivals) == first.after_first(readings, at - batch.start)
-  claim at < result <= batch.end, @is_valid(), @max_size == old @max_size
+  claim at < result <= batch.end
+  claim @is_valid(), @max_size == old @max_size
   claim @plain(arrivals) == first.after_first(readings, result - batch.start)
 
   mark = batch.marks[at]

@@ -17,9 +17,11 @@ pub data Segment { least_margin: F64, average_after: F64 }
 // Returns each whole segment of a line. Returns none if the line is too short to be worth it, or if
 // a guess didn't fade.
 pub fn survey(line: [u8], average: F64, sag_per_bit: F64) -> List<Segment>? {
+  claim if result is some(segments) { segments.size == line.size / segment_size }
+
   count = line.size / segment_size
   warm_up = try (warm_up_factor / sag_per_bit / F64(8 * segment_size)).ceil().to_int()
-  if count <= 2 * warm_up { return none }
+  if warm_up < 1 or warm_up >= count.ceil_div(2) { return none }
   share = (count - warm_up).ceil_div(lane_count)
 
   // The last lanes may overlap. The first has no need to warm up, so its part is longer.
@@ -51,6 +53,9 @@ simd fn follow(
   sag_per_bit: F64,
   edit lanes: [F64; lane_count],
 ) -> [F64; lane_count] {
+  require step >= 0,
+    starts.all(start => 0 <= start and (start + step + 1) * segment_size <= line.size)
+
   var averages = lanes, margins = [F64.infinity(); lane_count], loaded = [u64(0); lane_count]
   for at in 0..segment_size by 8 {
     for k in 0..lane_count {

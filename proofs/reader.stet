@@ -197,6 +197,7 @@ proof fn one_more_word(
 
   spec readings = so_far + [marks.reading_for(word_marks[at], values[at], at_bit)]
 
+  require first_bit + word_size * (at - start) <= Int.max_value()
   require word_marks[at] == marks.slipped_align or at_bit == first_bit + word_size * (at - start)
 
   claim start <= at
