@@ -214,6 +214,20 @@ test "the disparity is remembered across blocks of balanced words" {
   expect decoded(line, each(90, 1000)) == plain_decode(bits.bits_of(line))
 }
 
+// A slip ends a batch, and so does running out of room.
+test "a slip is reported in its place, even as a batch fills" {
+  front = align_up + zero.repeat(run_capacity + each(-4..2)) + "010101010"[..each(1, 5, 9)]
+  line = line_of(front + align_down + zero + "1111111111" + idle.repeat(20))
+  expect decoded(line, line.size) == plain_decode(bits.bits_of(line))
+}
+
+test "a line that slips at every word loses no report" {
+  line = line_of((align_up + "1" + align_down + "0").repeat(100))
+  seen = decoded(line, each(1, block_size, line.size))
+  expect seen == plain_decode(bits.bits_of(line))
+  expect seen.count(each => each is :fault(Fault { kind: :slip, .. })) == 199
+}
+
 test "a fault says what and where" {
   expect "{Fault { kind: :illegal_word, at_bit: 20 }}" == "an illegal word at bit 20"
 }

@@ -280,3 +280,23 @@ test "the receiver agrees with a plain one on rough traffic" (seed: u32, chunk_s
     expect received(line, size, max_size) == expected
   }
 }
+
+// Generated noise is too short to fill a batch, and seldom opens a frame.
+test "the receiver agrees with a plain one on long noise, with frames that open in it" {
+  var rng = random.new(each(0..4)), noise = ""
+  for _ in 0..20 {
+    noise.add(plain_encode(opening + as_symbols(tea[..rng.below(tea.size + 1)])))
+    noise.add(bits_of(rng.bytes(rng.below(800))) + "0".repeat(rng.below(10)))
+  }
+
+  line = line_of(noise)
+  expected = plain_received(line, frame.max_payload_size)
+  expect expected.has(:dropped(:line_fault))
+  expect received(line, each(7, 1000, line.size)) == expected
+}
+
+test "a frame arrives wherever in it a batch ends" {
+  gap = [idle].repeat(max_batch_size - each(0..=17))
+  line = line_of(plain_encode([align] + gap + opening + as_symbols(tea) + [end, idle]))
+  expect received(line, line.size) == [:frame(copy "tea".bytes)]
+}
