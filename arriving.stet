@@ -19,7 +19,6 @@ pub proof fn clean_line_arrives(encoder: Encoder, decoder: Decoder) {
   clean_line_is_read(encoder.sent(), decoder.heard())
   spec readings = reading.readings(decoder.heard())
   reading.seen_in_symbols(readings, 0, encoder.sent()[..count])
-  prove readings[..count] == readings
 }
 
 // Rule 5. On any line, an illegal word is reported as one, and a symbol only where its word is.
@@ -67,9 +66,7 @@ pub fn only_whole_frames_arrive(edit receiver: Receiver, chunk: [u8]) -> List<Ar
     8 * (heard.size + chunk.size),
     receiver.max_size(),
   )
-  arrivals = receiver.push(chunk)
-  prove every n in 0..arrivals.size { arrivals[n] == receiver.due()[(old receiver).due().size + n] }
-  arrivals
+  receiver.push(chunk)
 }
 
 // The payload's frame is on the line, and its last bit is between these two.
@@ -121,9 +118,7 @@ pub fn sent_frame_arrives(payload: [u8]) -> List<Arrival> {
   encoder.put_frame(payload)
   spec padding = (-encoder.sent().size).floor_mod(4)
   line = encoder.flush()
-  prove encoder.sent() == traffic([Order { payload, idle_count: padding }]) by {
-    unfold traffic([Order { payload, idle_count: padding }]) 2
-  }
+  prove encoder.sent() == traffic([Order { payload, idle_count: padding }])
 
   proof clean_frames_arrive([Order { payload, idle_count: padding }], receiver.max_size())
   receiver.push(line)
@@ -140,7 +135,6 @@ pub proof fn clean_frames_arrive(orders: [Order], max_size: Int) {
 
   spec line = wire.line_for(traffic(orders))
   clean_line_is_read(traffic(orders), line)
-  prove traffic(orders)[..8 * line.size / 10] == traffic(orders)
   traffic_is_assembled(reading.readings(line), orders, max_size)
 }
 

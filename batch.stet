@@ -36,8 +36,6 @@ pub inline fn Batch.skip(self, start: Size, mark: u8) -> Size {
 
   var at = start
   while at < @end {
-    invariant at >= start and every i in start..min(at, @end) { @marks[i] == mark }
-
     row = row_at(@marks, at)
     others = masks.bitmask_x64(k => row[k] != mark)
     if others != 0 { return min(at + masks.first_set_bit(others), @end) }

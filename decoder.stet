@@ -101,7 +101,6 @@ fn report(batch: Batch, visit: fn(Event), edit told: ProofOnly<List<Seen>>) {
 
   var at = batch.start
   while at < batch.end {
-    invariant batch.start <= at <= batch.end
     invariant told == old told + seen_in(readings[..at - batch.start])
 
     spec done = at - batch.start
@@ -113,7 +112,6 @@ fn report(batch: Batch, visit: fn(Event), edit told: ProofOnly<List<Seen>>) {
     } else {
       if batch.fault_at(at) is some(fault) { tell(:fault(fault), visit, edit told) }
       if batch.control_at(at) is some(control) { tell(:control(control), visit, edit told) }
-      proof reading.seen_in_one_more(readings, done)
       at += 1
     }
   }

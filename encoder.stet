@@ -53,8 +53,6 @@ internal proof fn encoder_gave_its_line(encoder: Encoder) {
     encoder.line.symbols,
     encoder.backlog(encoder.backlog_size) + idling(encoder.idle_count),
   )
-  prove encoder.sent()
-    == encoder.line.symbols + (encoder.backlog(encoder.backlog_size) + idling(encoder.idle_count))
 }
 
 // Opens a line with an alignment word, as a decoder can read nothing until it has seen one.
@@ -85,10 +83,7 @@ pub fn Encoder.put_bytes(edit self, bytes: [u8]) {
 
   rest = if bytes.size >= min_direct_size { bytes[@put_directly(bytes)..] } else { bytes }
   at = @claim_room(rest.size)
-  spec with_room = self
   @values[at..at + rest.size].copy_from(rest)
-  prove @backlog(@backlog_size) == with_room.backlog(at) + as_symbols(rest)
-  prove as_symbols(bytes) == as_symbols(bytes[..bytes.size - rest.size]) + as_symbols(rest)
 }
 
 // Sends a payload for a Receiver, with alignment words before it and a checksum after it.
@@ -111,12 +106,7 @@ pub simd fn Encoder.put_frame(edit self, payload: [u8]) {
   @values.store_le32(payload_start - header_size, u32(payload.size))
   @values[payload_start..payload_end].copy_from(payload)
   @marks[payload_end + checksum_size] = marks.end
-  spec front = frame.four_bytes(payload.size) + payload
-  proof frame.four_bytes_read_back(@values, at + 3, payload.size)
-  prove @values[at + 3..payload_end] == front
   @values.store_le32(payload_end, window.crc32(@values, payload_start - header_size, payload_end))
-  proof frame.four_bytes_read_back(@values, payload_end, crc.crc32_of(0, front))
-  prove @values[at + 3..payload_end + 4] == frame.body_for(payload)
   prove @backlog(at) == with_room.backlog(at)
   prove @backlog(@backlog_size) == @backlog(at) + wire.frame_for(payload)
 }
@@ -159,9 +149,7 @@ fn Encoder.mark_control(edit self, control: Control) {
     _ = @claim_room(1)
   }
 
-  spec with_room = self
   @marks[@backlog_size - 1] = marks.of(control)
-  prove @backlog(@backlog_size) == with_room.backlog(@backlog_size - 1) + [Symbol.control(control)]
 }
 
 fn Encoder.put_long_frame(edit self, payload: [u8]) {
@@ -175,8 +163,6 @@ fn Encoder.put_long_frame(edit self, payload: [u8]) {
   @put_bytes(payload)
   @put_bytes(frame.checksum(payload))
   @put_control(:end)
-  prove as_symbols(frame.body_for(payload))
-    == as_symbols(frame.header(payload)) + as_symbols(payload) + as_symbols(frame.checksum(payload))
 }
 
 // Encodes all but the last few bytes, and returns how many that was.
@@ -216,13 +202,11 @@ inline fn Encoder.claim_room(edit self, size: Size) -> Size {
   if @backlog_size + size + 2 * block_size > @marks.size { @make_room(size) }
 
   // Two stores of a fixed size mark the idle words, without a branch on how many there are.
-  spec with_room = self
   at = @backlog_size + @idle_count
   @marks[@backlog_size..@backlog_size + block_size].fill(marks.idle)
   @marks[at..at + block_size].fill(marks.byte)
   @backlog_size = at + size
   @idle_count = 0
-  prove @backlog(at) == with_room.backlog(with_room.backlog_size) + idling(with_room.idle_count)
   at
 }
 
@@ -235,10 +219,8 @@ fn Encoder.make_room(edit self, size: Size) {
   needed = @backlog_size + size + 2 * block_size
   if needed <= @marks.size { return }
   capacity = min(max(needed, 2 * @marks.size), max_backlog_size + 2 * block_size)
-  spec smaller = self
   @values.grow_to(capacity, 0)
   @marks.grow_to(capacity, marks.byte)
-  prove @backlog(@backlog_size) == smaller.backlog(@backlog_size)
 }
 
 fn Encoder.encode_all(edit self) {

@@ -81,7 +81,6 @@ pub fn checksum(payload: [u8]) -> [u8; checksum_size] {
   require payload.size <= max_payload_size
   claim four_bytes(payload.size) + payload + result == body_for(payload)
 
-  proof crc.crc32_of_concatenation(0, four_bytes(payload.size), payload)
   crc.crc32(crc.crc32(0, header(payload)), payload).le_bytes()
 }
 
@@ -96,7 +95,6 @@ pub fn damage_in_part(part: [u8], max_size: Size) -> Damage? {
 pub fn damage_in(body: [u8]) -> Damage? {
   claim (result is none) == is_good_body(body)
 
-  proof good_body_by_parts(body)
   size = body.le32(0) else return :wrong_size
   end = header_size + Int(size)
   if body.size != end + checksum_size { return :wrong_size }
@@ -121,7 +119,8 @@ pub proof fn good_body_by_its_crc(body: [u8]) {
   good_body_by_parts(body)
   if body.size >= 8 {
     spec end = body.size - 4
-    prove body == body[..end] + body[end..]
+
+    // The whole body's CRC goes on from the one that the checksum should equal.
     crc.crc32_of_concatenation(0, body[..end], body[end..])
     checksum_cancels(crc.crc32_of(0, body[..end]), body[end..])
   }
@@ -133,7 +132,6 @@ pub proof fn changed_byte_is_caught(body: [u8], at: Int, byte: u8) {
   claim not is_good_body(body.with_item_at(at, byte))
 
   good_body_by_parts(body)
-  good_body_by_parts(body.with_item_at(at, byte))
   spec end = body.size - checksum_size
   if at < end { crc.crc32_shows_change(0, body[..end], at, byte) }
 }

@@ -28,7 +28,6 @@ pub data Drawn { rng: Rng, bit_count: Int = 0, furthest: F64 = 0.0 }
 pub fn draw(rng: Rng, bit_count: Size) -> Drawn {
   var drawn = Drawn { rng }
   loop {
-    invariant 0 <= drawn.bit_count <= bit_count
     decreases bit_count - drawn.bit_count
 
     count = (bit_count - drawn.bit_count) / part_limit

@@ -115,6 +115,8 @@ inline fn pack(
     invariant block.is_at(sent, first + n * block_size)
     invariant tracks(positive_after, sent, first + n * block_size)
     invariant out.size == (old out).size + n * packed_block_size
+
+    // What has been added so far is the start of the line for these words.
     invariant has_line(out, old out, sent, first)
 
     next = block_at((n + 1) * block_size)
@@ -130,20 +132,7 @@ inline fn pack(
   }
 
   proof flips_give_sent_words(block, positive_after, sent, first + last * block_size)
-  spec so_far = out
   store_block(block, block.leaning & ~positive_after, edit out)
-  proof block_extends_line(
-    block,
-    block.leaning & ~positive_after,
-    so_far,
-    out,
-    old out,
-    sent,
-    first,
-    last,
-  )
-  proof line_is_complete(out, old out, sent, first)
-  proof last_disparity(positive_after, sent, first + last * block_size, (count - 1) % block_size)
   out.truncate(end)
   if (positive_after >> ((count - 1) % block_size)) & 1 == 1 { :positive } else { :negative }
 }
@@ -211,18 +200,14 @@ inline fn store_block(block: Block, flips: u64, edit out: List<u8>) {
 
   var lows = [u8(0); block_size], tops = [u8(0); block_size]
   for k in 0..block_size {
-    invariant every i in 0..k { is_split(block.word(flips, i), lows[i], tops[i]) }
-
     lows[k] = if (flips >> k) & 1 == 1 { 255 - block.lows[k] } else { block.lows[k] }
     tops[k] = if (flips >> k) & 1 == 1 { 3 -% block.tops[k] } else { block.tops[k] }
   }
 
   for half in 0..2 {
-    invariant out.size == (old out).size + 40 * half, (old out).is_prefix_of(out)
     invariant every at in 0..40 * half { out[(old out).size + at] == block.packed_byte(flips, at) }
 
     packed = packed_half(lows, tops, half)
-    prove every at in 0..40 { packed[at] == block.packed_byte(flips, 40 * half + at) }
     out.extend(packed)
     out.truncate(out.size - overshoot)
   }
@@ -244,8 +229,6 @@ inline fn packed_half(lows: Row, tops: Row, half: Int) -> Row {
   }
 
   for k in 0..16 {
-    invariant every i in 0..k { pairs[i] == 1024 * Int(words[2 * i]) + words[2 * i + 1] }
-
     pairs[k] = u32.wrap(i32(words[2 * k]) * 1024 + i32(words[2 * k + 1]))
   }
 

@@ -57,7 +57,6 @@ pub spec fn Reader.readings(self) -> [reading.Reading] { @progress().readings }
 pub fn Reader.new() -> Reader {
   claim result.heard == [], result.is_in_step(0)
 
-  proof unfold ten_bits([], -10)
   Reader {}
 }
 
@@ -68,9 +67,7 @@ pub inline fn Reader.take_in(edit self, line: [u8]) {
 
   if @bits_read > Int.max_value() - line.size * 8 { line_is_too_long() }
   proof reading.progress_ignores_later(@heard, line, @bits_read - 9)
-  proof wire.bits_ignore_later(@heard, line, @bits_read - word_size)
   @heard = proof_only(@heard + line)
-  proof unfold ends_with(@heard, line)
 }
 
 // A fault's position has to fit in an Int. At a gigabit a second, that lasts for 290 years.
@@ -131,16 +128,12 @@ pub inline fn Reader.next_batch(
 
     // This takes the words that the scanner can't: at a chunk's ends, and where the boundary moves.
     spec so_far = @readings()
-    spec (marks_so_far, values_so_far, first_so_far) = (word_marks, values, first_bit)
     (mark, value) = @read_word(line, edit at) else continue
     if end == start { first_bit = @bits_read - word_size }
     word_marks[end] = mark
     values[end] = value
     end += 1
-    prove adds_words(so_far, earlier, word_marks, values, start, end - 1, first_bit) by {
-      unfold adds_words(so_far, earlier, marks_so_far, values_so_far, start, end - 1, first_so_far)
-      unfold adds_words(so_far, earlier, word_marks, values, start, end - 1, first_bit)
-    }
+    prove adds_words(so_far, earlier, word_marks, values, start, end - 1, first_bit)
 
     proof one_more_word(
       so_far,

@@ -209,7 +209,7 @@ inline fn pass_over(
 
   var at = start
   while at < batch.end {
-    invariant start <= at <= batch.end
+    // A plain receiver is still discarding here, and has reported the same faults.
     invariant is_discarding_at(batch, first, at, arrivals)
     decreases batch.end - at
 
@@ -220,7 +220,6 @@ inline fn pass_over(
     // The marks from marks.end up are :end, the kinds of :align, and those two faults.
     stops = masks.bitmask_x64(k => row[k] >= marks.end) & ~faults
     count = min(masks.first_set_bit(stops), batch.end - at)
-    prove every k in 0..block_size { has_bit(faults, k) == is_bare_fault(row[k]) }
     prove every k in 0..block_size {
       has_bit(stops, k) == (row[k] >= marks.end and not is_bare_fault(row[k]))
     }
@@ -276,7 +275,6 @@ inline fn Assembler.add_next(
   if batch.control_at(at) is some(control) { @add_control(control, edit arrivals) }
 
   proof unfold (old self).plain(old arrivals).after(readings[at - batch.start])
-  prove @plain(arrivals) == first.after_first(readings, at + 1 - batch.start)
   if mark != marks.idle { return at + 1 }
 
   // Only the first idle word of a run changes anything.

@@ -101,15 +101,12 @@ pub simd fn scan(
       decreases count - done
 
       leans = look_up(next, edit word_marks, edit values, done)
-      prove leans.is_at(line, start + word_size * done) by {
-        unfold leans.is_at(line, start + word_size * done)
-      }
+      prove leans.is_at(line, start + word_size * done)
 
       prove every n in done..done + block_size {
         is_looked_up(ten_bits(line, start + word_size * n), word_marks[n], values[n])
       }
 
-      prove every n in 0..done { is_scanned(line, start, before, n, word_marks[n], values[n]) }
       at += packed_block_size
       if done + block_size >= count or not is_known { break }
       next = halves_at(line, at, shift)
@@ -167,11 +164,6 @@ inline fn halves_at(line: [u8], at: Size, shift: Shift) -> Halves {
 
   var padded = [u8(0); block_reach]
   padded[..line.size - at].copy_from(line[at..])
-  prove every k in 0..block_size {
-    ten_bits(padded, shift + 10 * k) == ten_bits(line, 8 * at + shift + 10 * k)
-  } by {
-    wire.same_bytes_same_bits(padded, line, at, shift + 10 * k)
-  }
 
   unpack(padded, 0, shift)
 }
@@ -198,10 +190,6 @@ inline fn unpack(packed: [u8], at: Size, shift: Shift) -> Halves {
 
   var high_pairs = [u16(0); 32], low_pairs = [u16(0); 32]
   for k in 0..32 {
-    invariant every i in 0..k {
-      high_pairs[i] == high_pair(evens[i], odds[i]) and low_pairs[i] == low_pair(evens[i], odds[i])
-    }
-
     high_pairs[k] = (evens[k] >> 11) | ((odds[k] >> 3) & 0x1f00)
     low_pairs[k] = ((evens[k] >> 6) & 0x1f) | ((odds[k] <<% 2) & 0x1f00)
   }
@@ -215,7 +203,6 @@ inline fn unpack(packed: [u8], at: Size, shift: Shift) -> Halves {
       and 32 * Int(highs[k]) + lows[k] == ten_bits(packed, 8 * at + shift + 10 * k)
   } by {
     pairs_split(evens[k / 2], odds[k / 2], k % 2)
-    prove word_of_rows(front, back, k) == ten_bits(packed, 8 * at + shift + 10 * k)
   }
 
   Halves { highs, lows }
@@ -306,10 +293,6 @@ inline fn words_in(front: Row, back: Row, first: Int) -> [u16; 32] {
     words[k] = bytes.load_le16(2 * k) <<% (2 * first + k % 2 * 4)
   }
 
-  prove every k in 0..32 { words[k] >> 6 == word_of_rows(front, back, 2 * k + first) } by {
-    cases first, k
-  }
-
   words
 }
 
@@ -360,13 +343,9 @@ inline fn mark_faults(
   }
 
   var faults = leans.illegal | wrong_leans(leans, before)
-  prove every k in 0..block_size {
-    has_bit(faults, k) == (has_bit(leans.illegal, k) or has_bit(wrong, k))
-  } by bits
 
   spec var from = 0
   while masks.first_set_bit(faults) < count {
-    invariant 0 <= from <= count
     invariant every k in 0..block_size {
       has_bit(faults, k) == (k >= from and (has_bit(leans.illegal, k) or has_bit(wrong, k)))
     }

@@ -45,11 +45,7 @@ pub inline fn is_zero(bytes: [u8], start: Size, end: Size) -> Bool {
 
   if not fits(start, end) {
     var seen = u8(0)
-    for at, byte in bytes[start..end] {
-      invariant (seen == 0) == every i in start..start + at { bytes[i] == 0 }
-
-      seen |= byte
-    }
+    for byte in bytes[start..end] { seen |= byte }
 
     return seen == 0
   }

@@ -1,25 +1,11 @@
 part of assembly
 
-pub proof fn only_the_first_count(
-  start: Assembly,
-  readings: [Reading],
-  more: [Reading],
-  count: Int,
-) {
-  require count <= readings.size
-  claim start.after_first(readings + more, count) == start.after_first(readings, count)
-}
-
 pub proof fn one_after_another(start: Assembly, readings: [Reading], more: [Reading], count: Int) {
   require 0 <= count <= more.size
   claim start.after_first(readings + more, readings.size + count)
     == start.after_first(readings, readings.size).after_first(more, count)
 
-  if count == 0 {
-    only_the_first_count(start, readings, more, readings.size)
-  } else {
-    one_after_another(start, readings, more, count - 1)
-  }
+  if count > 0 { one_after_another(start, readings, more, count - 1) }
 }
 
 pub spec fn Assembly.following(self, earlier: [Arrival]) -> Assembly {
@@ -28,21 +14,6 @@ pub spec fn Assembly.following(self, earlier: [Arrival]) -> Assembly {
 
 proof fn word_ignores_earlier(start: Assembly, earlier: [Arrival], word: Reading) {
   claim start.following(earlier).after(word) == start.after(word).following(earlier)
-
-  unfold start.following(earlier).after(word)
-  unfold start.after(word)
-  spec next = if word.fault is some(kind) { start.after_fault(kind, word.at_bit) } else { start }
-  prove if word.fault is some(kind) {
-    start.following(earlier).after_fault(kind, word.at_bit) == next.following(earlier)
-  }
-
-  prove if word.symbol is some(:byte(byte)) {
-    next.following(earlier).after_byte(byte) == next.after_byte(byte).following(earlier)
-  }
-
-  prove if word.symbol is some(:control(control)) {
-    next.following(earlier).after_control(control) == next.after_control(control).following(earlier)
-  }
 }
 
 pub proof fn earlier_arrivals_stay(
@@ -76,10 +47,7 @@ pub proof fn ignored_words(start: Assembly, readings: [Reading], from: Int, to: 
   claim start.after_first(readings, to) == start.after_first(readings, from)
   decreases to - from
 
-  if from < to {
-    ignored_words(start, readings, from, to - 1)
-    unfold start.after_first(readings, from).after(readings[to - 1])
-  }
+  if from < to { ignored_words(start, readings, from, to - 1) }
 }
 
 // Is like after_byte, for a run of them.
@@ -98,19 +66,7 @@ pub proof fn run_of_bytes(start: Assembly, readings: [Reading], from: Int, bytes
     == start.after_first(readings, from).after_bytes(bytes)
 
   spec last = bytes.size - 1
-  spec before = start.after_first(readings, from)
-  unfold start.after_first(readings, from + last).after(readings[from + last])
-  prove bytes == bytes[..last] + [bytes[last]]
-  if last > 0 {
-    run_of_bytes(start, readings, from, bytes[..last])
-    one_more_byte(before, bytes[..last], bytes[last])
-  }
-}
-
-proof fn one_more_byte(start: Assembly, bytes: [u8], byte: u8) {
-  claim start.after_bytes(bytes).after_byte(byte) == start.after_bytes(bytes + [byte])
-
-  if start.body is some(body) { prove body + (bytes + [byte]) == body + bytes + [byte] }
+  if last > 0 { run_of_bytes(start, readings, from, bytes[..last]) }
 }
 
 pub spec fn Assembly.opened(self) -> Assembly {
@@ -127,10 +83,6 @@ pub proof fn frame_opens(start: Assembly, readings: [Reading], at: Int) {
   }
 
   claim start.after_first(readings, at + 3) == before.opened()
-
-  unfold before.after(readings[at])
-  unfold start.after_first(readings, at + 1).after(readings[at + 1])
-  unfold start.after_first(readings, at + 2).after(readings[at + 2])
 }
 
 pub proof fn good_body_arrives(start: Assembly, readings: [Reading], at: Int, body: [u8]) {
@@ -147,6 +99,4 @@ pub proof fn good_body_arrives(start: Assembly, readings: [Reading], at: Int, bo
 
   frame.good_body_by_parts(body)
   run_of_bytes(start, readings, at, body)
-  prove [] + body == body
-  unfold start.after_first(readings, at + body.size).after(readings[at + body.size])
 }

@@ -56,10 +56,8 @@ proof fn clean_line_has_bits(sent: [Symbol], line: [u8], at: Int) {
   claim at % 10 != 0 or ten_bits(line, at) == wire.sent_word(sent, at / 10)
 
   spec whole = wire.line_for(sent)
-  prove whole == line + whole[line.size..]
   wire.bits_ignore_later(line, whole[line.size..], at)
   wire.line_has_ten_bits(sent, at)
-  wire.line_has_words(sent, at / 10)
 }
 
 proof fn clean_line_is_read(sent: [Symbol], line: [u8]) {
@@ -81,7 +79,6 @@ proof fn clean_line_is_read(sent: [Symbol], line: [u8]) {
     } by {
       clean_line_has_bits(sent, line, at)
       alignment_is_never_imitated(sent, at)
-      reading.alignment_words(ten_bits(line, at))
     }
 
     reading.nothing_between(line, 10 * count - 9, 8 * line.size - 9)
@@ -101,7 +98,6 @@ proof fn readings_are_true(line: [u8], at: Int) {
 
   if at > 0 {
     readings_are_true(line, at - 1)
-    reading.alignment_words(ten_bits(line, at - 1))
     spec before = progress(line, at - 1)
     prove now == before
       or (now.readings.size > 0

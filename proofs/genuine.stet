@@ -35,11 +35,6 @@ proof fn word_joins_pending(before: Assembly, word: Reading) {
   } else {
     pending(after) == []
   }
-
-  unfold before.after(word)
-  if word.symbol is some(:byte(byte)) and before.body is some(body) {
-    prove wire.as_symbols(body + [byte]) == wire.as_symbols(body) + [Symbol.byte(byte)]
-  }
 }
 
 proof fn only_an_end_gives_a_frame(before: Assembly, word: Reading, n: Int, payload: [u8]) {
@@ -50,13 +45,6 @@ proof fn only_an_end_gives_a_frame(before: Assembly, word: Reading, n: Int, payl
 
   claim word.fault is none, word.symbol == :control(:end), payload.size <= before.max_size
   claim pending(before) + [Symbol.control(:end)] == wire.frame_for(payload)
-
-  unfold before.after(word)
-  spec body = before.body else []
-  prove word.fault is none and word.symbol == :control(:end) and before.body is not none
-  prove frame.is_good_body(body) and payload == body[4..body.size - 4]
-  unfold frame.is_good_body(body)
-  frame.good_body_by_parts(body)
 }
 
 proof fn shown_word_follows(line: [u8], at: Int, symbols: [Symbol], symbol: Symbol, end: [Symbol]) {
@@ -65,18 +53,6 @@ proof fn shown_word_follows(line: [u8], at: Int, symbols: [Symbol], symbol: Symb
     symbol_for(ten_bits(line, at)) == symbol
   require is_suffix(end, symbols + [symbol])
   claim shows(line, at + 10, end)
-
-  unfold shows(line, at, symbols)
-  unfold shows(line, at + 10, end)
-  spec skipped = symbols.size + 1 - end.size
-  prove every n in 0..end.size {
-    symbol_for(ten_bits(line, at + 10 - 10 * end.size + 10 * n)) == end[n]
-  } by {
-    prove end[n] == (symbols + [symbol])[skipped + n]
-    prove skipped + n == symbols.size
-      or symbol_for(ten_bits(line, at - 10 * symbols.size + 10 * (skipped + n)))
-        == symbols[skipped + n]
-  }
 }
 
 // Looking at one more bit reads no word, or one that begins there.
@@ -93,9 +69,7 @@ proof fn one_more_reading(line: [u8], at: Int, max_size: Int) {
       and (word.symbol is none or word.symbol == symbol_for(ten_bits(line, at)))
       and (word.fault is not none or not before.is_aligned or before.next_word == at))
 
-  reading.alignment_words(ten_bits(line, at))
   assembly_on_the_way(line, at, at + 1, max_size)
-  prove after == before.after(ten_bits(line, at), at)
 }
 
 proof fn pending_is_on_the_line(line: [u8], at: Int, max_size: Int) {
@@ -112,15 +86,6 @@ proof fn pending_is_on_the_line(line: [u8], at: Int, max_size: Int) {
     if progress(line, at) != progress(line, at - 1)
         and progress(line, at).readings.last() is some(word) {
       word_joins_pending(before, word)
-      if word.symbol is some(symbol) {
-        shown_word_follows(
-          line,
-          at - 1,
-          if word.fault is none { pending(before) } else { [] },
-          symbol,
-          pending(now),
-        )
-      }
     }
   }
 }
@@ -144,18 +109,14 @@ proof fn frame_is_on_the_line(
 
   spec at = to - 10
   spec before = assembly_at(line, at, max_size)
-  prove from < to and 0 <= at
-  unfold has_frame_ending(line, from, to, payload)
   if n < before.arrivals.size {
     assembly_on_the_way(line, at, at + 1, max_size)
     frame_is_on_the_line(line, from, to - 1, max_size, n, payload)
-    unfold has_frame_ending(line, from, to - 1, payload)
   } else if progress(line, at + 1).readings.last() is some(word) {
     pending_is_on_the_line(line, at, max_size)
     one_more_reading(line, at, max_size)
     only_an_end_gives_a_frame(before, word, n, payload)
     shown_word_follows(line, at, pending(before), :control(:end), wire.frame_for(payload))
-    prove shows(line, to, wire.frame_for(payload))
   }
 }
 

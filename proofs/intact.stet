@@ -27,8 +27,6 @@ proof fn word_keeps_it_sane(before: Assembly, word: Reading) {
   claim is_sane(after),
     after.max_size == before.max_size,
     before.arrivals.is_prefix_of(after.arrivals)
-
-  unfold before.after(word)
 }
 
 proof fn assembly_stays_sane(max_size: Int, readings: [Reading], from: Int, to: Int) {
@@ -72,29 +70,13 @@ proof fn frame_is_assembled(max_size: Int, readings: [Reading], at: Int, payload
     after.arrivals == before.arrivals + [Arrival.frame(payload)]
   }
 
-  spec words = wire.frame_for(payload)
   spec body = frame.body_for(payload)
-  frame.sent_body_is_good(payload)
   assembly_stays_sane(max_size, readings, at, at)
-  prove every n in 0..3 { readings[at + n].symbol == words[n] }
-  prove every n in 1..3 { readings[at + n].fault is none }
   opening_is_assembled(before, readings[at], readings[at + 1], readings[at + 2])
-  prove start.after_first(readings, at + 3)
-      == before.after(readings[at]).after(readings[at + 1]).after(readings[at + 2]) by {
-    unfold start.after_first(readings, at + 3) 3
-  }
 
-  prove every n in 0..body.size {
-    readings[at + 3 + n].fault is none and readings[at + 3 + n].symbol == wire.as_symbols(body)[n]
-  } by {
-    prove readings[at + (3 + n)].symbol == words[3 + n]
-  }
-
-  prove readings[at + (3 + body.size)].symbol == words[3 + body.size]
   assembly.good_body_arrives(start, readings, at + 3, body)
   frame.good_body_by_parts(body)
   assembly.run_of_bytes(start, readings, at + 3, body)
-  prove [] + body == body
 }
 
 proof fn opening_is_assembled(before: Assembly, first: Reading, second: Reading, third: Reading) {
@@ -107,10 +89,6 @@ proof fn opening_is_assembled(before: Assembly, first: Reading, second: Reading,
   spec after = before.after(first).after(second).after(third)
   claim after == after.opened(), after.max_size == before.max_size
   claim if before.body is none and first.fault is none { after.arrivals == before.arrivals }
-
-  unfold before.after(first)
-  unfold before.after(first).after(second)
-  unfold before.after(first).after(second).after(third)
 }
 
 proof fn readings_only_grow(line: [u8], from: Int, to: Int) {
@@ -136,8 +114,6 @@ proof fn assembly_on_the_way(line: [u8], from: Int, to: Int, max_size: Int) {
     .is_prefix_of(assembly_at(line, to, max_size).arrivals)
 
   readings_only_grow(line, from, to)
-  prove late == early + late[early.size..]
-  assembly.only_the_first_count(Assembly { max_size }, early, late[early.size..], early.size)
   assembly_stays_sane(max_size, late, early.size, late.size)
 }
 
@@ -159,15 +135,10 @@ proof fn frame_arrives_at_its_end(
   spec words = wire.frame_for(payload)
   spec readings = progress(line, last + 1).readings
   spec start = progress(line, at).readings.size
-  prove words.size == payload.size + 12
-  prove every n in 0..words.size { sent[first + n] == words[n] }
   clean_words_are_read(line, at, sent, first, words.size)
-  prove reads_as_frame(readings, start, payload)
   frame_is_assembled(max_size, readings, start, payload)
   assembly_on_the_way(line, last, last + 1, max_size)
-  readings_are_true(line, last + 1)
   readings_are_true(line, last)
-  prove progress(line, last).readings.size == readings.size - 1
 }
 
 proof fn frame_is_among_arrivals(
@@ -188,7 +159,6 @@ proof fn frame_is_among_arrivals(
 
   spec line = heard + chunk
   spec last = at + 10 * (payload.size + 11)
-  prove wire.frame_for(payload).size == payload.size + 12
   frame_arrives_at_its_end(line, at, sent, first, payload, max_size)
   reading.progress_ignores_later(heard, chunk, 8 * heard.size - 9)
   assembly_on_the_way(line, 8 * heard.size - 9, last, max_size)
@@ -209,27 +179,11 @@ proof fn traffic_is_assembled(readings: [Reading], orders: [Order], max_size: In
   if orders.last() is some(last) {
     spec earlier = orders[..orders.size - 1]
     spec at = traffic(earlier).size
-    spec words = wire.frame_for(last.payload)
     spec end = at + last.payload.size + 12
-    prove words.size == last.payload.size + 12
-    prove traffic(orders) == traffic(earlier) + words + wire.idling(last.idle_count)
-    prove reading.has_symbols(readings, 0, traffic(earlier))
     traffic_is_assembled(readings, earlier, max_size)
-    prove every n in 0..words.size {
-      readings[at + n].symbol == words[n] and readings[at + n].fault is none
-    } by {
-      prove traffic(orders)[at + n] == words[n]
-    }
 
     frame_is_assembled(max_size, readings, at, last.payload)
-    prove every n in end..traffic(orders).size {
-      readings[n].fault is none and readings[n].symbol == :control(:idle)
-    } by {
-      prove traffic(orders)[n] == wire.idling(last.idle_count)[n - end]
-    }
 
     assembly.ignored_words(start, readings, end, traffic(orders).size)
-  } else {
-    unfold start.after(readings[0])
   }
 }

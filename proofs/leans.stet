@@ -45,11 +45,6 @@ proof fn last_change_decides(leans: Leans, count: Size, before: Bool, last: Int)
     == (not has_bit(leans.illegal, last) and not has_bit(leans.up, last)) by bits
 }
 
-proof fn highest_bit(bits: u64) {
-  require bits != 0
-  claim bits >> (bits.bit_width() - 1) == 1 by bits
-}
-
 proof fn disparity_by_sides(leans: Leans, count: Size, before: Disparity?) {
   require count <= 64, leans.up & leans.down == 0
 
@@ -60,8 +55,9 @@ proof fn disparity_by_sides(leans: Leans, count: Size, before: Disparity?) {
   if count > 0 {
     spec changes = (leans.up | leans.down | leans.illegal) & (u64.max_value() >> (64 - count))
     if changes != 0 {
-      highest_bit(changes)
       last_change_decides(leans, count, before == :positive, changes.bit_width() - 1)
+
+      // The same goes for the other side.
       last_change_decides(leans, count, before == :negative, changes.bit_width() - 1)
     }
   }
@@ -123,13 +119,7 @@ proof fn legal_words_lean_by_one(word: Word) {
 
   if code.symbol_for(word) is some(symbol) {
     prove word == code.word_for(symbol, :negative) or word == code.word_for(symbol, :positive)
-    sent_words_lean_by_one(symbol, :negative)
-    sent_words_lean_by_one(symbol, :positive)
   }
-}
-
-proof fn sent_words_lean_by_one(symbol: code.Symbol, before: Disparity) {
-  claim 4 <= code.word_for(symbol, before).count_ones() <= 6
 }
 
 proof fn masks_follow_disparity(
@@ -146,7 +136,6 @@ proof fn masks_follow_disparity(
 
   if count > 0 {
     masks_follow_disparity(line, start, before, done, leans, count - 1)
-    unfold leans.is_at(line, start + word_size * done)
     masks_step(
       leans,
       disparity_at(line, start, before, done),
@@ -175,11 +164,8 @@ proof fn word_is_scanned(
   spec wrong = wrong_leans(leans, disparity_at(line, start, before, done))
   claim is_scanned(line, start, before, done + k, marked(leans.illegal, wrong, k, mark), value)
 
-  unfold leans.is_at(line, start + word_size * done)
-  prove leans.describes(k, ten_bits(line, start + word_size * done + word_size * k))
   masks_follow_disparity(line, start, before, done, leans, k)
   masks_step(leans, disparity_at(line, start, before, done), k, ten_bits(line, at))
-  unfold is_scanned(line, start, before, done + k, marked(leans.illegal, wrong, k, mark), value)
 }
 
 // The hot loop's test is enough to rule out a fault.
@@ -202,7 +188,6 @@ proof fn block_has_no_faults(
   claim disparity_at(line, start, before, done + 64)
     == known((leans.up | (balanced & ~after_up)) >> 63)
 
-  unfold leans.is_at(line, start + word_size * done)
   quick_test_is_enough(leans, positive)
   masks_follow_disparity(line, start, before, done, leans, 64)
   disparity_by_sides(leans, 64, known(positive))
@@ -240,8 +225,6 @@ proof fn no_alignment_around(line: [u8], at: Int, endings: u64) {
     wire.bits_of_eight_bytes(line, from / 8, from % 8 + other - from)
     word_in_around(line.load_be64(from / 8), from % 8, other - from, endings)
   }
-
-  unfold is_clear(line, at)
 }
 
 proof fn word_in_around(bits: u64, shift: Int, offset: Int, endings: u64) {

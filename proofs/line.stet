@@ -8,7 +8,6 @@ proof fn whole_groups_follow(symbols: [Symbol], more: [Symbol]) {
     == wire.disparity_before(symbols, symbols.size)
 
   wire.line_only_grows(symbols, more)
-  wire.disparity_ignores_later(symbols, more, symbols.size)
 }
 
 proof fn word_fills_bytes(bits: u64, word: code.Word) {
@@ -43,12 +42,10 @@ proof fn one_more_word(symbols: [Symbol], symbol: Symbol, bits: u64) {
 
   wire.line_only_grows(symbols, [symbol])
   wire.disparity_ignores_later(symbols, [symbol], n)
-  wire.disparity_ignores_later(symbols, [symbol], n - 1)
   word_fills_bytes(bits, word)
   prove wire.sent_word(all, n) == word
   prove n == 0 or wire.sent_word(all, n - 1) == wire.sent_word(symbols, n - 1)
   wire.line_goes_by_groups(all, n * 10 / 8)
   wire.line_goes_by_groups(all, n * 10 / 8 + 1)
-  prove wire.line_byte(all, n * 10 / 8) == u8.wrap(next >> (2 + n % 4 * 2)) by { cases n % 4 }
-  prove if n % 4 == 3 { wire.line_byte(all, n * 10 / 8 + 1) == u8.wrap(next) }
+  prove wire.line_byte(all, n * 10 / 8) == u8.wrap(next >> (2 + n % 4 * 2))
 }

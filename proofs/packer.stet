@@ -53,7 +53,7 @@ spec fn Block.packed_byte(self, flips: u64, at: Int) -> u8 {
 
 proof fn group_splits(a: Word, b: Word, c: Word, d: Word, group: u64, at: Int) {
   require 0 <= at < 5, group == ((1024 * Int(a) + b) << 20) + 1024 * Int(c) + d
-  claim u8.wrap(group >> (32 - at * 8)) == wire.group_byte(a, b, c, d, at) by { cases at }
+  claim u8.wrap(group >> (32 - at * 8)) == wire.group_byte(a, b, c, d, at)
 }
 
 // Bit k is the disparity after symbol first + k.
@@ -91,24 +91,17 @@ proof fn parity_is_disparity(block: Block, sent: [Symbol], first: Int, start: u6
     parity_step(block.leaning, start, k)
     leaning_word_turns_disparity(sent[first + k], wire.disparity_before(sent, first + k))
   }
-
-  unfold tracks(parity, sent, first)
 }
 
 proof fn last_disparity(positive_after: u64, sent: [Symbol], first: Int, k: Int) {
   require tracks(positive_after, sent, first), 0 <= k < block_size, first + k < sent.size
   claim ((positive_after >> k) & 1 == 1)
     == (wire.disparity_before(sent, first + k + 1) == :positive)
-
-  unfold tracks(positive_after, sent, first)
-  prove has_bit(positive_after, k) == (wire.disparity_before(sent, first + k + 1) == :positive)
 }
 
 proof fn last_bit_carries_on(positive_after: u64, sent: [Symbol], first: Int) {
   require tracks(positive_after, sent, first), first + block_size <= sent.size
   claim 0 -% (positive_after >> 63) == spread(wire.disparity_before(sent, first + block_size))
-
-  last_disparity(positive_after, sent, first, 63)
 }
 
 spec fn Block.sends(self, flips: u64, sent: [Symbol], first: Int) -> Bool {
@@ -128,12 +121,8 @@ proof fn flips_give_sent_words(block: Block, positive_after: u64, sent: [Symbol]
     block.word(flips, k) == wire.sent_word(sent, first + k)
   } by {
     last_disparity(positive_after, sent, first, k)
-    prove has_bit(flips, k)
-      == (has_bit(block.leaning, k) and not has_bit(positive_after, k)) by bits
     leaning_word_turns_disparity(sent[first + k], wire.disparity_before(sent, first + k))
   }
-
-  unfold block.sends(flips, sent, first)
 }
 
 // After what it had before, out has the line from symbol first on, as far as either goes.
@@ -149,9 +138,7 @@ proof fn block_has_line(block: Block, flips: u64, sent: [Symbol], first: Int, at
   require 0 <= at < packed_block_size, at < (sent.size - first) / 4 * 5
   claim block.packed_byte(flips, at) == wire.line_byte(sent, first / 4 * 5 + at)
 
-  unfold block.sends(flips, sent, first)
   wire.line_goes_by_groups(sent, first / 4 * 5 + at)
-  prove (first / 4 * 5 + at) / 5 * 4 == first + at / 5 * 4, (first / 4 * 5 + at) % 5 == at % 5
 }
 
 proof fn block_extends_line(
@@ -176,16 +163,4 @@ proof fn block_extends_line(
   } by {
     block_has_line(block, flips, sent, first + n * block_size, at - so_far.size)
   }
-}
-
-proof fn line_is_complete(out: [u8], earlier: [u8], sent: [Symbol], first: Int) {
-  spec end = earlier.size + (sent.size - first) / 4 * 5
-
-  require has_line(out, earlier, sent, first),
-    0 <= first <= sent.size,
-    first % 4 == 0,
-    sent.size % 4 == 0,
-    end <= out.size
-
-  claim out[..end] == earlier + wire.line_for(sent)[first / 4 * 5..]
 }

@@ -9,9 +9,6 @@ proof fn bits_of_part(heard: [u8], line: [u8], at: Int) {
   require ends_with(heard, line), 0 <= at
   claim line.size <= heard.size,
     ten_bits(line, at) == ten_bits(heard, 8 * (heard.size - line.size) + at)
-
-  unfold ends_with(heard, line)
-  wire.same_bytes_same_bits(line, heard, heard.size - line.size, at)
 }
 
 spec fn first_bytes(line: [u8], first: Int, count: Int) -> u64 {
@@ -40,7 +37,6 @@ proof fn bits_of_first_bytes(line: [u8], at: Size, count: Int) {
   claim (first_bytes(line, at / 8, size) >> (size * 8 - at % 8 - count)) & ((u64(1) << count) - 1)
     == u64(ten_bits(line, at)) >> (10 - count)
 
-  unfold ten_bits(line, at)
   bits_of_leading(
     wire.byte_at(line, at / 8),
     wire.byte_at(line, at / 8 + 1),
@@ -167,18 +163,6 @@ proof fn words_add_up(
     first_bit + word_size * (middle - start),
   )
   claim adds_words(readings, earlier, word_marks, values, start, end, first_bit)
-
-  unfold adds_words(so_far, earlier, old_marks, old_values, start, middle, first_bit)
-  unfold adds_words(
-    readings,
-    so_far,
-    word_marks[middle..],
-    values[middle..],
-    0,
-    end - middle,
-    first_bit + word_size * (middle - start),
-  )
-  unfold adds_words(readings, earlier, word_marks, values, start, end, first_bit)
 }
 
 proof fn one_more_word(
@@ -210,9 +194,6 @@ proof fn one_more_word(
       first_bit,
       slip_bit: at_bit,
     })
-
-  unfold adds_words(so_far, earlier, word_marks, values, start, at, first_bit)
-  unfold adds_words(readings, earlier, word_marks, values, start, at + 1, first_bit)
 }
 
 proof fn batch_is_whole(
@@ -227,10 +208,6 @@ proof fn batch_is_whole(
     readings, earlier, word_marks, values, extent.start, extent.end, extent.first_bit,
   )
   claim readings == earlier + batch.readings_in(word_marks, values, extent)
-
-  unfold adds_words(
-    readings, earlier, word_marks, values, extent.start, extent.end, extent.first_bit,
-  )
 }
 
 // No alignment word ends inside word n of a scan.
@@ -256,11 +233,9 @@ proof fn scanned_word_is_next(
   }
 
   spec start = at + 10 * n
-  unfold scanner.is_scanned(line, at, before, n, word_marks[n], values[n])
   bits_of_part(heard, line, start)
   if n > 0 {
     unfold scanner.is_scanned(line, at, before, n - 1, word_marks[n - 1], values[n - 1])
-    bits_of_part(heard, line, start - 10)
   }
 
   if code.symbol_for(ten_bits(line, start)) is none {
@@ -279,7 +254,6 @@ proof fn clear_in_part(heard: [u8], line: [u8], at: Int) {
   claim every other in base + at - 9..base + at + 10 {
     other == base + at or not wire.is_alignment(ten_bits(heard, other))
   } by {
-    unfold scanner.is_clear(line, at)
     bits_of_part(heard, line, other - base)
   }
 }
@@ -310,7 +284,6 @@ proof fn scanned_words_follow(
     after.disparity == scanner.disparity_at(line, at, before.disparity, n)
   claim adds_words(after.readings, before.readings, word_marks, values, 0, n, read)
 
-  unfold adds_words(after.readings, before.readings, word_marks, values, 0, n, read)
   if n > 0 {
     spec start = read + 10 * (n - 1)
     spec so_far = reading.progress(heard, start - 9)

@@ -41,17 +41,7 @@ pub proof fn unknown_until_aligned(line: [u8], at: Int) {
 pub proof fn seen_in_both(first: [Reading], second: [Reading]) {
   claim seen_in(first + second) == seen_in(first) + seen_in(second)
 
-  if second.size > 0 {
-    seen_in_both(first, second[..second.size - 1])
-    prove (first + second)[..first.size + second.size - 1] == first + second[..second.size - 1]
-  }
-}
-
-pub proof fn seen_in_one_more(readings: [Reading], done: Int) {
-  require 0 <= done < readings.size
-  claim seen_in(readings[..done + 1]) == seen_in(readings[..done]) + readings[done].seen()
-
-  prove readings[..done + 1][..done] == readings[..done]
+  if second.size > 0 { seen_in_both(first, second[..second.size - 1]) }
 }
 
 // The readings from start on are these symbols, with no fault.
@@ -68,7 +58,5 @@ pub proof fn seen_in_symbols(readings: [Reading], done: Int, symbols: [Symbol]) 
   if symbols.size > 0 {
     spec last = symbols.size - 1
     seen_in_symbols(readings, done, symbols[..last])
-    seen_in_one_more(readings, done + last)
-    prove seen_as(symbols) == seen_as(symbols[..last]) + [Seen.symbol(symbols[last])]
   }
 }

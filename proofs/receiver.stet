@@ -53,8 +53,6 @@ proof fn quiet_words_pass(
   require is_discarding_at(batch, first, from, arrivals), from <= to <= batch.end
   require every at in from..to { batch.marks[at] < marks.end }
   claim is_discarding_at(batch, first, to, arrivals)
-
-  assembly.ignored_words(first, batch.readings(), from - batch.start, to - batch.start)
 }
 
 proof fn bare_fault_passes(batch: Batch, first: assembly.Assembly, at: Size, arrivals: [Arrival]) {
@@ -63,7 +61,4 @@ proof fn bare_fault_passes(batch: Batch, first: assembly.Assembly, at: Size, arr
     is_bare_fault(batch.marks[at])
   claim batch.fault_at(at) is some(fault)
     and is_discarding_at(batch, first, at + 1, arrivals + [Arrival.fault(fault)])
-
-  unfold first.after_first(batch.readings(), at - batch.start)
-    .after(batch.readings()[at - batch.start])
 }

@@ -21,10 +21,6 @@ proof fn columns_cover_the_run(bytes: [u8], start: Size, end: Size) {
     if is_zero_column(bytes, start, end, row_count, (i + window_size - end) % block_size) {
       bytes[i] == 0
     }
-  } by {
-    spec place = i + window_size - end
-    prove window_byte(bytes, start, end, place / block_size * block_size + place % block_size)
-      == bytes[i]
   }
 }
 
@@ -48,10 +44,6 @@ proof fn register_is_linear(register: u32, bytes: [u8], n: Int) {
 proof fn step_is_linear(a: u32, b: u32, byte: u32) {
   claim crc.Crc.shift_bits((a ^ b) ^ byte, 0xedb8_8320, 8)
     == crc.Crc.shift_bits(a ^ 0, 0xedb8_8320, 8) ^ crc.Crc.shift_bits(b ^ byte, 0xedb8_8320, 8)
-
-  prove (a ^ b) ^ byte == (a ^ 0) ^ (b ^ byte) by bits
-
-  crc.shift_bits_xor(a ^ 0, b ^ byte, 0xedb8_8320, 8)
 }
 
 proof fn zeros_in_front(count: Int, run: [u8]) {
@@ -71,6 +63,4 @@ proof fn correction_is_right(size: Int) {
   require 0 <= size < window_size
   claim corrections.by_size[size]
     == crc.crc32_of(0, zeros(size)) ^ crc.crc32_of(0, zeros(window_size))
-
-  prove blank[..size] == zeros(size) and blank[..] == zeros(window_size)
 }

@@ -21,10 +21,7 @@ pub proof fn line_goes_by_groups(symbols: [Symbol], at: Int) {
     sent_word(symbols, n + 2),
     sent_word(symbols, n + 3),
     at % 5,
-  ) by {
-    unfold line_byte(symbols, at)
-    cases at % 5
-  }
+  )
 }
 
 pub proof fn disparity_ignores_later(symbols: [Symbol], more: [Symbol], n: Int) {
@@ -35,16 +32,13 @@ pub proof fn disparity_ignores_later(symbols: [Symbol], more: [Symbol], n: Int) 
 pub proof fn line_only_grows(symbols: [Symbol], more: [Symbol]) {
   claim line_for(symbols).is_prefix_of(line_for(symbols + more))
 
-  prove every n in 0..symbols.size { sent_word(symbols + more, n) == sent_word(symbols, n) } by {
-    disparity_ignores_later(symbols, more, n)
-  }
+  prove every n in 0..symbols.size { sent_word(symbols + more, n) == sent_word(symbols, n) }
 
   prove every at in 0..symbols.size * 10 / 8 {
     line_byte(symbols + more, at) == line_byte(symbols, at)
   } by {
     line_goes_by_groups(symbols, at)
     line_goes_by_groups(symbols + more, at)
-    cases at % 5
   }
 }
 
@@ -53,18 +47,10 @@ pub proof fn bits_ignore_later(line: [u8], more: [u8], at: Int) {
   claim ten_bits(line + more, at) == ten_bits(line, at)
 
   spec first = at.floor_div(8)
-  unfold ten_bits(line + more, at)
-  unfold ten_bits(line, at)
   third_byte_is_seldom_needed(
     byte_at(line, first),
     byte_at(line, first + 1),
     byte_at(line + more, first + 2),
-    at.floor_mod(8),
-  )
-  third_byte_is_seldom_needed(
-    byte_at(line, first),
-    byte_at(line, first + 1),
-    byte_at(line, first + 2),
     at.floor_mod(8),
   )
 }
@@ -111,10 +97,6 @@ proof fn fields_straddle(bits: u64, at: Int, offset: Int) {
 proof fn bits_of_five_bytes(line: [u8], first: Int, at: Int) {
   require 8 * first <= at < 8 * first + 24
   claim ten_bits(line, at) == field(five_bytes(line, first), at - 8 * first)
-
-  unfold ten_bits(line, at)
-  unfold five_bytes(line, first)
-  cases at - 8 * first
 }
 
 // Word k of a group of four.
@@ -145,9 +127,6 @@ pub proof fn line_has_words(symbols: [Symbol], n: Int) {
 
   spec first = n / 4 * 4
   spec at = n / 4 * 5 + n % 4
-  prove 10 * n / 8 == at, (10 * n).floor_mod(8) == 2 * (n % 4)
-  prove at / 5 * 4 == first, (at + 1) / 5 * 4 == first, at % 5 == n % 4, (at + 1) % 5 == n % 4 + 1
-  unfold ten_bits(line_for(symbols), 10 * n)
   line_goes_by_groups(symbols, at)
   line_goes_by_groups(symbols, at + 1)
   group_has_words(
@@ -158,13 +137,6 @@ pub proof fn line_has_words(symbols: [Symbol], n: Int) {
     n % 4,
     byte_at(line_for(symbols), at + 2),
   )
-  prove pick(
-    sent_word(symbols, first),
-    sent_word(symbols, first + 1),
-    sent_word(symbols, first + 2),
-    sent_word(symbols, first + 3),
-    n % 4,
-  ) == sent_word(symbols, n)
 }
 
 pub proof fn line_has_bits(symbols: [Symbol], at: Int) {
@@ -172,8 +144,6 @@ pub proof fn line_has_bits(symbols: [Symbol], at: Int) {
   claim bit(line_for(symbols), at) == Int(sent_word(symbols, at / 10) >> (9 - at % 10)) & 1
 
   spec first = at / 40 * 4
-  prove at / 8 / 5 * 4 == first, at / 8 % 5 == at % 40 / 8, at % 40 % 8 == at % 8
-  prove at % 40 % 10 == at % 10, at / 10 == first + at % 40 / 10
   line_goes_by_groups(symbols, at / 8)
   group_has_bits(
     sent_word(symbols, first),
@@ -191,11 +161,6 @@ pub proof fn line_has_bits(symbols: [Symbol], at: Int) {
   ) == sent_word(symbols, at / 10)
 }
 
-proof fn idling_is_implied(symbols: [Symbol], n: Int) {
-  claim disparity_before(symbols + idling(8), n) == disparity_before(symbols, n)
-  claim symbol_at(symbols + idling(8), n) == symbol_at(symbols, n)
-}
-
 pub proof fn line_has_ten_bits(symbols: [Symbol], at: Int) {
   require 0 <= at, at + 10 <= 8 * line_for(symbols).size
   claim ten_bits(line_for(symbols), at) == ten_bits_at(symbols, at)
@@ -208,8 +173,6 @@ pub proof fn line_has_ten_bits(symbols: [Symbol], at: Int) {
   bits_straddle(longer, at / 10 * 10, at % 10)
   line_has_words(symbols + idling(8), at / 10)
   line_has_words(symbols + idling(8), at / 10 + 1)
-  idling_is_implied(symbols, at / 10)
-  idling_is_implied(symbols, at / 10 + 1)
 }
 
 // The part has the line's bytes from start on.
@@ -217,11 +180,6 @@ pub proof fn same_bytes_same_bits(part: [u8], line: [u8], start: Int, at: Int) {
   require 0 <= start, 0 <= at
   require every i in at / 8..at / 8 + 3 { byte_at(part, i) == byte_at(line, start + i) }
   claim ten_bits(part, at) == ten_bits(line, 8 * start + at)
-
-  prove (8 * start + at) / 8 == start + at / 8, (8 * start + at).floor_mod(8) == at % 8
-
-  unfold ten_bits(part, at)
-  unfold ten_bits(line, 8 * start + at)
 }
 
 pub proof fn bits_of_eight_bytes(line: [u8], start: Int, at: Int) {
@@ -229,9 +187,7 @@ pub proof fn bits_of_eight_bytes(line: [u8], start: Int, at: Int) {
   claim ten_bits(line, 8 * start + at) == (line.load_be64(start) >> (54 - at)) & 1023
 
   spec bits = line.load_be64(start)
-  prove every i in 0..8 { line[start + i] == u8.wrap(bits >> (56 - 8 * i)) } by { cases i }
-  prove (8 * start + at) / 8 == start + at / 8, (8 * start + at).floor_mod(8) == at % 8
-  unfold ten_bits(line, 8 * start + at)
+  prove every i in 0..8 { line[start + i] == u8.wrap(bits >> (56 - 8 * i)) }
   three_bytes_of_eight(bits, at / 8, at % 8)
 }
 
