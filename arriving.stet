@@ -29,8 +29,12 @@ pub proof fn illegal_words_are_reported(line: [u8]) {
   claim every word in words { is_true_to(line, word) }
   claim every n in 1..words.size { follows(words[n - 1], words[n]) }
   claim if words.last() is some(last) { last.at_bit + 20 > 8 * line.size }
+  claim every at in 0..8 * line.size - 9 {
+    if wire.is_alignment(ten_bits(line, at)) { words.size > 0 and words[0].at_bit <= at }
+  }
 
   readings_are_true(line, 8 * line.size - 9)
+  reading_starts_at_alignment(line, 8 * line.size - 9)
 }
 
 spec fn is_true_to(line: [u8], word: Reading) -> Bool {

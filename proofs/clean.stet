@@ -105,3 +105,18 @@ proof fn readings_are_true(line: [u8], at: Int) {
         and is_true_to(line, now.readings[now.readings.size - 1]))
   }
 }
+
+proof fn reading_starts_at_alignment(line: [u8], end: Int) {
+  require end <= 8 * line.size - 9
+
+  spec words = progress(line, end).readings
+  claim if words.size > 0 { words[0].at_bit < end }
+  claim every at in 0..end {
+    if wire.is_alignment(ten_bits(line, at)) { words.size > 0 and words[0].at_bit <= at }
+  }
+
+  if end > 0 {
+    reading_starts_at_alignment(line, end - 1)
+    readings_are_true(line, end - 1)
+  }
+}
