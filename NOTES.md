@@ -20,4 +20,5 @@
 - A fault, or any control but `:end`, inside a frame drops the frame.
 - A count of `:dropped` isn't a count of lost frames. One frame may be reported twice, and damage to an idle line may be reported as `:outside_frame`.
 - Sending a payload of 2^32 bytes or more as one frame is the caller's mistake, and panics.
+- A decoder, a receiver or a coupling panics once its line reaches 2^63 bits, which takes 290 years at a gigabit a second.
 - After a clock slip, the coupling holds back up to seven bits until more are sent, so idle after the last frame.

@@ -45,22 +45,39 @@ The tables are made at build time, by trying all 1,024 words. It isn't IBM's 8b/
 A frame is `:align :align :start`, the payload's size, the payload, a CRC-32 of those two, and `:end`. The size and the CRC take four bytes each, lowest first. The CRC guards against noise, and not against someone who can write to the line.
 
 ## What's proved
-For any sequence of bytes and controls, each sent as the word that the tables give it (proved.stet):
-- Every word reads back as the byte or control that it was sent for, and a word that's never sent reads as nothing.
-- The running disparity stays within ±3 at every bit.
-- There are never more than five equal bits in a row.
-- An alignment word appears only where one was sent, even across a boundary between words.
+The numbers are those of the rules in NOTES.md. The claims are about the real `Encoder`, `Decoder` and `Receiver`, with their vector code and fast paths, for any calls and any chunks.
 
-And for a frame (frame.stet):
-- A frame that passes the size and checksum test fails it if any one byte is changed. The receiver accepts most frames by a faster form of that test, which is only tested against it.
+Sending (encoder.stet and proved.stet):
+- An encoder gives out exactly the words for all that was put, in order, and `flush` holds nothing back.
+- In the bytes that it gives out, the running disparity stays within ±3 at every bit (2), there are never more than five equal bits in a row (3), and an alignment word appears just where one was put, even across a boundary between words (4).
+
+Receiving (arriving.stet):
+- On a clean line, a decoder reports just what was put, as far as the last whole word. From a flushed line of frames and idle words, a receiver returns every frame in order and nothing else, if none is over its `max_size` (1).
+- On any line, from the first alignment word on, each illegal word is reported as one, and a byte or control is reported only where its word is. No word is passed over unless a slip is reported (5).
+- On any line, a payload is returned only if its whole frame is there, with the right size and checksum, and is within `max_size` (6). A frame's size, payload and checksum no longer agree if any one of their bytes is changed (frame.stet).
+- A frame within `max_size` whose words crossed unharmed is returned by the `push` that brings its last bit, whatever came before it (7).
+- On any line, a decoder and a receiver report exactly what plain ones would, faults and dropped frames included. The plain ones, in reading.stet and assembly.stet, go a bit and a word at a time.
+
+Crashes and hangs:
+- Nothing on the line can crash or hang `Receiver.push` or `Decoder.push`, until the line reaches 2^63 bits. Putting and flushing can't crash or hang an encoder, given payloads under 2^32 bytes.
+- Every index and sum in the package is safe, apart from `Coupling`'s counts of wrong bits and slips. The gate refuses a new one that isn't proved, unless it only counts.
+
+## Where the proofs stop
+- They can't see a call of the function that you give to `Decoder.push`. They follow each event as far as `tell` in decoder.stet, whose two lines call your function and note the event. They're made for a function that does nothing, so a panic or a hang in yours isn't covered.
+- The claims read the line with `word_for` and `symbol_for`, as the code does. Those two are proved to undo each other, but only a test says that the words are the ones in "The code" above.
+- Three tables are checked by the build, which tries every entry, and the proofs rely on that: the one behind `symbol_for`, the decoder's vector tables, and the corrections for the fast CRC.
+- They take the compiler and std on trust, including std's claims about its CRC and the vector instructions that the compiler picks. They assume that memory doesn't run out. Without a `max_size`, a peer can make a receiver hold 4 GB.
+- The encoder's proofs assume that the lookup which `pack` is given for a block of words (packer.stet) returns.
+- Rule 6 is about what's on the line. Damage that leaves a whole frame with the right size and checksum gets through, and nothing is proved about how rare that is.
 
 ## What's only tested
-The proofs are about the tables and that one test, and not about the loops that use them.
-- `Encoder` and `Decoder` are compared with plain versions, on clean lines, damaged lines and noise, cut into chunks of many sizes. That covers packing the bits, tracking the disparity, finding word boundaries and reporting faults. Their vector code has smaller tables that are made from the proved ones, and those are tried on every byte and all 1,024 words.
-- `Receiver` delivers every frame on a clean line, and delivers an intact frame whatever came before it. A bit that's flipped, lost or added anywhere in a sample frame is noticed, and costs no other frame. It's also compared with a plain receiver on damaged traffic.
-- `Coupling` is checked against its formulas for sag, wobble and noise, and gives exactly the answers of a plain version that works out every bit.
-- test/load.sh checks the answers of optimized builds, with AVX-512 and without.
-- Indexes and sums that the compiler couldn't prove safe are checked at run time.
+- A bit that's flipped, lost or added anywhere in a sample frame is noticed, and costs no other frame.
+- A decoder's events reach your function, and a frame's checksum is the one that zlib gives.
+- All that `Coupling` computes. It's checked against its formulas for sag, wobble and noise, and gives exactly the answers of a plain version that works out every bit.
+- test/load.sh checks the answers of optimized builds, with AVX-512 and without. The other tests run vector code a lane at a time.
+
+## What's checked at run time
+Each of these panics: a payload of 2^32 bytes or more given to `put_frame`, a line that reaches 2^63 bits, an overflow of one of `Coupling`'s two counts, and its noise generator reaching a state of all zeros.
 
 ## Speed
 Both ends work on 64 words at a time in vectors, and are fastest with AVX-512. They use one core. Flush after several frames and push chunks of a few KB to get the most from them.
