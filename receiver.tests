@@ -103,6 +103,15 @@ test "one forged control can't cut a frame out of a payload" {
   expect payloads_in(received_symbols(front + forged + as_symbols(tea) + [end])) == []
 }
 
+// Without bit 76 the header's last byte reads as 0, and what follows it is read a bit out of step.
+// These bytes then spell "86 duck" and its checksum, so only the lack of an :end stops them.
+test "one lost bit can't cut a frame out of a payload" {
+  header = u32((1 << 24) + "86 duck".size).le_bytes()
+  front: [u8] = [127, 126, 223, 30, 227, 149, 152, 234, 167, 112, 237, 193, 80, 0]
+  clean = plain_encode([align] + opening + as_symbols(concat([header, front])))
+  expect payloads_in(received(line_of(harmed(clean, [:drop(76)])))) == []
+}
+
 test "max_size is the largest payload that's taken" {
   var receiver = Receiver.new(max_size: 3)
   arrivals = receiver.push(sent([copy "soup".bytes, copy "tea".bytes]))
