@@ -71,6 +71,21 @@ pub proof fn alignment_is_never_imitated(symbols: [Symbol], at: Int) {
   )
 }
 
+// Nor do they read as :end anywhere else. A frame needs one, so after a slip no payload can close a
+// frame, whatever size and checksum it spells.
+pub proof fn end_is_never_imitated(symbols: [Symbol], at: Int) {
+  require 0 <= at
+  claim (symbol_for(ten_bits_at(symbols, at)) == Symbol.control(:end))
+    == (at % 10 == 0 and symbol_at(symbols, at / 10) == Symbol.control(:end))
+
+  // The bits begin in this word.
+  wire.word_is_sendable(symbol_at(symbols, at / 10), disparity_before(symbols, at / 10))
+
+  // They end in it or in the next.
+  wire.word_is_sendable(symbol_at(symbols, at / 10 + 1), disparity_before(symbols, at / 10 + 1))
+  wire.pair_hides_no_end(sent_word(symbols, at / 10), sent_word(symbols, at / 10 + 1), at % 10)
+}
+
 // Rules 2 to 4, of the very bytes that an Encoder has given out.
 pub proof fn encoder_stays_balanced(encoder: Encoder, size: Int) {
   spec line = encoder.taken()
@@ -123,6 +138,23 @@ pub proof fn encoder_imitates_no_alignment(encoder: Encoder, at: Int) {
   wire.bits_ignore_later(line, whole[line.size..], at)
   wire.line_has_ten_bits(encoder.sent(), at)
   alignment_is_never_imitated(encoder.sent(), at)
+}
+
+// For rule 6, the same of :end.
+pub proof fn encoder_imitates_no_end(encoder: Encoder, at: Int) {
+  spec line = encoder.taken()
+
+  require 0 <= at, at + 10 <= 8 * line.size
+
+  claim (symbol_for(wire.ten_bits(line, at)) == Symbol.control(:end))
+    == (at % 10 == 0 and encoder.sent()[at / 10] == :control(:end))
+
+  encoder_gave_its_line(encoder)
+  spec whole = wire.line_for(encoder.sent())
+  prove whole == line + whole[line.size..]
+  wire.bits_ignore_later(line, whole[line.size..], at)
+  wire.line_has_ten_bits(encoder.sent(), at)
+  end_is_never_imitated(encoder.sent(), at)
 }
 
 // Nothing on the line can crash or hang a decoder. This isn't claimed by push itself, since what it

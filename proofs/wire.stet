@@ -224,6 +224,13 @@ pub proof fn pair_hides_no_alignment(first: Word, second: Word, offset: Int) {
   claim if offset > 0 { window(first, second, offset) != 0b1101000001 } by bits
 }
 
+pub proof fn pair_hides_no_end(first: Word, second: Word, offset: Int) {
+  require 0 <= offset < 10, is_sendable(first), is_sendable(second)
+  claim if offset == 0 { window(first, second, offset) == first } by bits
+  claim if offset > 0 { window(first, second, offset) != 0b1101110100 } by bits
+  claim if offset > 0 { window(first, second, offset) != 0b0010001011 } by bits
+}
+
 // No alignment word can hide across any two legal words, however they lean. The scanner relies on
 // this.
 pub proof fn legal_words_hide_no_alignment(first: Word, second: Word, offset: Int) {
