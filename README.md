@@ -39,8 +39,10 @@ The tables are made at build time, by trying all 1,024 words. It isn't IBM's 8b/
 |-|-|-|
 | `:idle` | `0101010101` | Fills the time between frames |
 | `:start` | `0010111011` or its complement | Begins a frame |
-| `:end` | `1101110100` or its complement | Ends a frame |
-| `:align` | `0010111110` or its complement | The only word with a run of five. It shows the receiver where words begin |
+| `:end` | `0011111001` or its complement | Ends a frame |
+| `:align` | `0010111110` or its complement | Shows the receiver where words begin |
+
+Only `:end` and `:align` have a run of five, so no bytes can imitate them, even when they're read out of step.
 
 A frame is `:align :align :start`, the payload's size, the payload, a CRC-32 of those two, and `:end`. The size and the CRC take four bytes each, lowest first. The CRC guards against noise, and not against someone who can write to the line.
 

@@ -18,8 +18,8 @@ pub const packed_group_size = 5
 // The running disparity never goes further than this from zero, even inside a word.
 pub const max_disparity = 3
 
-// The most equal bits in a row. Only the alignment word has a run this long, which is why nothing
-// can imitate it.
+// The most equal bits in a row. Only :align and :end have a run this long, which is why nothing can
+// imitate them.
 pub const max_run = 5
 
 // The longest run at either end of a word. Two of these must add up to less than max_run.
@@ -57,6 +57,9 @@ pub fn complement(word: Word) -> Word { word_mask - word }
 const ordinary_words = usable_words().filter(word => longest_run(word) < max_run)
 const balanced_words = ordinary_words.filter(is_balanced)
 const leaning_words = ordinary_words.filter(leans_up)
+
+const long_run_words =
+  usable_words().filter(word => leans_up(word) and longest_run(word) == max_run)
 
 const control_words: [Word; 4] = [
   reserved_word(:idle),
@@ -101,8 +104,8 @@ fn reserved_word(control: Control) -> Word {
   word: Word? = match control {
     :idle => balanced_words.first_where(word => longest_run(word) == 1)
     :start => leaning_words.first()
-    :end => leaning_words.last()
-    :align => usable_words().first_where(word => leans_up(word) and longest_run(word) == max_run)
+    :end => long_run_words.get(1)
+    :align => long_run_words.first()
   }
 
   word else panic("the rules leave a word for each control")

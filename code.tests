@@ -2,7 +2,7 @@ import crc
 
 // These were worked out from the rules by a separate program. If they change, so has the format.
 test "the tables are the ones on the wire" {
-  expect control_words == [0b0101010101, 0b0010111011, 0b1101110100, 0b0010111110]
+  expect control_words == [0b0101010101, 0b0010111011, 0b0011111001, 0b0010111110]
   expect byte_words[0] == 0b0010101011 and byte_words[159] == 0b1101010100
   expect byte_words[160] == 0b0010111101 and byte_words[255] == 0b1100011110
   expect crc.crc32(0, byte_words.flat_map(word => copy word.be_bytes()[..])) == 0x55c0ca31

@@ -11,7 +11,7 @@ test "a short line, worked by hand" {
   idle = "0101010101"
 
   // The alignment word leaves the disparity at +1, so the first 255 leans down and the next up.
-  words = [align, "0010101011", "0011100001", "1100011110", "0010001011", idle, idle, idle]
+  words = [align, "0010101011", "0011100001", "1100011110", "1100000110", idle, idle, idle]
   expect bits_of(encoder.flush()) == words.join("")
   expect encoder.flush() == []
 }

@@ -6,7 +6,8 @@
 // Each takes four bytes, lowest first. What lies between :start and :end is called the body.
 //
 // The size and the second :align may look redundant, but one flipped bit can forge any control.
-// Without them it could cut out a part of a payload that happens to pass for a frame.
+// Without them it could cut out a part of a payload that happens to pass for a frame. A slip
+// changes every word after it, the size included, so :end is a word that no bytes can imitate.
 
 part proofs/frame
 

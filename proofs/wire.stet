@@ -22,6 +22,24 @@ pub proof fn line_goes_by_groups(symbols: [Symbol], at: Int) {
     sent_word(symbols, n + 3),
     at % 5,
   )
+
+  group_has_windows(
+    sent_word(symbols, n),
+    sent_word(symbols, n + 1),
+    sent_word(symbols, n + 2),
+    sent_word(symbols, n + 3),
+    sent_word(symbols, n + 4),
+  )
+  unfold line_byte(symbols, at)
+}
+
+// This is of any words, which keeps the search out of the code's tables.
+proof fn group_has_windows(a: Word, b: Word, c: Word, d: Word, next: Word) {
+  claim window(a, b, 0) >> 2 == group_byte(a, b, c, d, 0) by bits
+  claim window(a, b, 8) >> 2 == group_byte(a, b, c, d, 1) by bits
+  claim window(b, c, 6) >> 2 == group_byte(a, b, c, d, 2) by bits
+  claim window(c, d, 4) >> 2 == group_byte(a, b, c, d, 3) by bits
+  claim window(d, next, 2) >> 2 == group_byte(a, b, c, d, 4) by bits
 }
 
 pub proof fn disparity_ignores_later(symbols: [Symbol], more: [Symbol], n: Int) {
@@ -201,11 +219,13 @@ proof fn three_bytes_of_eight(bits: u64, i: Int, offset: Int) {
   ) == (bits >> (54 - (8 * i + offset))) & 1023 by bits
 }
 
-// No run of three at either end, and no run of five unless it's an alignment word.
+// No run of three at either end, and no run of five unless it's :align or :end.
 pub spec fn is_sendable(word: Word) -> Bool {
   has_short_ends = 0 < word >> 7 < 0b111 and 0 < word & 0b111 < 0b111
   is_alignment = word == 0b0010111110 or word == 0b1101000001
-  has_short_ends and (is_alignment or every at in 0..6 { 0 < (word >> at) & 0b11111 < 0b11111 })
+  is_end = word == 0b0011111001 or word == 0b1100000110
+  has_short_ends
+    and (is_alignment or is_end or every at in 0..6 { 0 < (word >> at) & 0b11111 < 0b11111 })
 }
 
 pub proof fn word_is_sendable(symbol: Symbol, before: Disparity) {
@@ -227,8 +247,8 @@ pub proof fn pair_hides_no_alignment(first: Word, second: Word, offset: Int) {
 pub proof fn pair_hides_no_end(first: Word, second: Word, offset: Int) {
   require 0 <= offset < 10, is_sendable(first), is_sendable(second)
   claim if offset == 0 { window(first, second, offset) == first } by bits
-  claim if offset > 0 { window(first, second, offset) != 0b1101110100 } by bits
-  claim if offset > 0 { window(first, second, offset) != 0b0010001011 } by bits
+  claim if offset > 0 { window(first, second, offset) != 0b0011111001 } by bits
+  claim if offset > 0 { window(first, second, offset) != 0b1100000110 } by bits
 }
 
 // No alignment word can hide across any two legal words, however they lean. The scanner relies on

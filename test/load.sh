@@ -1,13 +1,14 @@
 #!/bin/sh
 # Tests run vector code a lane at a time and on one thread, so this runs the real instructions, with
-# AVX-512 and without. The answers are those of the package before it had any vector code.
+# AVX-512 and without. The answers are those of the package before it had any vector code, given
+# the same words.
 set -e
 mkdir -p tmp
 cat > tmp/load.expected <<'END'
-88802815 bytes of line, whose CRC is a1d4a850
+88802815 bytes of line, whose CRC is f99227c0
 clean: Tally { frames: 500000, bytes: 55008068, dropped: 0, faults: 0, last_fault: 0 }
-worn: Tally { frames: 437717, bytes: 46828416, dropped: 67431, faults: 368052, last_fault: 710418717 }
-weakest level: 0.6264563011108033
+worn: Tally { frames: 437719, bytes: 46828451, dropped: 67230, faults: 371377, last_fault: 710418717 }
+weakest level: 0.6264571074920742
 END
 
 for option in "" --no-avx512; do
