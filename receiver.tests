@@ -154,6 +154,19 @@ test "one bad bit is always noticed, and costs at most the frame that it's in" {
   }
 }
 
+test "a frame with one bad bit arrives as sent or is reported as dropped, whatever it holds" (
+  payload: List<u8>,
+  harm: Harm,
+) {
+  // The harm falls in the frame, and not in the word that opens the line.
+  clean = bits_of(sent([payload]))
+  frame_end = word_size * (1 + frame.overhead + payload.size)
+  damaged = clean[..word_size] + harmed(clean[word_size..frame_end], [harm])
+  arrivals = received(line_of(damaged + "01".repeat(10)))
+  expect payloads_in(arrivals) == [payload]
+    or (payloads_in(arrivals) == [] and arrivals.any(arrival => arrival is :dropped(_)))
+}
+
 test "damage invents no frame, and doesn't reach the next one" (
   payloads: List<List<u8>>,
   harms: List<Harm>,
