@@ -10,10 +10,10 @@ part arriving, proofs/clean, proofs/intact, proofs/genuine
 
 import ./assembly { Assembly }
 import ./code { Disparity, Symbol, Word, disparity_after, symbol_for, word_for }
-import ./coupling
 import ./decoder { Decoder }
 import ./encoder { Encoder, encoder_gave_its_line }
 import ./frame
+import ./linecode
 import ./reader
 import ./reading { Reading, progress }
 import ./receiver { Arrival, Receiver }
