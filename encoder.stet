@@ -108,7 +108,6 @@ pub simd fn Encoder.put_frame(edit self, payload: [u8]) {
   @marks[payload_end + checksum_size] = marks.end
   @values.store_le32(payload_end, window.crc32(@values, payload_start - header_size, payload_end))
   prove @backlog(at) == with_room.backlog(at)
-  prove @backlog(@backlog_size) == @backlog(at) + wire.frame_for(payload)
 }
 
 // Returns the line since the last call, with up to three idle words added so that it ends on a

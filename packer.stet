@@ -112,6 +112,7 @@ inline fn pack(
   var block = block_at(0), positive_after = running_parity(block.leaning) ^ spread(before)
   proof parity_is_disparity(block, sent, first, spread(before))
   for n in 0..last {
+    // The block that was looked up a pass ago is the next one to store.
     invariant block.is_at(sent, first + n * block_size)
     invariant tracks(positive_after, sent, first + n * block_size)
     invariant out.size == (old out).size + n * packed_block_size

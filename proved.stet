@@ -151,7 +151,6 @@ pub proof fn encoder_imitates_no_end(encoder: Encoder, at: Int) {
 
   encoder_gave_its_line(encoder)
   spec whole = wire.line_for(encoder.sent())
-  prove whole == line + whole[line.size..]
   wire.bits_ignore_later(line, whole[line.size..], at)
   wire.line_has_ten_bits(encoder.sent(), at)
   end_is_never_imitated(encoder.sent(), at)

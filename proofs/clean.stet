@@ -41,7 +41,6 @@ proof fn clean_words_are_read(line: [u8], at: Int, sent: [Symbol], first: Int, c
   } else {
     clean_words_are_read(line, at, sent, first, count - 1)
     prove ten_bits(line, at + 10 * (count - 2)) == wire.sent_word(sent, n - 1)
-    sent_word_is_read(sent[n - 1], wire.disparity_before(sent, n - 1))
     reading.nothing_across_legal_words(line, last)
     reading.nothing_between(line, last - 9, last)
     prove after.readings
@@ -115,8 +114,5 @@ proof fn reading_starts_at_alignment(line: [u8], end: Int) {
     if wire.is_alignment(ten_bits(line, at)) { words.size > 0 and words[0].at_bit <= at }
   }
 
-  if end > 0 {
-    reading_starts_at_alignment(line, end - 1)
-    readings_are_true(line, end - 1)
-  }
+  if end > 0 { reading_starts_at_alignment(line, end - 1) }
 }

@@ -233,7 +233,6 @@ proof fn scanned_word_is_next(
   }
 
   spec start = at + 10 * n
-  bits_of_part(heard, line, start)
   if n > 0 {
     unfold scanner.is_scanned(line, at, before, n - 1, word_marks[n - 1], values[n - 1])
   }

@@ -30,7 +30,6 @@ pub proof fn line_goes_by_groups(symbols: [Symbol], at: Int) {
     sent_word(symbols, n + 3),
     sent_word(symbols, n + 4),
   )
-  unfold line_byte(symbols, at)
 }
 
 // This is of any words, which keeps the search out of the code's tables.
@@ -63,21 +62,6 @@ pub proof fn line_only_grows(symbols: [Symbol], more: [Symbol]) {
 pub proof fn bits_ignore_later(line: [u8], more: [u8], at: Int) {
   require at + 10 <= 8 * line.size
   claim ten_bits(line + more, at) == ten_bits(line, at)
-
-  spec first = at.floor_div(8)
-  third_byte_is_seldom_needed(
-    byte_at(line, first),
-    byte_at(line, first + 1),
-    byte_at(line + more, first + 2),
-    at.floor_mod(8),
-  )
-}
-
-proof fn third_byte_is_seldom_needed(first: u8, second: u8, third: u8, offset: Int) {
-  require 0 <= offset < 8
-  claim if offset < 7 {
-    bits_in(first, second, third, offset) == bits_in(first, second, 0, offset)
-  } by bits
 }
 
 // Any ten bits lie within two words, of which the second begins at a given place.
