@@ -2,6 +2,8 @@
 
 ## Open questions
 - The spec doesn't say what happens to an order whose frame is damaged. The package reports the loss and doesn't resend, since the coupling runs one way. The demo resends until the kitchen has its ticket.
+- The spec doesn't say whether the two ends may run different versions of the package. The line carries no version, so both have to use the same words. A receiver whose `:end` differs from the sender's reports every frame as dropped.
+- The spec gives no largest order, so a receiver that has no `max_size` takes up to 4 GB. A small default would protect a kitchen that forgets to set one, but would drop large frames that arrive now.
 
 ## Rules that must always hold
 1. On a clean line, every byte and control word arrives as I sent it, however the line is cut into chunks.

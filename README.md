@@ -31,6 +31,8 @@ For a whole dinner on a worn transformer, run `stet build demo/main.stet -o tmp/
 | `Coupling` | `carry` takes a line across a transformer, whose sag, wobble, noise and clock slips are set by `CouplingOptions`. It counts the errors that it makes. A long line may use all cores, which doesn't change the result. |
 
 Keep one `Encoder` and one `Receiver` or `Decoder` for each line. Nothing is resent for you.
+- If a `Coupling`'s clock can slip, put an idle word after the last frame before you flush. Otherwise the frame's last bits may wait there until more is sent.
+- `max_size` doesn't limit the list that `push` returns. A dead line gives a fault for every word, and the list can take about 50 times the chunk's memory, so push a long line in parts.
 
 ## The code
 The tables are made at build time, by trying all 1,024 words. It isn't IBM's 8b/10b, and can't talk to it. A word is usable if it keeps the running disparity (ones less zeros, starting from -1) within ±3, has at most two equal bits at either end, and has no run of five. That gives 160 bytes a balanced word, and 96 a pair: a word with six ones, sent when the disparity is -1, and its complement. Bits go highest first.
@@ -52,6 +54,7 @@ The numbers are those of the rules in NOTES.md. The claims are about the real `E
 Sending (encoder.stet and proved.stet):
 - An encoder gives out exactly the words for all that was put, in order, and `flush` holds nothing back.
 - In the bytes that it gives out, the running disparity stays within ±3 at every bit (2), there are never more than five equal bits in a row (3), and an alignment word appears just where one was put, even across a boundary between words (4).
+- The same goes for `:end`. So bytes that are read out of step after a slip can't close a frame, whatever they spell (6).
 
 Receiving (arriving.stet):
 - On a clean line, a decoder reports just what was put, as far as the last whole word. From a flushed line of frames and idle words, a receiver returns every frame in order and nothing else, if none is over its `max_size` (1).
@@ -70,10 +73,10 @@ Crashes and hangs:
 - Three tables are checked by the build, which tries every entry, and the proofs rely on that: the one behind `symbol_for`, the decoder's vector tables, and the corrections for the fast CRC.
 - They take the compiler and std on trust, including std's claims about its CRC and the vector instructions that the compiler picks. They assume that memory doesn't run out. Without a `max_size`, a peer can make a receiver hold 4 GB.
 - The encoder's proofs assume that the lookup which `pack` is given for a block of words (packer.stet) returns.
-- Rule 6 is about what's on the line. Damage that leaves a whole frame with the right size and checksum gets through, and nothing is proved about how rare that is.
+- Rule 6 is about what's on the line. Damage that leaves a whole frame with the right size and checksum gets through. Nothing is proved about how rare that is, or that it takes more than one error.
 
 ## What's only tested
-- A bit that's flipped, lost or added anywhere in a sample frame is noticed, and costs no other frame.
+- One bit that's flipped, lost or added in a frame never gives a wrong payload. The frame arrives as sent or is reported as dropped. The tests use short payloads.
 - A decoder's events reach your function, and a frame's checksum is the one that zlib gives.
 - All that `Coupling` computes. It's checked against its formulas for sag, wobble and noise, and gives exactly the answers of a plain version that works out every bit.
 - test/load.sh checks the answers of optimized builds, with AVX-512 and without. The other tests run vector code a lane at a time.
@@ -94,6 +97,6 @@ Both ends work on 64 words at a time in vectors, and are fastest with AVX-512. T
 | Encoding and decoding 64 MB of plain bytes | 19 | 95 |
 | Carrying 1 MB of line across a new coupling | 11 | 13 |
 
-The receiver reads pure noise at 150 MB a second. The coupling takes 35 ms for that megabyte on one core, and 85 ms if it's noisy enough to make errors, can slip, or is given under a kilobyte at a time.
+The receiver reads pure noise at 150 MB a second. A dead line takes about three times as long, and one that slips at every word about eight. The coupling takes 35 ms for that megabyte on one core, and 85 ms if it's noisy enough to make errors, can slip, or is given under a kilobyte at a time.
 
 bench/main.stet times 64 MB in single calls, and bench/odd.stet times tiny and unusual ones.

@@ -65,7 +65,7 @@ fn main() {
   round_trip_bytes(bytes)
   for frame_size in [32, 1024, data_size] { round_trip_frames(bytes, frame_size) }
 
-  // Noise is the receiver's worst case, as it has to look at nearly every bit.
+  // Noise is slow for the receiver, as it has to look at nearly every bit.
   if not timed("receive noise", bytes.size, () => unframed(bytes)).is_empty() {
     panic("noise made a frame")
   }
