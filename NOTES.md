@@ -1,9 +1,8 @@
 # Notes
 
 ## Open questions
-- The spec doesn't say what happens to an order whose frame is damaged. The package reports the loss and doesn't resend, since the coupling runs one way. The demo resends until the kitchen has its ticket.
-- The spec doesn't say whether the two ends may run different versions of the package. The line carries no version, so both have to use the same words. A receiver whose `:end` differs from the sender's reports every frame as dropped.
-- The spec gives no largest order, so a receiver that has no `max_size` takes up to 4 GB. A small default would protect a kitchen that forgets to set one, but would drop large frames that arrive now.
+- The ticket doesn't say whether a tick counts toward "line down" if an answer came since the tick before. It does, as it does toward the wait after a send, so the line is down at the 20th tick after the latest answer.
+- The ticket doesn't say what happens if a restarted dining room isn't given a higher service number. It can't tell. With a lower one it's ignored, and reports the line down. With the same one, the kitchen takes its orders for repeats, and they may be confirmed without being handed over.
 
 ## Rules that must always hold
 1. On a clean line, every byte and control word arrives as I sent it, however the line is cut into chunks.
@@ -13,6 +12,9 @@
 5. An illegal word is reported, and is never given to me as data.
 6. The kitchen never gets a damaged order as if it were good, unless several errors happen to leave a frame with the right size and checksum.
 7. Damage doesn't spread: a frame that crosses intact arrives, whatever came before it.
+8. Whatever is lost, damaged or repeated on either line, a kitchen that keeps its place hands over a service's orders as I gave them, in order, with none twice and none skipped. Rule 6's exception applies.
+9. An order is confirmed only after a kitchen has handed it over.
+10. Once both lines are clean, every order that the running dining room accepted is handed over and confirmed.
 
 ## Other rules
 - A new encoder opens its line with an alignment word, which a decoder reports like any other control.
@@ -23,4 +25,20 @@
 - A count of `:dropped` isn't a count of lost frames. One frame may be reported twice, and damage to an idle line may be reported as `:outside_frame`.
 - Sending a payload of 2^32 bytes or more as one frame is the caller's mistake, and panics.
 - A decoder, a receiver or a coupling panics once its line reaches 2^63 bits, which takes 290 years at a gigabit a second.
-- After a clock slip, the coupling holds back up to seven bits until more are sent, so idle after the last frame.
+- After a clock slip, the coupling holds back up to seven bits until more are sent, so idle after the last plain frame. A dining room and a kitchen do that themselves.
+- Plain frames aren't resent, and a plain receiver takes up to 4 GB by default and reports every fault.
+- The line carries no version, so both ends have to run the same one.
+
+## Rules of the dining room and the kitchen
+- A dining room accepts orders of 0 to 4,096 bytes and numbers them from 1. A refused one uses no number.
+- Each order goes in its own frame, lowest number first, and only the 64 numbers from the oldest unconfirmed one are sent. An order counts as sent when the outgoing line is taken.
+- The kitchen hands over an order as soon as it has handed over those before it. It holds early ones and drops repeats.
+- After it hears any order of its service, even a repeat, the kitchen's next outgoing line has one answer. An order of a lower service gets none.
+- Each number is reported as confirmed once, in order.
+- An unconfirmed order is sent again once the wait (3 ticks by default) has passed since it was last sent, unless the latest answer says that the kitchen holds it and an older one is unconfirmed. The dining room never gives up.
+- The latest answer is the last one heard, even if it's an old one repeated. It never takes a confirmation back.
+- After 20 ticks in a row with an order unconfirmed and no answer, the line is reported down, once. It's reported up at the next answer, before what that confirms. A stray isn't an answer.
+- On hearing a higher service, the kitchen discards what it holds and begins that service.
+- A kitchen made from its latest place loses and repeats nothing. One made from an older place, or none, skips the orders that had been confirmed when the frame that it hears was sent, and may repeat the others.
+- Each end ignores its own frames, malformed ones, answers for another service, and answers that confirm an order never sent.
+- Neither end reports faults or dropped frames, and noise doesn't make its memory grow.
