@@ -7,7 +7,12 @@ import ./coupling
 import ./decoder
 import ./encoder
 import ./frame
+import ./inbox
+import ./kitchen
+import ./message
 import ./receiver
+
+pub type Contents = message.Contents
 
 pub type Control = code.Control
 pub type Encoder = encoder.Encoder
@@ -20,3 +25,6 @@ pub type Arrival = receiver.Arrival
 pub type Damage = frame.Damage
 pub type Coupling = coupling.Coupling
 pub type CouplingOptions = coupling.CouplingOptions
+pub type Kitchen = kitchen.Kitchen
+pub type Place = inbox.Place
+pub type Order = message.Order

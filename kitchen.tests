@@ -1,0 +1,81 @@
+import ./frames { answers_on, line_with, order }
+import ./message { Answer, Number, SentOrder }
+
+fn dish(number: Number, service: u32 = 7) -> Order { order(service, number, "{service}/{number}") }
+
+fn dishes(numbers: [Number], service: u32 = 7, confirmed: Number = 0) -> List<u8> {
+  line_with(numbers.map(number => SentOrder { order: dish(number, service), confirmed }.payload()))
+}
+
+test "early orders are held until their turn, and repeats are dropped" {
+  var kitchen = Kitchen.new()
+  expect kitchen.push(dishes([1, 3, 64, 3, 1, 4])) == [dish(1)]
+  expect answers_on(kitchen.flush()) == [Answer { service: 7, handed: 1, held: (1 << 62) | 0b110 }]
+  expect kitchen.push(dishes([2, 2, 3])) == [dish(2), dish(3), dish(4)]
+  expect answers_on(kitchen.flush()) == [Answer { service: 7, handed: 4, held: 1 << 59 }]
+  expect kitchen.place() == Place { service: 7, number: 4 }
+}
+
+test "there's one answer after any order, even a repeat, and otherwise no line" {
+  var kitchen = Kitchen.new()
+  expect kitchen.flush() == []
+  for _ in 0..2 {
+    _ = kitchen.push(dishes([1]))
+    expect answers_on(kitchen.flush()) == [Answer { service: 7, handed: 1, held: 0 }]
+    expect kitchen.flush() == []
+  }
+}
+
+test "a kitchen with no place takes any service" {
+  service: u32 = each(0, 1, 0xffff_ffff)
+  var kitchen = Kitchen.new()
+  expect kitchen.push(dishes([1], service)) == [dish(1, service)]
+}
+
+test "a higher service discards what's held, and a lower one is ignored" {
+  var kitchen = Kitchen.new()
+  expect kitchen.push(dishes([1, 3]) + dishes([2], service: 8)) == [dish(1)]
+  expect answers_on(kitchen.flush()) == [Answer { service: 8, handed: 0, held: 0b10 }]
+  expect kitchen.push(dishes([1, 2])) == [] and kitchen.flush() == []
+  expect kitchen.push(dishes([1], service: 8)) == [dish(1, 8), dish(2, 8)]
+}
+
+test "a kitchen made from a place goes on from there" {
+  var kitchen = Kitchen.new(Place { service: 7, number: 2 })
+  expect kitchen.push(dishes([1], service: 6)) == []
+  expect kitchen.push(dishes([1, 2, 3])) == [dish(3)]
+}
+
+test "a kitchen with an older place, or none, skips what's confirmed" {
+  place: Place? = each(none, Place { service: 6, number: 900 }, Place { service: 7, number: 1 })
+  var kitchen = Kitchen.new(place)
+  expect kitchen.push(dishes([501, 502], confirmed: 500)) == [dish(501), dish(502)]
+}
+
+test "skipping drops the held orders that are confirmed, and frees those after them" {
+  var kitchen = Kitchen.new()
+  expect kitchen.push(dishes([2, 3, 4, 6])) == []
+  expect kitchen.push(dishes([7], confirmed: 3)) == [dish(4)]
+  expect answers_on(kitchen.flush()) == [Answer { service: 7, handed: 4, held: 0b110 }]
+}
+
+test "the last number that there is can be handed over" {
+  last = 1 << 56
+  var kitchen = Kitchen.new()
+  expect kitchen.push(dishes([last, last], confirmed: last - 1)) == [dish(last)]
+}
+
+test "a stray changes nothing, and gets no answer" {
+  later = SentOrder { order: dish(1, service: 9), confirmed: 0 }.payload()
+  stray: List<u8> = each(
+    [],
+    copy "table 7: 2 x onion soup".bytes,
+    Answer { service: 9, handed: 5, held: 0 }.payload(),
+    copy later[..20],
+    later + List.filled(4096, 0),
+    concat([later[..13], u64(65).le_bytes()]),
+  )
+  var kitchen = Kitchen.new(Place { service: 7, number: 1 })
+  expect kitchen.push(line_with([stray])) == [] and kitchen.flush() == []
+  expect kitchen.place() == Place { service: 7, number: 1 }
+}
