@@ -5,11 +5,13 @@ pub module
 import ./code
 import ./coupling
 import ./decoder
+import ./dining_room
 import ./encoder
 import ./frame
 import ./inbox
 import ./kitchen
 import ./message
+import ./outbox
 import ./receiver
 
 pub type Contents = message.Contents
@@ -25,6 +27,9 @@ pub type Arrival = receiver.Arrival
 pub type Damage = frame.Damage
 pub type Coupling = coupling.Coupling
 pub type CouplingOptions = coupling.CouplingOptions
+pub type DiningRoom = dining_room.DiningRoom
+pub type Report = outbox.Report
+pub type OrderTooLarge = outbox.OrderTooLarge
 pub type Kitchen = kitchen.Kitchen
 pub type Place = inbox.Place
 pub type Order = message.Order

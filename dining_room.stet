@@ -1,0 +1,31 @@
+// The dining room's end of both lines. Its rules are in outbox.stet.
+
+import ./link { Link }
+import ./message { Number, Order, answer_size }
+import ./outbox { OrderTooLarge, Outbox, Report }
+
+// Keeps each order until a kitchen has confirmed it.
+pub type DiningRoom { link: Link, outbox: Outbox }
+
+// Each restart needs a higher service number, or the kitchen will take new orders for old ones.
+pub fn DiningRoom.new(service: u32) -> DiningRoom {
+  DiningRoom { link: Link.new(answer_size), outbox: Outbox.new(service) }
+}
+
+// Takes an order of up to 4,096 bytes, and returns its number.
+pub fn DiningRoom.accept(edit self, contents: [u8]) -> Number fails OrderTooLarge {
+  @outbox.accept(contents)
+}
+
+// Returns the outgoing line, which is empty if no order is due.
+pub fn DiningRoom.flush(edit self) -> List<u8> { @link.send(@outbox.take_due()) }
+
+// Reads the next part of the kitchen's line, and returns what it showed, in order.
+pub fn DiningRoom.push(edit self, line: [u8]) -> List<Report> {
+  var reports = List<Report>()
+  @link.receive(line, payload => @outbox.hear(payload, edit reports))
+  reports
+}
+
+// Lists the orders that aren't confirmed, oldest first, without copying them.
+pub fn DiningRoom.unconfirmed(self) -> read Deque<Order> { @outbox.unconfirmed }

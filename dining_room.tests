@@ -1,0 +1,45 @@
+import ./frames { line_with, numbers, numbers_on, order }
+import ./message { Answer }
+
+fn answer(handed: Number, held: u64 = 0, service: u32 = 7) -> List<u8> {
+  line_with([Answer { service, handed, held }.payload()])
+}
+
+fn DiningRoom.take_orders(edit self, count: Size) {
+  for _ in 0..count { _ = @accept("tea") }
+}
+
+test "an order that's too large is refused, and uses no number" {
+  var room = DiningRoom.new(7)
+  expect room.accept("soup") == 1
+  expect room.accept(List.filled(4097, 0)) fails OrderTooLarge { size: 4097 }
+  expect room.accept("") == 2
+  expect room.unconfirmed() == Deque.of([order(7, 1, "soup"), order(7, 2, "")])
+}
+
+test "only the 64 numbers from the oldest unconfirmed one are sent" {
+  var room = DiningRoom.new(7)
+  room.take_orders(70)
+  expect numbers_on(room.flush()) == numbers(1, 64)
+  expect room.flush() == []
+  expect room.push(answer(2)) == [:confirmed(1), :confirmed(2)]
+  expect numbers_on(room.flush()) == [65, 66]
+}
+
+test "a repeated or an old answer confirms nothing twice" {
+  var room = DiningRoom.new(7)
+  room.take_orders(3)
+  _ = room.flush()
+  expect room.push(answer(2) + answer(2) + answer(1)) == [:confirmed(1), :confirmed(2)]
+  expect room.push(answer(3)) == [:confirmed(3)]
+}
+
+test "an answer that confirms an order never sent is ignored, though the order was accepted" {
+  var room = DiningRoom.new(7)
+  room.take_orders(1)
+  expect room.push(answer(1)) == []
+  _ = room.flush()
+  room.take_orders(1)
+  expect room.push(answer(each(2, 3, 1 << 56))) == []
+  expect room.unconfirmed().size == 2
+}
