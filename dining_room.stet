@@ -2,14 +2,15 @@
 
 import ./link { Link }
 import ./message { Number, Order, answer_size }
-import ./outbox { OrderTooLarge, Outbox, Report }
+import ./outbox { OrderTooLarge, Outbox, Report, Wait }
 
-// Keeps each order until a kitchen has confirmed it.
+// Keeps each order, and sends it again from time to time, until a kitchen has confirmed it.
 pub type DiningRoom { link: Link, outbox: Outbox }
 
-// Each restart needs a higher service number, or the kitchen will take new orders for old ones.
-pub fn DiningRoom.new(service: u32) -> DiningRoom {
-  DiningRoom { link: Link.new(answer_size), outbox: Outbox.new(service) }
+// Each restart needs a higher service number, or the kitchen will take new orders for old ones. An
+// unconfirmed order is sent again after `wait` ticks.
+pub fn DiningRoom.new(service: u32, wait: Wait = 3) -> DiningRoom {
+  DiningRoom { link: Link.new(answer_size), outbox: Outbox.new(service, wait) }
 }
 
 // Takes an order of up to 4,096 bytes, and returns its number.
@@ -26,6 +27,9 @@ pub fn DiningRoom.push(edit self, line: [u8]) -> List<Report> {
   @link.receive(line, payload => @outbox.hear(payload, edit reports))
   reports
 }
+
+// Tells it that a tick has passed. It reads no clock.
+pub fn DiningRoom.tick(edit self) { @outbox.tick() }
 
 // Lists the orders that aren't confirmed, oldest first, without copying them.
 pub fn DiningRoom.unconfirmed(self) -> read Deque<Order> { @outbox.unconfirmed }

@@ -43,3 +43,36 @@ test "an answer that confirms an order never sent is ignored, though the order w
   expect room.push(answer(each(2, 3, 1 << 56))) == []
   expect room.unconfirmed().size == 2
 }
+
+test "each order's wait runs from when it was last sent, and not from when it was accepted" {
+  var room = DiningRoom.new(7, wait: 2), sent = List<List<Number>>()
+  room.take_orders(1)
+  for _ in 0..5 { room.tick() }
+  for round in 0..5 {
+    if round == 1 { room.take_orders(1) }
+    sent.push(numbers_on(room.flush()))
+    room.tick()
+  }
+
+  expect sent == [[1], [2], [1], [2], [1]]
+}
+
+test "the oldest order is sent again even if the latest answer says that it's held" {
+  var room = DiningRoom.new(7, wait: 1)
+  room.take_orders(4)
+  _ = room.flush()
+
+  // The second answer is an old one, from when the kitchen held 2 and 3.
+  expect room.push(answer(1) + answer(0, held: 0b110)) == [:confirmed(1)]
+  room.tick()
+  expect numbers_on(room.flush()) == [2, 4]
+}
+
+test "the longest wait doesn't overflow" {
+  var room = DiningRoom.new(7, wait: Int.max_value())
+  room.take_orders(1)
+  room.tick()
+  expect numbers_on(room.flush()) == [1]
+  room.tick()
+  expect room.flush() == []
+}

@@ -14,6 +14,8 @@ import ./message
 import ./outbox
 import ./receiver
 
+pub type Wait = outbox.Wait
+
 pub type Contents = message.Contents
 
 pub type Control = code.Control

@@ -1,6 +1,6 @@
 // A dining room and a kitchen together, a round at a time.
 
-import ./frames { answers_on, numbers_on, order }
+import ./frames { answers_on, numbers, numbers_on, order }
 import ./message { Number }
 
 type Restaurant {
@@ -21,15 +21,18 @@ fn Restaurant.take_orders(edit self, orders: [Str]) {
   for contents in orders { _ = @room.accept(contents) }
 }
 
-fn Restaurant.round(edit self) -> Round {
+// The flipped bit is counted from the start of the dining room's line in this round.
+fn Restaurant.round(edit self, flipped_bit: Size? = none) -> Round {
   var round = Round {}
-  line = @room.flush()
+  var line = @room.flush()
   round.sent = numbers_on(line)
+  if flipped_bit is some(bit) { line[bit / 8] ^= 0x80 >> (bit % 8) }
   for chunk in line.chunks(@chunk_size) { round.handed.append(@kitchen.push(chunk)) }
 
   answers = @kitchen.flush()
   round.answer_count = answers_on(answers).size
   for chunk in answers.chunks(@chunk_size) { round.reports.append(@room.push(chunk)) }
+  @room.tick()
   round
 }
 
@@ -45,6 +48,46 @@ test "on clean lines, orders are handed over and confirmed at once, and then all
   expect restaurant.round()
     == serving([1, 2, 3], [order(7, 1, "soup"), order(7, 2, ""), order(7, 3, "soup")])
   for _ in 0..30 { expect restaurant.round() == Round {} }
+}
+
+// Round 1 with three orders, of which the second is damaged.
+fn after_losing_duck(wait: Int) -> Restaurant {
+  var restaurant = Restaurant { room: DiningRoom.new(7, wait) }
+  restaurant.take_orders(["soup", "duck", "tea"])
+
+  // Before "duck" come the line's first word, the frame for "soup", and 28 words of its own frame.
+  expect restaurant.round(flipped_bit: 10 * (1 + 37 + 28) + each(0, 17, 39))
+    == serving([1, 2, 3], [order(7, 1, "soup")])
+  expect restaurant.room.unconfirmed() == Deque.of([order(7, 2, "duck"), order(7, 3, "tea")])
+  restaurant
+}
+
+test "a damaged order is sent again after the wait, and one that's held isn't" {
+  wait = each(3, 1)
+  var restaurant = after_losing_duck(wait)
+  for _ in 1..wait { expect restaurant.round() == Round {} }
+  expect restaurant.round() == serving([2], [order(7, 2, "duck"), order(7, 3, "tea")])
+}
+
+test "an order that only the last kitchen held is sent again, with a place or without" {
+  var restaurant = after_losing_duck(3)
+  expect restaurant.kitchen.place() == Place { service: 7, number: 1 }
+  restaurant.kitchen = Kitchen.new(each(some(restaurant.kitchen.place()), none))
+  for _ in 2..=3 { expect restaurant.round() == Round {} }
+  expect restaurant.round() == serving([2], [order(7, 2, "duck")])
+  expect restaurant.round() == serving([3], [order(7, 3, "tea")])
+}
+
+test "a full window of the largest orders waits for its first" {
+  var restaurant = Restaurant {}
+  expect restaurant.room.accept("x".repeat(4097)) fails OrderTooLarge { size: 4097 }
+  orders = numbers(1, 100).map(number => order(7, number, number.zero_pad(4).repeat(1024)))
+  for each in orders { expect restaurant.room.accept(each.contents) == each.number }
+
+  expect restaurant.round(flipped_bit: 5000) == serving(numbers(1, 64), [])
+  for _ in 2..=3 { expect restaurant.round() == Round {} }
+  expect restaurant.round() == serving([1], orders[..64])
+  expect restaurant.round() == serving(numbers(65, 100), orders[64..])
 }
 
 test "a new service isn't misled by its own echo, or by recordings of the last one" {

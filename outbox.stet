@@ -1,6 +1,9 @@
 // The dining room's rules: which orders to send, and what to report. It knows nothing of lines.
 
-import ./message { Number, Order, SentOrder, max_order_size, window_size }
+import ./message { Answer, Number, Order, SentOrder, max_order_size, window_size }
+
+// How many ticks pass before an order is sent again.
+pub type Wait = Int where it >= 1
 
 pub type Report = confirmed(Number)
 pub data OrderTooLarge { size: Size }
@@ -13,16 +16,18 @@ OrderTooLarge is Shown {
 
 pub type Outbox {
   service: u32,
+  wait: Wait,
   confirmed: Number = 0,
 
   // The orders after those that are confirmed, oldest first.
   pub readonly unconfirmed: Deque<Order> = Deque(),
 
-  // How many of them have been sent.
-  sent_count: Size = 0,
+  // For each of them that has been sent, the ticks until it may be sent again.
+  ticks_left: List<Int> = [],
+  latest_answer: Answer? = none,
 }
 
-pub fn Outbox.new(service: u32) -> Outbox { Outbox { service } }
+pub fn Outbox.new(service: u32, wait: Wait) -> Outbox { Outbox { service, wait } }
 
 pub fn Outbox.accept(edit self, contents: [u8]) -> Number fails OrderTooLarge {
   if contents.size > max_order_size { fail OrderTooLarge { size: contents.size } }
@@ -34,22 +39,37 @@ pub fn Outbox.accept(edit self, contents: [u8]) -> Number fails OrderTooLarge {
 // Returns the payloads to send now, and counts them as sent.
 pub fn Outbox.take_due(edit self) -> List<List<u8>> {
   var payloads = List<List<u8>>()
-  for at in @sent_count..min(@unconfirmed.size, window_size) {
+  for at in 0..min(@unconfirmed.size, window_size) {
+    if not @is_due(at) { continue }
     payloads.push(SentOrder { order: @unconfirmed[at], confirmed: @confirmed }.payload())
-    @sent_count += 1
+    if at < @ticks_left.size { @ticks_left[at] = @wait } else { @ticks_left.push(@wait) }
   }
 
   payloads
 }
 
+// The oldest is sent again whatever the answer says, since the kitchen that held it may be gone.
+fn Outbox.is_due(self, at: Size) -> Bool {
+  ticks_left = @ticks_left.get(at) else return true
+  is_held = @latest_answer is some(answer) and answer.holds(@unconfirmed[at].number)
+  ticks_left == 0 and (at == 0 or not is_held)
+}
+
+pub fn Outbox.tick(edit self) {
+  for edit ticks in @ticks_left {
+    if ticks > 0 { ticks -= 1 }
+  }
+}
+
 // Takes in a frame's payload, and adds to `reports` what it shows.
 pub fn Outbox.hear(edit self, payload: [u8], edit reports: List<Report>) {
   answer = message.answer_in(payload) else return
-  if answer.service != @service or answer.handed > @confirmed + @sent_count { return }
+  if answer.service != @service or answer.handed > @confirmed + @ticks_left.size { return }
 
+  @latest_answer = answer
   while @confirmed < answer.handed {
     @unconfirmed.pop_front()
-    @sent_count -= 1
+    @ticks_left.remove(0)
     @confirmed += 1
     reports.push(:confirmed(@confirmed))
   }
