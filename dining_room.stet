@@ -28,8 +28,9 @@ pub fn DiningRoom.push(edit self, line: [u8]) -> List<Report> {
   reports
 }
 
-// Tells it that a tick has passed. It reads no clock.
-pub fn DiningRoom.tick(edit self) { @outbox.tick() }
+// Tells it that a tick has passed, as it reads no clock. Returns :line_down at the 20th in a row
+// with an order unconfirmed and no answer.
+pub fn DiningRoom.tick(edit self) -> Report? { @outbox.tick() }
 
 // Lists the orders that aren't confirmed, oldest first, without copying them.
 pub fn DiningRoom.unconfirmed(self) -> read Deque<Order> { @outbox.unconfirmed }

@@ -47,11 +47,11 @@ test "an answer that confirms an order never sent is ignored, though the order w
 test "each order's wait runs from when it was last sent, and not from when it was accepted" {
   var room = DiningRoom.new(7, wait: 2), sent = List<List<Number>>()
   room.take_orders(1)
-  for _ in 0..5 { room.tick() }
+  for _ in 0..5 { _ = room.tick() }
   for round in 0..5 {
     if round == 1 { room.take_orders(1) }
     sent.push(numbers_on(room.flush()))
-    room.tick()
+    _ = room.tick()
   }
 
   expect sent == [[1], [2], [1], [2], [1]]
@@ -64,15 +64,56 @@ test "the oldest order is sent again even if the latest answer says that it's he
 
   // The second answer is an old one, from when the kitchen held 2 and 3.
   expect room.push(answer(1) + answer(0, held: 0b110)) == [:confirmed(1)]
-  room.tick()
+  _ = room.tick()
   expect numbers_on(room.flush()) == [2, 4]
 }
 
 test "the longest wait doesn't overflow" {
   var room = DiningRoom.new(7, wait: Int.max_value())
   room.take_orders(1)
-  room.tick()
+  _ = room.tick()
   expect numbers_on(room.flush()) == [1]
-  room.tick()
+  _ = room.tick()
   expect room.flush() == []
+}
+
+// Passes 50 ticks, and returns which of them reported the line down.
+fn DiningRoom.ticks_that_report(edit self) -> List<Int> {
+  var reporting = List<Int>()
+  for count in 1..=50 {
+    if @tick() == :line_down { reporting.push(count) }
+  }
+
+  reporting
+}
+
+test "the line is down 20 ticks after the latest answer, and only ticks spent waiting count" {
+  var room = DiningRoom.new(7)
+  expect room.ticks_that_report() == []
+  room.take_orders(1)
+  _ = room.flush()
+  for _ in 0..19 { expect room.tick() is none }
+  expect room.push(answer(0)) == []
+  for _ in 0..2 {
+    expect room.ticks_that_report() == [20]
+    expect room.push(answer(0) + answer(0)) == [:line_up]
+  }
+}
+
+test "a stray doesn't bring the line up, or keep an order from being sent again" {
+  var room = DiningRoom.new(7)
+  room.take_orders(2)
+  echo = room.flush()
+  expect room.ticks_that_report() == [20]
+
+  good = Answer { service: 7, handed: 0, held: 0b10 }.payload()
+  stray = each(
+    echo,
+    answer(0, held: 0b10, service: 6),
+    answer(0, held: 0b10, service: 8),
+    answer(3),
+    line_with([copy good[..20], good + [0], []]),
+  )
+  expect room.push(stray) == []
+  expect numbers_on(room.flush()) == [1, 2]
 }

@@ -7,6 +7,7 @@ type Restaurant {
   room: DiningRoom = DiningRoom.new(7),
   kitchen: Kitchen = Kitchen.new(),
   chunk_size: Int = 1 << 20,
+  is_return_line_dead: Bool = false,
 }
 
 // What happened in a round. By default, nothing did.
@@ -29,10 +30,11 @@ fn Restaurant.round(edit self, flipped_bit: Size? = none) -> Round {
   if flipped_bit is some(bit) { line[bit / 8] ^= 0x80 >> (bit % 8) }
   for chunk in line.chunks(@chunk_size) { round.handed.append(@kitchen.push(chunk)) }
 
-  answers = @kitchen.flush()
+  var answers = @kitchen.flush()
   round.answer_count = answers_on(answers).size
+  if @is_return_line_dead { answers = List.filled(max(answers.size, 40), 0) }
   for chunk in answers.chunks(@chunk_size) { round.reports.append(@room.push(chunk)) }
-  @room.tick()
+  if @room.tick() is some(report) { round.reports.push(report) }
   round
 }
 
@@ -76,6 +78,21 @@ test "an order that only the last kitchen held is sent again, with a place or wi
   for _ in 2..=3 { expect restaurant.round() == Round {} }
   expect restaurant.round() == serving([2], [order(7, 2, "duck")])
   expect restaurant.round() == serving([3], [order(7, 3, "tea")])
+}
+
+test "a dead return line is reported once, and the order goes on being sent" {
+  var restaurant = Restaurant { is_return_line_dead: true }
+  restaurant.take_orders(["soup"])
+  for number in 1..25 {
+    var expected = if number % 3 == 1 { serving([1], []) } else { Round {} }
+    if number == 1 { expected.handed.push(order(7, 1, "soup")) }
+    if number == 20 { expected.reports.push(:line_down) }
+    expect restaurant.round() == expected
+  }
+
+  restaurant.is_return_line_dead = false
+  expect restaurant.round()
+    == Round { sent: [1], answer_count: 1, reports: [:line_up, :confirmed(1)] }
 }
 
 test "a full window of the largest orders waits for its first" {

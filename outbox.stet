@@ -2,10 +2,13 @@
 
 import ./message { Answer, Number, Order, SentOrder, max_order_size, window_size }
 
+// The line is down after this many ticks with an order unconfirmed and no answer.
+const max_silence = 20
+
 // How many ticks pass before an order is sent again.
 pub type Wait = Int where it >= 1
 
-pub type Report = confirmed(Number)
+pub type Report = confirmed(Number) | line_down | line_up
 pub data OrderTooLarge { size: Size }
 
 OrderTooLarge is Shown {
@@ -25,6 +28,9 @@ pub type Outbox {
   // For each of them that has been sent, the ticks until it may be sent again.
   ticks_left: List<Int> = [],
   latest_answer: Answer? = none,
+
+  // The ticks spent waiting since the latest answer, which stop once the line is down.
+  silence: Int where 0 <= it <= max_silence = 0,
 }
 
 pub fn Outbox.new(service: u32, wait: Wait) -> Outbox { Outbox { service, wait } }
@@ -55,10 +61,14 @@ fn Outbox.is_due(self, at: Size) -> Bool {
   ticks_left == 0 and (at == 0 or not is_held)
 }
 
-pub fn Outbox.tick(edit self) {
+pub fn Outbox.tick(edit self) -> Report? {
   for edit ticks in @ticks_left {
     if ticks > 0 { ticks -= 1 }
   }
+
+  if @unconfirmed.is_empty() or @silence == max_silence { return none }
+  @silence += 1
+  if @silence == max_silence { :line_down } else { none }
 }
 
 // Takes in a frame's payload, and adds to `reports` what it shows.
@@ -66,6 +76,8 @@ pub fn Outbox.hear(edit self, payload: [u8], edit reports: List<Report>) {
   answer = message.answer_in(payload) else return
   if answer.service != @service or answer.handed > @confirmed + @ticks_left.size { return }
 
+  if @silence == max_silence { reports.push(:line_up) }
+  @silence = 0
   @latest_answer = answer
   while @confirmed < answer.handed {
     @unconfirmed.pop_front()
