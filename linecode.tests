@@ -1,5 +1,6 @@
 // A dining room and a kitchen together, a round at a time.
 
+import random
 import ./frames { answers_on, numbers, numbers_on, order }
 import ./message { Number }
 
@@ -122,4 +123,31 @@ test "a new service isn't misled by its own echo, or by recordings of the last o
   expect kitchen.push(line) == [order(8, 1, "duck")]
   expect kitchen.push(old_orders) == []
   expect kitchen.place() == Place { service: 8, number: 1 }
+}
+
+fn worn_coupling(seed: Int) -> Coupling {
+  Coupling.new(CouplingOptions { noise: 0.2, wobble: 0.4, slip_chance: 0.0001, seed })
+}
+
+test "5,000 orders cross worn couplings once each, in order" {
+  set_time_limit(120s)
+  var rng = random.new(1), room = DiningRoom.new(7), kitchen = Kitchen.new()
+  orders = numbers(1, 5000)
+    .map(number => Order { service: 7, number, contents: rng.bytes(20 + rng.below(131)) })
+  for each in orders { _ = room.accept(each.contents) }
+
+  var down = worn_coupling(1), back = worn_coupling(2)
+  var handed = List<Order>(), reports = List<Report>()
+  while not room.unconfirmed().is_empty() {
+    handed.append(kitchen.push(down.carry(room.flush())))
+    reports.append(room.push(back.carry(kitchen.flush())))
+    _ = room.tick()
+  }
+
+  expect handed == orders
+  expect reports.filter(report => report is :confirmed(_))
+    == orders.map(each => Report.confirmed(each.number))
+
+  // The answers are too short to reach the part of a turn where bits go wrong, but they do slip.
+  expect down.wrong_bits > 0 and down.slips > 0 and back.slips > 0
 }

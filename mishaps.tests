@@ -1,0 +1,196 @@
+// Both ends through generated mishaps, beside plain versions that are written from NOTES.md.
+
+import random
+import ./bits { bits_of, harmed, line_of, scattered_harms }
+import ./frames { answers_on, line_with, payloads_on }
+import ./linecode { DiningRoom, Kitchen, Order, Place, Report }
+import ./message { Answer, Number, SentOrder }
+
+type PlainRoom {
+  service: u32,
+  wait: Int,
+  accepted: List<Order> = [],
+  confirmed: Number = 0,
+  now: Int = 0,
+  sent_at: Map<Int, Int> = Map(),
+  said_held: List<Int> = [],
+  silent_ticks: Int = 0,
+}
+
+fn PlainRoom.send(edit self) -> List<SentOrder> {
+  due = @accepted[@confirmed..].first_items(64).filter(order => {
+    sent_at = @sent_at.get(order.number) else return true
+    @now - sent_at >= @wait and not (@said_held.has(order.number) and order.number > @confirmed + 1)
+  })
+
+  for order in due { @sent_at[order.number] = @now }
+  due.map(order => SentOrder { order, confirmed: @confirmed })
+}
+
+fn PlainRoom.tick(edit self) -> Report? {
+  @now += 1
+  @silent_ticks = if @confirmed < @accepted.size { @silent_ticks + 1 } else { 0 }
+  if @silent_ticks == 20 { :line_down } else { none }
+}
+
+fn PlainRoom.hear(edit self, answer: Answer) -> List<Report> {
+  if answer.service != @service or (answer.handed > 0 and not @sent_at.has(answer.handed)) {
+    return []
+  }
+
+  var reports: List<Report> = if @silent_ticks >= 20 { [:line_up] } else { [] }
+  for number in @confirmed + 1..=answer.handed { reports.push(:confirmed(number)) }
+  @confirmed = max(@confirmed, answer.handed)
+  @silent_ticks = 0
+  @said_held.clear()
+  for bit in 0..64 {
+    if (answer.held >> bit) & 1 == 1 { @said_held.push(answer.handed + 1 + bit) }
+  }
+
+  reports
+}
+
+// It never forgets an order of its service.
+type PlainKitchen { place: Place, heard: List<Order> = [], owes_answer: Bool = false }
+
+fn PlainKitchen.hear(edit self, sent: SentOrder) -> List<Order> {
+  service = sent.order.service
+  if service < @place.service { return [] }
+  if service > @place.service { self = PlainKitchen { place: Place { service, number: 0 } } }
+  @heard.push(sent.order)
+  @owes_answer = true
+  @place.number = max(@place.number, sent.confirmed)
+
+  var handed = List<Order>()
+  while @heard.first_where(order => order.number == @place.number + 1) is some(order) {
+    handed.push(order)
+    @place.number += 1
+  }
+
+  handed
+}
+
+fn PlainKitchen.send(edit self) -> List<Answer> {
+  if not replace(edit @owes_answer, false) { return [] }
+  var held: u64 = 0
+  for order in @heard {
+    if order.number > @place.number { held |= 1 << (order.number - @place.number - 1) }
+  }
+
+  [Answer { service: @place.service, handed: @place.number, held }]
+}
+
+type Evening {
+  room: DiningRoom,
+  plain_room: PlainRoom,
+  kitchen: Kitchen = Kitchen.new(),
+  plain_kitchen: PlainKitchen = PlainKitchen { place: Place { service: 0, number: 0 } },
+
+  // All that either end has sent, every place that a kitchen reached, and all that it handed over.
+  lines: List<List<u8>> = [],
+  places: List<Place> = [],
+  handed: List<Order> = [],
+}
+
+fn Evening.accept(edit self, take contents: List<u8>) {
+  number = @plain_room.accepted.size + 1
+  expect @room.accept(contents) == number
+  @plain_room.accepted.push(Order { service: @plain_room.service, number, contents })
+}
+
+fn Evening.to_kitchen(edit self, line: [u8]) {
+  heard = payloads_on(line).filter_map(payload => message.order_in(payload))
+  var expected = List<Order>()
+  for sent in heard { expected.append(@plain_kitchen.hear(sent)) }
+  expect @kitchen.push(line) == expected and @kitchen.place() == @plain_kitchen.place
+  @handed.append(expected)
+  @places.push(@kitchen.place())
+}
+
+fn Evening.to_room(edit self, line: [u8]) {
+  heard = payloads_on(line).filter_map(payload => message.answer_in(payload))
+  var expected = List<Report>()
+  for answer in heard { expected.append(@plain_room.hear(answer)) }
+  expect @room.push(line) == expected
+  expect @room.unconfirmed() == Deque.of(copy @plain_room.accepted[@plain_room.confirmed..])
+
+  // Rule 9.
+  for report in expected {
+    if report is :confirmed(number) { expect @handed.has(@plain_room.accepted[number - 1]) }
+  }
+}
+
+fn Evening.round(edit self, edit rng: random.Rng, harm_count: Size, loses_answer: Bool) {
+  orders = @room.flush()
+  expect payloads_on(orders) == @plain_room.send().map(sent => sent.payload())
+  @to_kitchen(line_of(harmed(bits_of(orders), scattered_harms(edit rng, harm_count))))
+
+  answers = @kitchen.flush()
+  expect answers_on(answers) == @plain_kitchen.send()
+  if not loses_answer { @to_room(answers) }
+  expect @room.tick() == @plain_room.tick()
+  for line in [orders, answers] {
+    if not line.is_empty() { @lines.push(line) }
+  }
+}
+
+fn Evening.restart_kitchen(edit self, place: Place?) {
+  @kitchen = Kitchen.new(place)
+  @plain_kitchen = PlainKitchen { place: place else Place { service: 0, number: 0 } }
+}
+
+// Rule 8, for the running service.
+fn Evening.has_handed_in_order(self) -> Bool {
+  @plain_room.accepted.first_items(@handed_now().size) == @handed_now()
+}
+
+fn Evening.handed_now(self) -> List<Order> {
+  @handed.filter(order => order.service == @plain_room.service)
+}
+
+type Wait = Int where 1 <= it <= 4
+
+test "both ends agree with plain ones through any mishaps, and then catch up" (
+  seed: Int,
+  wait: Wait,
+  keeps_place: Bool,
+) {
+  var rng = random.new(seed)
+  var evening = Evening {
+    room: DiningRoom.new(0, wait),
+    plain_room: PlainRoom { service: 0, wait },
+  }
+
+  for _ in 0..60 {
+    match rng.below(20) {
+      0..=3 => for _ in 0..rng.below(4) { evening.accept(rng.bytes(rng.below(4))) }
+      4 => for _ in 0..70 { evening.accept(rng.bytes(1)) }
+      5..=10 => evening.round(edit rng, rng.below(4), loses_answer: rng.chance(0.3))
+      11 => for _ in 0..12 { expect evening.room.tick() == evening.plain_room.tick() }
+      12..=16 => if rng.choice(evening.lines) is some(line) {
+        // Part of an old line comes again, to either end.
+        repeat = line_with(payloads_on(line).filter(_ => rng.chance(0.7)))
+        if rng.chance(0.5) { evening.to_kitchen(repeat) } else { evening.to_room(repeat) }
+      }
+      17 | 18 => {
+        older: Place? = if rng.chance(0.3) { none } else { rng.choice(evening.places) }
+        evening.restart_kitchen(if keeps_place { evening.kitchen.place() } else { older })
+      }
+      else => {
+        service = evening.plain_room.service + 1
+        evening.room = DiningRoom.new(service, wait)
+        evening.plain_room = PlainRoom { service, wait }
+      }
+    }
+
+    if keeps_place { expect evening.has_handed_in_order() }
+  }
+
+  // Rule 10. Once the waits have run out, a window takes at most two sends.
+  for _ in 0..(wait + 2) * (evening.room.unconfirmed().size / 64 + 2) {
+    evening.round(edit rng, harm_count: 0, loses_answer: false)
+  }
+
+  expect evening.room.unconfirmed().is_empty()
+  if keeps_place { expect evening.handed_now() == evening.plain_room.accepted }
+}
