@@ -13,6 +13,7 @@ test "an order that's too large is refused, and uses no number" {
   var room = DiningRoom.new(7)
   expect room.accept("soup") == 1
   expect room.accept(List.filled(4097, 0)) fails OrderTooLarge { size: 4097 }
+  expect "{OrderTooLarge { size: 4097 }}" == "an order of 4097 bytes is over the limit of 4096"
   expect room.accept("") == 2
   expect room.unconfirmed() == Deque.of([order(7, 1, "soup"), order(7, 2, "")])
 }

@@ -1,0 +1,71 @@
+// Runs a dining room and a kitchen at full size, and fails if an order or the memory goes astray.
+
+import linecode { DiningRoom, Kitchen }
+import random
+import unix
+
+const order_count = 1_000_000
+const noise_size = 16_000_000
+const max_memory_with_noise = 64_000_000
+
+fn contents_for(number: Int) -> Text { number.zero_pad(100) }
+
+// Runs a round, which must hand over and confirm the next orders. Returns the last one's number.
+fn serve(edit room: DiningRoom, edit kitchen: Kitchen, served: Int) -> Int {
+  handed = kitchen.push(room.flush())
+  reports = room.push(kitchen.flush())
+  if room.tick() is not none or handed.is_empty() or reports.size != handed.size {
+    panic("a clean round went wrong")
+  }
+
+  for at, order in handed {
+    number = served + 1 + at
+    if order.number != number
+        or order.contents != contents_for(number).bytes
+        or reports[at] != :confirmed(order.number) {
+      panic("order {number} went wrong")
+    }
+  }
+
+  served + handed.size
+}
+
+fn peak_memory() -> Int {
+  :ok(_, _, bytes) = Process.resource_usage() else panic("can't measure memory")
+  bytes
+}
+
+fn hear_noise(name: Str, noise: [u8]) {
+  var room = DiningRoom.new(7), kitchen = Kitchen.new()
+  _ = room.accept(contents_for(1))
+  _ = serve(edit room, edit kitchen, 0)
+  if kitchen.push(noise) != [] or room.push(noise) != [] or kitchen.flush() != [] {
+    panic("{name} were heard")
+  }
+
+  _ = room.accept(contents_for(2))
+  _ = serve(edit room, edit kitchen, 1)
+  Console.print("16 MB of {name} in one chunk: the peak is {peak_memory() / 1_000_000} MB")
+  if peak_memory() >= max_memory_with_noise { panic("{name} filled the memory") }
+}
+
+fn send_many() {
+  start = Clock.monotonic()
+  var room = DiningRoom.new(7), kitchen = Kitchen.new(), served = 0
+  for number in 1..=order_count { _ = room.accept(contents_for(number)) }
+  while not room.unconfirmed().is_empty() { served = serve(edit room, edit kitchen, served) }
+  if served != order_count { panic("only {served} orders were served") }
+
+  seconds = (Clock.monotonic() - start).float_seconds().to_fixed(2)
+  Console.print("A million 100-byte orders: {seconds} s, {peak_memory() / 1_000_000} MB")
+}
+
+fn main() {
+  var noise = List.filled(noise_size, u8(0)), rng = random.new(1)
+  hear_noise("zeros", noise)
+  for edit byte in noise { byte = u8(rng.below(256)) }
+  hear_noise("random bytes", noise)
+
+  // This comes last, since the peak never goes down.
+  send_many()
+}

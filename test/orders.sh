@@ -1,0 +1,5 @@
+#!/bin/sh
+# Gives both ends 16 MB of noise, and then a million orders, in an optimized build.
+set -e
+stet build bench/orders.stet -o tmp/orders
+timeout 30 tmp/orders
