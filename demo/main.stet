@@ -1,49 +1,59 @@
-// One turn of a revolving restaurant, whose orders cross a worn transformer to reach the kitchen.
+// Dinner in a revolving restaurant, whose orders and answers cross two worn transformers.
 
-import linecode { Coupling, CouplingOptions, Encoder, Receiver }
+import linecode { Coupling, CouplingOptions, DiningRoom, Encoder, Kitchen, Receiver, Report }
 import random
 
 const worn = CouplingOptions {
   noise: 0.2,
   wobble: 0.4,
-  bits_per_turn: 12_000,
+  bits_per_turn: 4000,
   slip_chance: 1e-4,
   seed: 3,
 }
 
 const dishes: List<Text> = ["onion soup", "oysters", "sea bass", "risotto", "duck", "baked Alaska"]
 const order_count = 12
-const idle_words_between_orders = 40
 
 type Restaurant {
-  dining_room: Encoder = Encoder.new(),
-  coupling: Coupling = Coupling.new(worn),
-  kitchen: Receiver = Receiver.new(),
-  bits_sent: Int = 0,
+  dining_room: DiningRoom = DiningRoom.new(service: 1),
+  kitchen: Kitchen = Kitchen.new(),
+  to_kitchen: Coupling = Coupling.new(worn),
+  from_kitchen: Coupling = Coupling.new(CouplingOptions { ..worn, seed: 4 }),
+  round: Int = 0,
+
+  // The two ends need neither of these. They listen in on each side of the first coupling, to show
+  // what's sent and what's lost.
+  near_tap: Receiver = Receiver.new(),
+  far_tap: Receiver = Receiver.new(),
+  frames_sent: Int = 0,
 }
 
-// Sends a ticket once, and returns whether the kitchen printed one. That stands for the kitchen's
-// bell, since the coupling only runs one way.
-fn Restaurant.send(edit self, ticket: Str) -> Bool {
-  bearing = "{@bits_sent % worn.bits_per_turn * 360 / worn.bits_per_turn}°".pad_start(5)
-  @dining_room.put_frame(ticket)
-  for _ in 0..idle_words_between_orders { @dining_room.put_control(:idle) }
-  line = @dining_room.flush()
-  @bits_sent += line.size * 8
+// Carries the dining room's line to the kitchen and the kitchen's back, and then a tick passes.
+fn Restaurant.run_round(edit self) {
+  @round += 1
+  sent = @dining_room.flush()
+  carried = @to_kitchen.carry(sent)
+  @listen_in(sent, carried)
+  for order in @kitchen.push(carried) { @show(order.contents.utf8_lossy()) }
+  for report in @dining_room.push(@from_kitchen.carry(@kitchen.flush())) { @show(describe(report)) }
+  if @dining_room.tick() is some(report) { @show(describe(report)) }
+}
 
-  var was_printed = false
-  for arrival in @kitchen.push(@coupling.carry(line)) {
-    match arrival {
-      :frame(payload) => {
-        Console.print("{bearing}  {payload.utf8_lossy()}")
-        was_printed = true
-      }
-      :dropped(damage) => Console.print("{bearing}      (dropped: {damage})")
-      :fault(_) => {}
-    }
+fn Restaurant.listen_in(edit self, sent: [u8], carried: [u8]) {
+  @frames_sent += @near_tap.push(sent).size
+  for arrival in @far_tap.push(carried) {
+    if arrival is :dropped(damage) { @show("    (dropped: {damage})") }
   }
+}
 
-  was_printed
+fn Restaurant.show(self, text: Str) { Console.print("{"{@round}".pad_start(4)}  {text}") }
+
+fn describe(report: Report) -> Text {
+  match report {
+    :confirmed(number) => "    (confirmed: {number})"
+    :line_down => "    (the line is down)"
+    :line_up => "    (the line is up)"
+  }
 }
 
 fn show_why_a_code_is_needed() {
@@ -62,19 +72,23 @@ fn show_why_a_code_is_needed() {
 
 fn main() {
   show_why_a_code_is_needed()
-  Console.print("\nDinner across a worn one, whose gap is widest at 180°:")
+  Console.print("\nDinner across two worn ones, by rounds:")
 
-  var restaurant = Restaurant {}, diners = random.new(1), resent = 0
+  var restaurant = Restaurant {}, diners = random.new(1)
   for number in 1..=order_count {
     dish = dishes[diners.below(dishes.size)]
     ticket = "order {number}, table {1 + diners.below(20)}: {1 + diners.below(4)} x {dish}"
-    while not restaurant.send(ticket) { resent += 1 }
+    _ = restaurant.dining_room.accept(ticket)
+    restaurant.run_round()
   }
+
+  while not restaurant.dining_room.unconfirmed().is_empty() { restaurant.run_round() }
+  resent = restaurant.frames_sent - order_count
 
   Console.print(
     "\nAll {order_count} orders reached the kitchen, after {resent.with_noun("resend", "resends")}."
   )
-  Console.print(
-    "Wrong bits: {restaurant.coupling.wrong_bits}. Clock slips: {restaurant.coupling.slips}."
-  )
+  wrong_bits = restaurant.to_kitchen.wrong_bits + restaurant.from_kitchen.wrong_bits
+  slips = restaurant.to_kitchen.slips + restaurant.from_kitchen.slips
+  Console.print("Wrong bits: {wrong_bits}. Clock slips: {slips}.")
 }
