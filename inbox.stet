@@ -9,14 +9,44 @@ pub type Inbox {
   pub readonly place: Place,
 
   // The orders that came early, by number.
-  held: Map<Number, Contents> = Map(),
-  owes_answer: Bool = false,
+  pub readonly held: Map<Number, Contents> = Map(),
+  pub readonly owes_answer: Bool = false,
+}
+  // No order waits once its turn has come, and at most 63 wait.
+  claim every number, _ in @held { @place.number + 1 < number <= @place.number + 64 }
+
+// The last number of a service that's been handed over, if that's this service or a later one.
+pub spec fn Inbox.reached(self, service: u32) -> Int {
+  if service == @place.service { @place.number } else { 0 }
+}
+
+// What it has for a number, given this order too.
+pub spec fn Inbox.contents_with(self, order: Order, number: Number) -> Contents? {
+  if number == order.number { return order.contents }
+  if order.service == @place.service { @held.get(number) } else { none }
 }
 
 pub fn Inbox.new(place: Place) -> Inbox { Inbox { place } }
 
 // Takes in a frame's payload, and adds to `handed` the orders whose turn has come.
 pub fn Inbox.hear(edit self, payload: [u8], edit handed: List<Order>) {
+  claim if message.order_in(payload) is some(heard) and heard.order.service >= old @place.service {
+    start = max((old self).reached(heard.order.service), heard.confirmed)
+    @place.service == heard.order.service
+      and @owes_answer
+      and is_handed_on(old self, heard.order, start, @place.number, old handed, handed)
+      and every number: Number {
+        @held.get(number)
+          == if number > @place.number {
+            (old self).contents_with(heard.order, number)
+          } else {
+            none
+          }
+      }
+  } else {
+    identical(self, old self) and handed == old handed
+  }
+
   sent = message.order_in(payload) else return
   SentOrder { order, confirmed } = take sent
   if order.service < @place.service { return }
@@ -39,12 +69,50 @@ pub fn Inbox.hear(edit self, payload: [u8], edit handed: List<Order>) {
   }
 }
 
+// The list has grown by the orders after `start` and up to `end`, each as it was heard.
+pub spec fn is_handed_on(
+  inbox: Inbox,
+  heard: Order,
+  start: Int,
+  end: Int,
+  before: [Order],
+  after: [Order],
+) -> Bool {
+  start <= end
+    and after.size == before.size + end - start
+    and after[..before.size] == before
+    and every at in before.size..after.size {
+      after[at].service == heard.service
+        and after[at].number == start + 1 + at - before.size
+        and inbox.contents_with(heard, after[at].number) == after[at].contents
+    }
+}
+
 // Returns the payloads to send now: one answer if an order was heard since the last, or else none.
 pub fn Inbox.take_due(edit self) -> List<List<u8>> {
+  claim result.size == Int(old @owes_answer), not @owes_answer
+  claim @place == old @place, identical(@held, old @held)
+  claim every payload in result {
+    message.answer_in(payload) is some(answer)
+      and answer.service == @place.service
+      and answer.handed == @place.number
+      and every number: Number { answer.holds(number) == @held.has(number) }
+  }
+
   if not @owes_answer { return [] }
   @owes_answer = false
 
   var held: u64 = 0
-  for number, _ in @held { held |= 1 << (number - @place.number - 1) }
+  for number, _ in @held {
+    invariant every k in 0..64 {
+      has_bit(held, k)
+        == (Number.of(@place.number + 1 + k) is some(each)
+          and @held.has(each)
+          and not _rest.has(each))
+    }
+
+    held |= 1 << (number - @place.number - 1)
+  }
+
   [Answer { service: @place.service, handed: @place.number, held }.payload()]
 }

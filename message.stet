@@ -35,6 +35,8 @@ pub fn Answer.holds(self, number: Number) -> Bool {
 }
 
 pub fn SentOrder.payload(self) -> List<u8> {
+  claim order_in(result) == self, result.size <= order_header_size + max_order_size
+
   var payload = List<u8>()
   payload.reserve(order_header_size + @order.contents.size)
   payload.push(order_kind)
@@ -46,6 +48,8 @@ pub fn SentOrder.payload(self) -> List<u8> {
 }
 
 pub fn Answer.payload(self) -> List<u8> {
+  claim answer_in(result) == self, result.size == answer_size
+
   var payload: List<u8> = [answer_kind]
   payload.put_le32(@service)
   payload.put_le64(u64(@handed))
@@ -55,6 +59,8 @@ pub fn Answer.payload(self) -> List<u8> {
 
 // Returns none for anything that a dining room couldn't have sent.
 pub fn order_in(payload: [u8]) -> SentOrder? {
+  claim result is none or answer_in(payload) is none
+
   size = payload.size - order_header_size
   if not (0 <= size <= max_order_size) or payload[0] != order_kind { return none }
   confirmed = try Number.of(payload.load_le64(5))

@@ -18,24 +18,40 @@ OrderTooLarge is Shown {
 }
 
 pub type Outbox {
-  service: u32,
-  wait: Wait,
-  confirmed: Number = 0,
+  pub readonly service: u32,
+  pub readonly wait: Wait,
+  pub readonly confirmed: Number = 0,
 
   // The orders after those that are confirmed, oldest first.
   pub readonly unconfirmed: Deque<Order> = Deque(),
 
   // For each of them that has been sent, the ticks until it may be sent again.
-  ticks_left: List<Int> = [],
-  latest_answer: Answer? = none,
+  pub readonly ticks_left: List<Int> = [],
+  pub readonly latest_answer: Answer? = none,
 
   // The ticks spent waiting since the latest answer, which stop once the line is down.
   silence: Int where 0 <= it <= max_silence = 0,
 }
+  claim every at, order in @unconfirmed.items() {
+    order.service == @service and order.number == @confirmed + 1 + at
+  }
+
+  claim @ticks_left.size <= min(@unconfirmed.size, 64)
+  claim every ticks in @ticks_left { 0 <= ticks <= @wait }
 
 pub fn Outbox.new(service: u32, wait: Wait) -> Outbox { Outbox { service, wait } }
 
 pub fn Outbox.accept(edit self, contents: [u8]) -> Number fails OrderTooLarge {
+  claim fails == (contents.size > 4096)
+  claim if fails { identical(self, old self) }
+  claim identical(self, Outbox { ..old self, unconfirmed: @unconfirmed })
+  claim if succeeds {
+    result == @confirmed + @unconfirmed.size
+      and @unconfirmed.items()
+        == (old @unconfirmed).items()
+          + [Order { service: @service, number: result, contents: copy contents }]
+  }
+
   if contents.size > max_order_size { fail OrderTooLarge { size: contents.size } }
   number = Number.of(@confirmed + @unconfirmed.size + 1) else panic("a service has 2^56 orders")
   @unconfirmed.push_back(Order { service: @service, number, contents: copy contents })
@@ -44,8 +60,23 @@ pub fn Outbox.accept(edit self, contents: [u8]) -> Number fails OrderTooLarge {
 
 // Returns the payloads to send now, and counts them as sent.
 pub fn Outbox.take_due(edit self) -> List<List<u8>> {
+  spec window = min(old @unconfirmed.size, 64)
+  claim (old self).are_due(result, window)
+  claim identical(self, Outbox { ..old self, ticks_left: @ticks_left }), @ticks_left.size == window
+  claim every at in 0..window {
+    @ticks_left[at] == if (old self).should_send(at) { @wait } else { (old @ticks_left)[at] }
+  }
+
   var payloads = List<List<u8>>()
   for at in 0..min(@unconfirmed.size, window_size) {
+    invariant (old self).are_due(payloads, at)
+    invariant identical(self, Outbox { ..old self, ticks_left: @ticks_left })
+    invariant @ticks_left.size == max(at, old @ticks_left.size)
+    invariant every each, ticks in @ticks_left {
+      ticks
+        == if each < at and (old self).should_send(each) { @wait } else { (old @ticks_left)[each] }
+    }
+
     if not @is_due(at) { continue }
     payloads.push(SentOrder { order: @unconfirmed[at], confirmed: @confirmed }.payload())
     if at < @ticks_left.size { @ticks_left[at] = @wait } else { @ticks_left.push(@wait) }
@@ -61,7 +92,35 @@ fn Outbox.is_due(self, at: Size) -> Bool {
   ticks_left == 0 and (at == 0 or not is_held)
 }
 
+// The ticket's rule for the unconfirmed order at some position in the window.
+pub spec fn Outbox.should_send(self, at: Int) -> Bool {
+  require at >= 0
+
+  if at >= @ticks_left.size { return true }
+  is_held = @latest_answer is some(answer) and has_bit(answer.held, @confirmed + at - answer.handed)
+  @ticks_left[at] == 0 and not (is_held and at > 0)
+}
+
+// These are the payloads for just those of the first `count` orders that should be sent, in order.
+pub spec fn Outbox.are_due(self, payloads: [List<u8>], count: Int) -> Bool {
+  require count <= @unconfirmed.size
+
+  if count <= 0 { return payloads.size == 0 }
+  if not @should_send(count - 1) { return @are_due(payloads, count - 1) }
+  payloads.last() is some(last)
+    and message.order_in(last) is some(sent)
+    and sent.order == @unconfirmed[count - 1]
+    and sent.confirmed == @confirmed
+    and @are_due(payloads[..payloads.size - 1], count - 1)
+}
+
 pub fn Outbox.tick(edit self) -> Report? {
+  claim identical(self, Outbox { ..old self, ticks_left: @ticks_left, silence: @silence })
+  claim @ticks_left.size == old @ticks_left.size
+  claim every at, ticks in @ticks_left { ticks == max((old @ticks_left)[at] - 1, 0) }
+  claim @silence == if @unconfirmed.is_empty() { old @silence } else { min(old @silence + 1, 20) }
+  claim result == if old @silence < 20 and @silence == 20 { some(Report.line_down) } else { none }
+
   for edit ticks in @ticks_left {
     if ticks > 0 { ticks -= 1 }
   }
@@ -73,6 +132,18 @@ pub fn Outbox.tick(edit self) -> Report? {
 
 // Takes in a frame's payload, and adds to `reports` what it shows.
 pub fn Outbox.hear(edit self, payload: [u8], edit reports: List<Report>) {
+  claim if message.answer_in(payload) is some(heard)
+      and heard.service == old @service
+      and heard.handed <= old @confirmed + old @ticks_left.size {
+    @confirmed == max(old @confirmed, heard.handed)
+      and @latest_answer == heard
+      and @silence == 0
+      and @is_further_on(old self)
+      and reports == old reports + reports_for(old @silence == 20, old @confirmed, @confirmed)
+  } else {
+    identical(self, old self) and reports == old reports
+  }
+
   answer = message.answer_in(payload) else return
   if answer.service != @service or answer.handed > @confirmed + @ticks_left.size { return }
 
@@ -80,9 +151,30 @@ pub fn Outbox.hear(edit self, payload: [u8], edit reports: List<Report>) {
   @silence = 0
   @latest_answer = answer
   while @confirmed < answer.handed {
+    invariant @is_further_on(old self), @confirmed <= max(old @confirmed, answer.handed)
+    invariant reports == old reports + reports_for(old @silence == 20, old @confirmed, @confirmed)
+
     @unconfirmed.pop_front()
     @ticks_left.remove(0)
     @confirmed += 1
     reports.push(:confirmed(@confirmed))
   }
+}
+
+// It has forgotten just the orders that have been confirmed since then.
+pub spec fn Outbox.is_further_on(self, earlier: Outbox) -> Bool {
+  count = @confirmed - earlier.confirmed
+  0 <= count <= earlier.ticks_left.size
+    and @service == earlier.service
+    and @wait == earlier.wait
+    and @unconfirmed.items() == earlier.unconfirmed.items()[count..]
+    and @ticks_left == earlier.ticks_left[count..]
+}
+
+pub spec fn reports_for(was_down: Bool, from: Number, to: Number) -> [Report] {
+  if to > from {
+    return reports_for(was_down, from, to - 1) + [Report.confirmed(to)]
+  }
+
+  if was_down { [:line_up] } else { [] }
 }
