@@ -114,6 +114,21 @@ pub spec fn Outbox.are_due(self, payloads: [List<u8>], count: Int) -> Bool {
     and @are_due(payloads[..payloads.size - 1], count - 1)
 }
 
+pub proof fn due_orders_are_unconfirmed(outbox: Outbox, payloads: [List<u8>], count: Int) {
+  require count <= outbox.unconfirmed.size, outbox.are_due(payloads, count)
+  claim every payload in payloads {
+    message.order_in(payload) is some(sent)
+      and sent.confirmed == outbox.confirmed
+      and sent.order.number <= outbox.confirmed + count
+      and sent.order == outbox.unconfirmed[sent.order.number - outbox.confirmed - 1]
+  }
+
+  if count > 0 {
+    spec earlier = payloads[..payloads.size - Int(outbox.should_send(count - 1))]
+    due_orders_are_unconfirmed(outbox, earlier, count - 1)
+  }
+}
+
 pub fn Outbox.tick(edit self) -> Report? {
   claim identical(self, Outbox { ..old self, ticks_left: @ticks_left, silence: @silence })
   claim @ticks_left.size == old @ticks_left.size

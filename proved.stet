@@ -1,6 +1,6 @@
 // What the code guarantees for any sequence of symbols. The rules are stated on the bits of the
 // line, with their own numbers, and use none of the tests by which the words were chosen.
-// arriving.stet has the rules for the far end of the line.
+// arriving.stet has the rules for the far end of the line, and delivery.stet those for orders.
 
 // So the gate refuses any index or sum that isn't proved safe, in any module that this imports. In
 // linecode.stet, this line would make each program that uses the package prove them again.
@@ -11,6 +11,7 @@ part arriving, proofs/clean, proofs/intact, proofs/genuine
 import ./assembly { Assembly }
 import ./code { Disparity, Symbol, Word, disparity_after, symbol_for, word_for }
 import ./decoder { Decoder }
+import ./delivery
 import ./encoder { Encoder, encoder_gave_its_line }
 import ./frame
 import ./linecode

@@ -1,0 +1,137 @@
+// Rules 8 and 9 of NOTES.md, for one service from its start. None of this is built into a program.
+//
+// A Service runs the real Outbox and Inbox, and keeps a record of what they did. Its methods are
+// the things that can happen, and its claims hold after any of them, in any order. A frame that's
+// lost or damaged is one that's never given to an end, and any frame can be given to either, at any
+// time and any number of times.
+
+import ./inbox { Inbox, Place }
+import ./message { Order }
+import ./outbox { Outbox, Report, Wait }
+
+pub type Service {
+  outbox: Outbox,
+  inbox: Inbox,
+  has_kept_place: Bool = true,
+
+  // The orders as they were given, the payloads that either end has sent, and this service's orders
+  // as its kitchens handed them over.
+  accepted: List<Order> = [],
+  sent: List<List<u8>> = [],
+  handed: List<Order> = [],
+
+  // The furthest that any kitchen has got.
+  served: Size = 0,
+}
+  // Rule 8.
+  claim if @has_kept_place { @handed.is_prefix_of(@accepted) }
+
+  // Rule 9, however kitchens have been restarted.
+  claim @outbox.confirmed <= @served <= @sent_count() <= @accepted.size
+  claim every at in 0..@served { @handed.has(@accepted[at]) }
+
+  // The rest say why those stay true.
+  claim @accepted.size == @outbox.confirmed + @outbox.unconfirmed.size
+  claim @accepted[@outbox.confirmed..] == @outbox.unconfirmed.items()
+  claim every payload in @sent { @is_true(payload) }
+  claim @inbox.reached(@outbox.service) <= @served
+  claim if @inbox.place.service == @outbox.service {
+    every number, contents in @inbox.held {
+      @has_sent(Order { service: @outbox.service, number, contents })
+    }
+  }
+  claim if @has_kept_place {
+    @handed.size == @served
+      and (@inbox.place.service > @outbox.service or @inbox.reached(@outbox.service) == @served)
+  }
+
+spec fn Service.sent_count(self) -> Int { @outbox.confirmed + @outbox.ticks_left.size }
+
+spec fn Service.has_sent(self, order: Order) -> Bool {
+  1 <= order.number <= min(@sent_count(), @accepted.size) and @accepted[order.number - 1] == order
+}
+
+// If it's a message of this service, what it says is so.
+spec fn Service.is_true(self, payload: [u8]) -> Bool {
+  (if message.order_in(payload) is some(sent) and sent.order.service == @outbox.service {
+    @has_sent(sent.order) and sent.confirmed <= @outbox.confirmed
+  } else {
+    true
+  })
+    and (if message.answer_in(payload) is some(answer) and answer.service == @outbox.service {
+      answer.handed <= @served
+    } else {
+      true
+    })
+}
+
+// Rule 6's exception: it reads as a message of this service, but neither end sent it.
+pub spec fn Service.is_forged(self, payload: [u8]) -> Bool {
+  (message.order_in(payload)?.order.service == @outbox.service
+      or message.answer_in(payload)?.service == @outbox.service)
+    and not @sent.any(each => each == payload)
+}
+
+// The kitchen may be in any state, so long as it hasn't met this service.
+pub fn Service.new(service: u32, wait: Wait, take inbox: Inbox) -> Service {
+  require inbox.place.service != service or (inbox.place.number == 0 and inbox.held.is_empty())
+
+  Service { outbox: Outbox.new(service, wait), inbox }
+}
+
+pub fn Service.accept(edit self, contents: [u8]) {
+  number = @outbox.accept(contents) catch _ { return }
+  @accepted.push(Order { service: @outbox.service, number, contents: copy contents })
+}
+
+pub fn Service.tick(edit self) { _ = @outbox.tick() }
+
+pub fn Service.send_orders(edit self) -> List<List<u8>> {
+  payloads = @outbox.take_due()
+  proof outbox.due_orders_are_unconfirmed(old @outbox, payloads, @outbox.ticks_left.size)
+  @sent.extend(payloads)
+  payloads
+}
+
+pub fn Service.send_answer(edit self) -> List<List<u8>> {
+  payloads = @inbox.take_due()
+  @sent.extend(payloads)
+  payloads
+}
+
+pub fn Service.give_kitchen(edit self, payload: [u8]) {
+  proved require not @is_forged(payload)
+
+  var orders = List<Order>()
+  @inbox.hear(payload, edit orders)
+  if @inbox.place.service == @outbox.service {
+    spec start = @inbox.place.number - orders.size
+    prove 0 <= start <= @served
+    prove every at in start..@inbox.place.number {
+      at < @accepted.size and orders[at - start] == @accepted[at]
+    }
+
+    @handed.extend(orders)
+    prove every at in start..@inbox.place.number {
+      @handed[old @handed.size + at - start] == @accepted[at]
+    }
+
+    prove every at in start..@inbox.place.number { @handed.has(@accepted[at]) }
+    @served = max(@served, @inbox.place.number)
+  }
+}
+
+pub fn Service.give_dining_room(edit self, payload: [u8]) {
+  proved require not @is_forged(payload)
+
+  var reports = List<Report>()
+  @outbox.hear(payload, edit reports)
+}
+
+// The place may be any that a kitchen has reached, or the one that stands for none.
+pub fn Service.restart_kitchen(edit self, place: Place) {
+  require place.service != @outbox.service or place.number <= @served
+
+  if place != @inbox.place { @has_kept_place = false }
+  @inbox = Inbox.new(place)
+}
