@@ -1,4 +1,4 @@
-// Rules 8 and 9 of NOTES.md, for one service from its start. None of this is built into a program.
+// Rules 8 to 10 of NOTES.md, for one service from its start. None of this is built into a program.
 //
 // A Service runs the real Outbox and Inbox, and keeps a record of what they did. Its methods are
 // the things that can happen, and its claims hold after any of them, in any order. A frame that's
@@ -87,8 +87,23 @@ pub fn Service.accept(edit self, contents: [u8]) {
 pub fn Service.tick(edit self) { _ = @outbox.tick() }
 
 pub fn Service.send_orders(edit self) -> List<List<u8>> {
+  claim identical(self, Service { ..old self, outbox: @outbox, sent: old @sent + result })
+  claim @outbox.service == old @outbox.service, @outbox.confirmed == old @outbox.confirmed
+  claim every payload in result {
+    message.order_in(payload) is some(sent)
+      and sent.order.service == @outbox.service
+      and sent.confirmed == @outbox.confirmed
+  }
+
+  claim if (old self).ticks_to_wait() > 0 {
+    @ticks_to_wait() == (old self).ticks_to_wait()
+  } else if not @outbox.unconfirmed.is_empty() {
+    result.size > 0 and message.order_in(result[0])?.order.number == @outbox.confirmed + 1
+  }
+
   payloads = @outbox.take_due()
   proof outbox.due_orders_are_unconfirmed(old @outbox, payloads, @outbox.ticks_left.size)
+  proof outbox.oldest_is_sent_first(old @outbox, payloads, @outbox.ticks_left.size)
   @sent.extend(payloads)
   payloads
 }
@@ -101,6 +116,14 @@ pub fn Service.send_answer(edit self) -> List<List<u8>> {
 
 pub fn Service.give_kitchen(edit self, payload: [u8]) {
   proved require not @is_forged(payload)
+  claim identical(self, Service { ..old self, inbox: @inbox, handed: @handed, served: @served })
+  claim if message.order_in(payload) is some(sent)
+      and sent.order.service == @outbox.service >= old @inbox.place.service {
+    @inbox.place.service == @outbox.service
+      and @inbox.owes_answer
+      and @inbox.place.number >= (old @inbox).reached(@outbox.service)
+      and (sent.order.number != sent.confirmed + 1 or @inbox.place.number >= sent.order.number)
+  }
 
   var orders = List<Order>()
   @inbox.hear(payload, edit orders)
@@ -135,3 +158,52 @@ pub fn Service.restart_kitchen(edit self, place: Place) {
   if place != @inbox.place { @has_kept_place = false }
   @inbox = Inbox.new(place)
 }
+
+// Rule 10. Whatever has happened, clean rounds end with every order handed over and confirmed. A
+// kitchen that has heard a higher service is left out, since then this dining room isn't running.
+pub fn Service.catch_up(edit self) {
+  require @inbox.place.service <= @outbox.service
+  claim terminates
+  claim @accepted == old @accepted, @outbox.confirmed == @accepted.size
+  claim every order in @accepted { @handed.has(order) }
+
+  while not @outbox.unconfirmed.is_empty() {
+    invariant @accepted == old @accepted, @inbox.place.service <= @outbox.service
+    decreases (@outbox.unconfirmed.size, @ticks_to_wait())
+
+    @run_clean_round()
+  }
+}
+
+// Either the oldest order is confirmed, or it's a tick nearer to being sent again.
+fn Service.run_clean_round(edit self) {
+  require @inbox.place.service <= @outbox.service, not @outbox.unconfirmed.is_empty()
+  claim @accepted == old @accepted, @inbox.place.service <= @outbox.service
+  claim @outbox.confirmed > old @outbox.confirmed
+    or (@outbox.confirmed == old @outbox.confirmed
+      and @ticks_to_wait() < (old self).ticks_to_wait())
+
+  orders = @send_orders()
+  spec after_sending = self
+  for at, payload in orders {
+    invariant identical(self, Service {
+      ..after_sending,
+      inbox: @inbox,
+      handed: @handed,
+      served: @served,
+    })
+
+    invariant @inbox.place.service <= @outbox.service
+    invariant if at > 0 and (old self).ticks_to_wait() == 0 {
+      @inbox.owes_answer and @inbox.reached(@outbox.service) > @outbox.confirmed
+    }
+
+    @give_kitchen(payload)
+  }
+
+  if @send_answer().first() is some(payload) { @give_dining_room(payload) }
+  @tick()
+}
+
+// The ticks until the oldest unconfirmed order may be sent.
+spec fn Service.ticks_to_wait(self) -> Int { @outbox.ticks_left.first() else 0 }
