@@ -3,6 +3,7 @@
 import ./link { Link }
 import ./message { Number, Order, answer_size }
 import ./outbox { OrderTooLarge, Outbox, Report, Wait }
+import ./reader
 
 // Keeps each order, and sends it again from time to time, until a kitchen has confirmed it.
 pub type DiningRoom { link: Link, outbox: Outbox }
@@ -23,6 +24,9 @@ pub fn DiningRoom.flush(edit self) -> List<u8> { @link.send(@outbox.take_due()) 
 
 // Reads the next part of the kitchen's line, and returns what it showed, in order.
 pub fn DiningRoom.push(edit self, line: [u8]) -> List<Report> {
+  claim never panics except [reader.line_is_too_long]
+  claim terminates
+
   var reports = List<Report>()
   @link.receive(line, payload => @outbox.hear(payload, edit reports))
   reports

@@ -91,6 +91,7 @@ pub spec fn is_handed_on(
 // Returns the payloads to send now: one answer if an order was heard since the last, or else none.
 pub fn Inbox.take_due(edit self) -> List<List<u8>> {
   claim result.size == Int(old @owes_answer), not @owes_answer
+  claim every payload in result { payload.size == message.answer_size }
   claim @place == old @place, identical(@held, old @held)
   claim every payload in result {
     message.answer_in(payload) is some(answer)

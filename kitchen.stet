@@ -3,6 +3,7 @@
 import ./inbox { Inbox, Place }
 import ./link { Link }
 import ./message { Order, max_order_size, order_header_size }
+import ./reader
 
 // Hands over a dining room's orders once each and in order, and answers on the return line.
 pub type Kitchen { link: Link, inbox: Inbox }
@@ -17,6 +18,9 @@ pub fn Kitchen.new(place: Place? = none) -> Kitchen {
 
 // Reads the next part of the dining room's line, and hands over the orders whose turn has come.
 pub fn Kitchen.push(edit self, line: [u8]) -> List<Order> {
+  claim never panics except [reader.line_is_too_long]
+  claim terminates
+
   var handed = List<Order>()
   @link.receive(line, payload => @inbox.hear(payload, edit handed))
   handed

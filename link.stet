@@ -1,6 +1,7 @@
 // One end's two lines, for an end that mends losses itself and so has no use for reports of them.
 
 import ./encoder { Encoder }
+import ./frame
 import ./receiver { Receiver }
 
 // A receiver returns a list with a fault for every word of a dead line, so it's given this much of
@@ -29,6 +30,8 @@ pub fn Link.receive(edit self, line: [u8], hear: fn([u8])) {
 
 // Returns the outgoing line with a frame for each payload. It's empty if there are none.
 pub fn Link.send(edit self, payloads: [List<u8>]) -> List<u8> {
+  require every payload in payloads { payload.size <= frame.max_payload_size }
+
   if payloads.is_empty() { return [] }
   for payload in payloads { @encoder.put_frame(payload) }
   for _ in 0..trailing_idle_count { @encoder.put_control(:idle) }

@@ -62,6 +62,7 @@ pub fn Outbox.accept(edit self, contents: [u8]) -> Number fails OrderTooLarge {
 pub fn Outbox.take_due(edit self) -> List<List<u8>> {
   spec window = min(old @unconfirmed.size, 64)
   claim (old self).are_due(result, window)
+  claim every payload in result { payload.size <= message.order_header_size + max_order_size }
   claim identical(self, Outbox { ..old self, ticks_left: @ticks_left }), @ticks_left.size == window
   claim every at in 0..window {
     @ticks_left[at] == if (old self).should_send(at) { @wait } else { (old @ticks_left)[at] }
