@@ -1,5 +1,7 @@
 // The dining room's rules: which orders to send, and what to report. It knows nothing of lines.
 
+part proofs/outbox
+
 import ./message { Answer, Number, Order, SentOrder, max_order_size, window_size }
 
 // The line is down after this many ticks with an order unconfirmed and no answer.
@@ -93,7 +95,7 @@ fn Outbox.is_due(self, at: Size) -> Bool {
   ticks_left == 0 and (at == 0 or not is_held)
 }
 
-// The ticket's rule for the unconfirmed order at some position in the window.
+// The rule in NOTES.md, for the unconfirmed order at some position in the window.
 pub spec fn Outbox.should_send(self, at: Int) -> Bool {
   require at >= 0
 
@@ -113,37 +115,6 @@ pub spec fn Outbox.are_due(self, payloads: [List<u8>], count: Int) -> Bool {
     and sent.order == @unconfirmed[count - 1]
     and sent.confirmed == @confirmed
     and @are_due(payloads[..payloads.size - 1], count - 1)
-}
-
-pub proof fn due_orders_are_unconfirmed(outbox: Outbox, payloads: [List<u8>], count: Int) {
-  require count <= outbox.unconfirmed.size, outbox.are_due(payloads, count)
-  claim every payload in payloads {
-    message.order_in(payload) is some(sent)
-      and sent.confirmed == outbox.confirmed
-      and sent.order.number <= outbox.confirmed + count
-      and sent.order == outbox.unconfirmed[sent.order.number - outbox.confirmed - 1]
-  }
-
-  decreases count
-
-  if count > 0 {
-    spec earlier = payloads[..payloads.size - Int(outbox.should_send(count - 1))]
-    due_orders_are_unconfirmed(outbox, earlier, count - 1)
-  }
-}
-
-pub proof fn oldest_is_sent_first(outbox: Outbox, payloads: [List<u8>], count: Int) {
-  require count <= outbox.unconfirmed.size, outbox.are_due(payloads, count)
-  claim if count > 0 and outbox.should_send(0) {
-    payloads.size > 0 and message.order_in(payloads[0])?.order == outbox.unconfirmed[0]
-  }
-
-  decreases count
-
-  if count > 1 {
-    spec earlier = payloads[..payloads.size - Int(outbox.should_send(count - 1))]
-    oldest_is_sent_first(outbox, earlier, count - 1)
-  }
 }
 
 pub fn Outbox.tick(edit self) -> Report? {
