@@ -168,7 +168,6 @@ pub fn Service.catch_up(edit self) {
   claim every order in @accepted { @handed.has(order) }
 
   while not @outbox.unconfirmed.is_empty() {
-    invariant @accepted == old @accepted, @inbox.place.service <= @outbox.service
     decreases (@outbox.unconfirmed.size, @ticks_to_wait())
 
     @run_clean_round()
@@ -184,15 +183,7 @@ fn Service.run_clean_round(edit self) {
       and @ticks_to_wait() < (old self).ticks_to_wait())
 
   orders = @send_orders()
-  spec after_sending = self
   for at, payload in orders {
-    invariant identical(self, Service {
-      ..after_sending,
-      inbox: @inbox,
-      handed: @handed,
-      served: @served,
-    })
-
     invariant @inbox.place.service <= @outbox.service
     invariant if at > 0 and (old self).ticks_to_wait() == 0 {
       @inbox.owes_answer and @inbox.reached(@outbox.service) > @outbox.confirmed

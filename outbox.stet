@@ -72,8 +72,8 @@ pub fn Outbox.take_due(edit self) -> List<List<u8>> {
 
   var payloads = List<List<u8>>()
   for at in 0..min(@unconfirmed.size, window_size) {
+    // Sending one order doesn't change whether a later one is due.
     invariant (old self).are_due(payloads, at)
-    invariant identical(self, Outbox { ..old self, ticks_left: @ticks_left })
     invariant @ticks_left.size == max(at, old @ticks_left.size)
     invariant every each, ticks in @ticks_left {
       ticks
@@ -154,7 +154,6 @@ pub fn Outbox.hear(edit self, payload: [u8], edit reports: List<Report>) {
   @silence = 0
   @latest_answer = answer
   while @confirmed < answer.handed {
-    invariant @is_further_on(old self), @confirmed <= max(old @confirmed, answer.handed)
     invariant reports == old reports + reports_for(old @silence == 20, old @confirmed, @confirmed)
 
     @unconfirmed.pop_front()
