@@ -1,28 +1,65 @@
 # linecode
-A line code for a link that can't carry a steady level, such as the rotary transformer between a revolving dining room and its kitchen. Each byte goes as a ten-bit word, chosen to keep ones and zeros in balance. The package has both ends of the line, frames with a checksum, and a simulated transformer to try them on.
+A line code for a link that can't carry a steady level, such as the rotary transformer between a revolving dining room and its kitchen. Each byte goes as a ten-bit word, chosen to keep ones and zeros in balance. The package has both ends of the line, frames with a checksum, a dining room and a kitchen that get every order through once and in order, and a simulated transformer to try them on.
 
 Add it to a project with `stet add PATH/TO/THIS/FOLDER kitchen/linecode`, and then:
 
 ```stet
-import kitchen/linecode { Coupling, Encoder, Receiver }
+import kitchen/linecode { Coupling, DiningRoom, Kitchen }
 
 fn main() {
-  var dining_room = Encoder.new(), coupling = Coupling.new(), kitchen = Receiver.new()
-  dining_room.put_frame("table 7: 2 x onion soup")
-  line = coupling.carry(dining_room.flush())
+  var dining_room = DiningRoom.new(service: 1), kitchen = Kitchen.new()
+  var to_kitchen = Coupling.new(), from_kitchen = Coupling.new()
+  _ = dining_room.accept("table 7: 2 x onion soup")
 
-  for arrival in kitchen.push(line) {
-    match arrival {
-      :frame(order) => Console.print(order.utf8_lossy())
-      :dropped(damage) => Log.line("dropped: {damage}")
-      :fault(fault) => Log.line("{fault}")
+  while not dining_room.unconfirmed().is_empty() {
+    for order in kitchen.push(to_kitchen.carry(dining_room.flush())) {
+      Console.print("{order.number}: {order.contents.utf8_lossy()}")
     }
+
+    // A real kitchen saves kitchen.place() here, before it answers.
+    for report in dining_room.push(from_kitchen.carry(kitchen.flush())) { Log.line("{report}") }
+    if dining_room.tick() is some(report) { Log.line("{report}") }
   }
 }
 ```
 
-For a whole dinner on a worn transformer, run `stet build demo/main.stet -o tmp/demo && tmp/demo`.
+For a whole dinner on worn transformers, run `stet build demo/main.stet -o tmp/demo && tmp/demo`.
 
+## Orders, over two lines
+| Call | What it does |
+|-|-|
+| `DiningRoom.new(service, wait: 3)` | The service number is from 0 to 2^32 - 1. An unconfirmed order is sent again after `wait` ticks, which is 1 or more. |
+| `accept(contents)` | Takes an order of up to 4,096 bytes and returns its number, or fails with `OrderTooLarge`. |
+| `flush()` | Returns the outgoing line, with the orders that are due among the 64 from the oldest unconfirmed one. |
+| `push(line)` | Takes the kitchen's line in any chunks, and returns `:confirmed(number)` and `:line_up` reports. |
+| `tick()` | Says that a tick has passed. Returns `:line_down` at the 20th in a row with an order unconfirmed and no answer. |
+| `unconfirmed()` | Lists the unconfirmed orders, oldest first, without copying them. |
+| `Kitchen.new(place)` | Goes on from a `Place`, which may be left out. |
+| `push(line)` | Takes the dining room's line in any chunks, and hands over each `Order` whose turn has come, with its `service`, `number` and `contents`. |
+| `flush()` | Returns the outgoing line, which has one answer if an order was heard since the last call. |
+| `place()` | Returns the `service` and the last `number` handed over, for you to save. A kitchen with no place begins at service 0, number 0. |
+
+An outgoing line is empty if there's nothing to send. Otherwise it ends with idle words, so a slipping coupling holds none of its last frame back. The dining room never gives up, so it keeps every order in memory until that's confirmed. NOTES.md has all the rules.
+
+### Restarts
+- Give a restarted dining room a higher service number. The kitchen then discards what it holds, and ignores the old service, whose unconfirmed orders may or may not have been handed over. If you use a number again, new orders are taken for repeats, and can be confirmed without being handed over.
+- A kitchen made from the latest place loses and repeats nothing. Save the place together with the orders that `push` returned, and before you call `flush`, whose answer lets the dining room forget them.
+- **A kitchen made from an older place, or none, skips the orders that are already confirmed, and may repeat the others.** It learns what's confirmed from the frames that it hears. So an old frame that reaches it late can also make it repeat an order that has been confirmed since, or one from an earlier service.
+
+### The frames
+Each order and each answer is the payload of one ordinary frame. Numbers go lowest byte first.
+
+| Bytes | An order | An answer |
+|-|-|-|
+| 0 | `0xf5` | `0xf6` |
+| 1 to 4 | The service | The service |
+| 5 to 12 | How many orders had been confirmed when this frame was sent | The last number handed over |
+| 13 to 20 | The order's number, which is 1 to 64 more than that | What's held. Bit k, from the lowest, stands for that number + 1 + k |
+| From 21 | The contents, 0 to 4,096 bytes | Nothing |
+
+Anything else is malformed and is ignored, as is an order's number, or a last number, over 2^56.
+
+## Plain frames and words, over one line
 | Type | What it does |
 |-|-|
 | `Encoder` | `put_frame`, `put_bytes` and `put_control` add to the line. `flush` returns it, padded with idle words to a whole byte. `take_whole_bytes` returns it without padding. |
@@ -30,7 +67,7 @@ For a whole dinner on a worn transformer, run `stet build demo/main.stet -o tmp/
 | `Decoder` | The layer below, for your own framing. `push` calls you with each run of bytes, control and fault. |
 | `Coupling` | `carry` takes a line across a transformer, whose sag, wobble, noise and clock slips are set by `CouplingOptions`. It counts the errors that it makes. A long line may use all cores, which doesn't change the result. |
 
-Keep one `Encoder` and one `Receiver` or `Decoder` for each line. Nothing is resent for you.
+Keep one `Encoder` and one `Receiver` or `Decoder` for each line. These resend nothing.
 - If a `Coupling`'s clock can slip, put an idle word after the last frame before you flush. Otherwise the frame's last bits may wait there until more is sent.
 - `max_size` doesn't limit the list that `push` returns. A dead line gives a fault for every word, and the list can take about 50 times the chunk's memory, so push a long line in parts.
 
@@ -63,8 +100,14 @@ Receiving (arriving.stet):
 - A frame within `max_size` whose words crossed unharmed is returned by the `push` that brings its last bit, whatever came before it (7).
 - On any line, a decoder and a receiver report exactly what plain ones would, faults and dropped frames included. The plain ones, in reading.stet and assembly.stet, go a bit and a word at a time.
 
+Orders (delivery.stet). These claims are about the real rules of both ends, in outbox.stet and inbox.stet, down to the bytes of each payload. They cover any calls in any order, with any frame lost, repeated, late or echoed, and any frames of other services:
+- A kitchen that keeps its place, through any restarts, hands over a service's orders as they were given, in order, with none twice and none skipped (8).
+- An order is confirmed only after a kitchen has handed it over, even if kitchens are restarted from older places or none (9).
+- Whatever has happened, clean rounds end with every accepted order handed over and confirmed, unless the kitchen has heard a higher service (10).
+- Each call does what NOTES.md says: which orders are accepted, sent, held and handed over, what an answer says, and when a confirmation, a line down or a line up is reported (outbox.stet and inbox.stet).
+
 Crashes and hangs:
-- Nothing on the line can crash or hang `Receiver.push` or `Decoder.push`, until the line reaches 2^63 bits. Putting and flushing can't crash or hang an encoder, given payloads under 2^32 bytes.
+- Nothing on the line can crash or hang the `push` of a `Receiver`, a `Decoder`, a `DiningRoom` or a `Kitchen`, until the line reaches 2^63 bits. Putting and flushing can't crash or hang an encoder, given payloads under 2^32 bytes.
 - Every index and sum in the package is safe, apart from `Coupling`'s counts of wrong bits and slips. The gate refuses a new one that isn't proved, unless it only counts.
 
 ## Where the proofs stop
@@ -74,18 +117,22 @@ Crashes and hangs:
 - They take the compiler and std on trust, including std's claims about its CRC and the vector instructions that the compiler picks. They assume that memory doesn't run out. Without a `max_size`, a peer can make a receiver hold 4 GB.
 - The encoder's proofs assume that the lookup which `pack` is given for a block of words (packer.stet) returns.
 - Rule 6 is about what's on the line. Damage that leaves a whole frame with the right size and checksum gets through. Nothing is proved about how rare that is, or that it takes more than one error.
+- Rules 8 to 10 assume that each message of the service which arrives is one that an end sent, so rule 6's exception is theirs too. They also assume that no service number is used twice, and that a kitchen's place is one that a kitchen reached.
 
 ## What's only tested
+- That a `DiningRoom` and a `Kitchen` pass each payload between their rules and their lines (link.stet), and that their idle words push a last frame through. The whole ends are tested against plain versions, through generated damage, repeats and restarts, and across worn couplings.
+- That a message's bytes are those in "The frames" above, and that a malformed one is ignored. It's proved that each message reads back as it was written, and never as the other kind.
+- That noise doesn't make either end's memory grow. test/orders.sh gives each 16 MB of it in one chunk.
 - One bit that's flipped, lost or added in a frame never gives a wrong payload. The frame arrives as sent or is reported as dropped. The tests use short payloads.
 - A decoder's events reach your function, and a frame's checksum is the one that zlib gives.
 - All that `Coupling` computes. It's checked against its formulas for sag, wobble and noise, and gives exactly the answers of a plain version that works out every bit.
 - test/load.sh checks the answers of optimized builds, with AVX-512 and without. The other tests run vector code a lane at a time.
 
 ## What's checked at run time
-Each of these panics: a payload of 2^32 bytes or more given to `put_frame`, a line that reaches 2^63 bits, an overflow of one of `Coupling`'s two counts, and its noise generator reaching a state of all zeros.
+Each of these panics: a payload of 2^32 bytes or more given to `put_frame`, a line that reaches 2^63 bits, a dining room's `wait` of less than 1, a service that passes 2^56 orders, an overflow of one of `Coupling`'s two counts, and its noise generator reaching a state of all zeros.
 
 ## Speed
-Both ends work on 64 words at a time in vectors, and are fastest with AVX-512. They use one core. Flush after several frames and push chunks of a few KB to get the most from them.
+An encoder and a receiver work on 64 words at a time in vectors, and are fastest with AVX-512. They use one core. Flush after several frames and push chunks of a few KB to get the most from them.
 
 `stet build bench/load.stet -o tmp/load && tmp/load` times ten rounds of a busy restaurant. On the four-core machine that it was tuned on:
 
@@ -99,4 +146,4 @@ Both ends work on 64 words at a time in vectors, and are fastest with AVX-512. T
 
 The receiver reads pure noise at 150 MB a second. A dead line takes about three times as long, and one that slips at every word about eight. The coupling takes 35 ms for that megabyte on one core, and 85 ms if it's noisy enough to make errors, can slip, or is given under a kilobyte at a time.
 
-bench/main.stet times 64 MB in single calls, and bench/odd.stet times tiny and unusual ones.
+A dining room and a kitchen get a million 100-byte orders through clean lines in under half a second, which bench/orders.stet times. bench/main.stet times 64 MB in single calls, and bench/odd.stet times tiny and unusual ones.

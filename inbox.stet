@@ -15,7 +15,7 @@ pub type Inbox {
   // No order waits once its turn has come, and at most 63 wait.
   claim every number, _ in @held { @place.number + 1 < number <= @place.number + 64 }
 
-// The last number of a service that's been handed over, if that's this service or a later one.
+// How far it has got in a service, which counts as 0 in any but its own.
 pub spec fn Inbox.reached(self, service: u32) -> Int {
   if service == @place.service { @place.number } else { 0 }
 }
