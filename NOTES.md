@@ -1,8 +1,8 @@
 # Notes
 
 ## Open questions
-- The ticket doesn't say whether a tick counts toward "line down" if an answer came since the tick before. It does, as it does toward the wait after a send, so the line is down at the 20th tick after the latest answer.
-- The ticket doesn't say what happens if a restarted dining room isn't given a higher service number. It can't tell. With a lower one it's ignored, and reports the line down. With the same one, the kitchen takes its orders for repeats, and they may be confirmed without being handed over.
+- The ticket doesn't say what becomes of orders that are waiting on the limit when the kitchen hears a higher service. They're discarded with the rest of what it holds, and were never confirmed. A kitchen without a limit would have handed them over.
+- The ticket doesn't say whether a call that hands over waiting orders, and hears none, leads to an answer. It does, so that the dining room needn't send one again to learn of them.
 
 ## Rules that must always hold
 1. On a clean line, every byte and control word arrives as I sent it, however the line is cut into chunks.
@@ -15,6 +15,7 @@
 8. Whatever is lost, damaged or repeated on either line, a kitchen that keeps its place hands over a service's orders as I gave them, in order, with none twice and none skipped. Rule 6's exception applies.
 9. An order is confirmed only after a kitchen has handed it over.
 10. Once both lines are clean, every order that the running dining room accepted is handed over and confirmed.
+11. No call hands over more orders than the kitchen's limit.
 
 ## Other rules
 - A new encoder opens its line with an alignment word, which a decoder reports like any other control.
@@ -32,13 +33,15 @@
 ## Rules of the dining room and the kitchen
 - A dining room accepts orders of 0 to 4,096 bytes and numbers them from 1. A refused one uses no number.
 - Each order goes in its own frame, lowest number first, and only the 64 numbers from the oldest unconfirmed one are sent. An order counts as sent when the outgoing line is taken.
-- The kitchen hands over an order as soon as it has handed over those before it. It holds early ones and drops repeats.
-- After it hears any order of its service, even a repeat, the kitchen's next outgoing line has one answer. An order of a lower service gets none.
+- An order's turn has come once those before it are handed over. The kitchen hands it over at once, unless the call has reached the kitchen's limit. It holds the others and drops repeats.
+- A call hands over the orders that were waiting on the limit first, and then reads all of its chunk. It hands over fewer than the limit only if no other order's turn has come.
+- An order that's waiting on the limit is held, like an early one. Neither the kitchen's place nor its answer counts it as handed over.
+- After it hears any order of its service, even a repeat, or hands one over, the kitchen's next outgoing line has one answer. An order of a lower service gets none.
 - Each number is reported as confirmed once, in order.
 - An unconfirmed order is sent again once the wait (3 ticks by default) has passed since it was last sent, unless the latest answer says that the kitchen holds it and an older one is unconfirmed. The dining room never gives up.
 - The latest answer is the last one heard, even if it's an old one repeated. It never takes a confirmation back.
-- After 20 ticks in a row with an order unconfirmed and no answer, the line is reported down, once. It's reported up at the next answer, before what that confirms. A stray isn't an answer.
-- On hearing a higher service, the kitchen discards what it holds and begins that service.
+- After 20 ticks in a row with an order unconfirmed and no answer, the line is reported down, once. That's the 20th tick after the latest answer. It's reported up at the next answer, before what that confirms. A stray isn't an answer.
+- On hearing a higher service, the kitchen discards what it holds, even orders that are waiting on the limit, and begins that service.
 - A kitchen made from its latest place loses and repeats nothing. One made from an older place, or none, skips the orders that had been confirmed when the frame that it hears was sent, and may repeat the others.
 - Each end ignores its own frames, malformed ones, answers for another service, and answers that confirm an order never sent.
 - Neither end reports faults or dropped frames, and noise doesn't make its memory grow.
