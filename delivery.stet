@@ -5,7 +5,7 @@
 // lost or damaged is one that's never given to an end, and any frame can be given to either, at any
 // time and any number of times.
 
-import ./inbox { Inbox, Place }
+import ./inbox { Inbox, Limit, Place }
 import ./message { Order }
 import ./outbox { Outbox, Report, Wait }
 
@@ -152,11 +152,11 @@ pub fn Service.give_dining_room(edit self, payload: [u8]) {
 }
 
 // The place may be any that a kitchen has reached, or the one that stands for none.
-pub fn Service.restart_kitchen(edit self, place: Place) {
+pub fn Service.restart_kitchen(edit self, place: Place, limit: Limit?) {
   require place.service != @outbox.service or place.number <= @served
 
   if place != @inbox.place { @has_kept_place = false }
-  @inbox = Inbox.new(place)
+  @inbox = Inbox.new(place, limit)
 }
 
 // Rule 10. Whatever has happened, clean rounds end with every order handed over and confirmed. A

@@ -5,15 +5,20 @@ import ./message { Answer, Contents, Number, Order, SentOrder, window_size }
 // A service, and the last of its numbers that was handed over, which is 0 before the first.
 pub data Place { service: u32, number: Number }
 
+// The most orders that one call hands over.
+pub type Limit = Int where it >= 1
+
 pub type Inbox {
   pub readonly place: Place,
+  pub readonly limit: Limit?,
 
-  // The orders that came early, by number.
+  // The orders that came early or are waiting on the limit, by number.
   pub readonly held: Map<Number, Contents> = Map(),
   pub readonly owes_answer: Bool = false,
 }
-  // No order waits once its turn has come, and at most 63 wait.
-  claim every number, _ in @held { @place.number + 1 < number <= @place.number + 64 }
+  // At most 64 orders wait, and only a limit keeps one waiting once its turn has come.
+  claim every number, _ in @held { @place.number < number <= @place.number + 64 }
+  claim @limit is not none or every number, _ in @held { @place.number + 1 < number }
 
 // How far it has got in a service, which counts as 0 in any but its own.
 pub spec fn Inbox.reached(self, service: u32) -> Int {
@@ -26,9 +31,19 @@ pub spec fn Inbox.contents_with(self, order: Order, number: Number) -> Contents?
   if order.service == @place.service { @held.get(number) } else { none }
 }
 
-pub fn Inbox.new(place: Place) -> Inbox { Inbox { place } }
+pub fn Inbox.new(place: Place, limit: Limit?) -> Inbox { Inbox { place, limit } }
 
-// Takes in a frame's payload, and adds to `handed` the orders whose turn has come.
+// Begins a call's list of orders, with those that the limit kept from the calls before.
+pub fn Inbox.take_waiting(edit self) -> List<Order> {
+  var handed = List<Order>()
+  if @limit is none { return handed }
+  hand_over(edit @place, edit @held, @limit, edit handed)
+  if not handed.is_empty() { @owes_answer = true }
+  handed
+}
+
+// Takes in a frame's payload, and adds the orders whose turn has come to `handed`. That's the whole
+// call's list, since the limit is on its size.
 pub fn Inbox.hear(edit self, payload: [u8], edit handed: List<Order>) {
   claim if message.order_in(payload) is some(heard) and heard.order.service >= old @place.service {
     start = max((old self).reached(heard.order.service), heard.confirmed)
@@ -51,7 +66,7 @@ pub fn Inbox.hear(edit self, payload: [u8], edit handed: List<Order>) {
   SentOrder { order, confirmed } = take sent
   if order.service < @place.service { return }
   if order.service > @place.service {
-    self = Inbox.new(Place { service: order.service, number: 0 })
+    self = Inbox.new(Place { service: order.service, number: 0 }, @limit)
   }
 
   // Only a kitchen that has lost its place can be behind what's confirmed.
@@ -62,10 +77,21 @@ pub fn Inbox.hear(edit self, payload: [u8], edit handed: List<Order>) {
 
   @owes_answer = true
   if order.number > @place.number { @held.put(order.number, take order.contents) }
-  while Number.of(@place.number + 1) is some(number)
-      and @held.swap_remove(number) is some(contents) {
-    handed.push(Order { service: @place.service, number, contents })
-    @place.number = number
+  hand_over(edit @place, edit @held, @limit, edit handed)
+}
+
+// The place moves only here or past confirmed orders, so no answer confirms one that's waiting.
+fn hand_over(
+  edit place: Place,
+  edit held: Map<Number, Contents>,
+  limit: Limit?,
+  edit handed: List<Order>,
+) {
+  while not (limit is some(most) and handed.size >= most)
+      and Number.of(place.number + 1) is some(number)
+      and held.swap_remove(number) is some(contents) {
+    handed.push(Order { service: place.service, number, contents })
+    place.number = number
   }
 }
 
@@ -88,7 +114,7 @@ pub spec fn is_handed_on(
     }
 }
 
-// Returns the payloads to send now: one answer if an order was heard since the last, or else none.
+// Returns the payloads to send now: one answer if an order was heard or handed over since the last.
 pub fn Inbox.take_due(edit self) -> List<List<u8>> {
   claim result.size == Int(old @owes_answer), not @owes_answer
   claim every payload in result { payload.size == message.answer_size }

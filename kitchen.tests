@@ -79,3 +79,32 @@ test "a stray changes nothing, and gets no answer" {
   expect kitchen.push(line_with([stray])) == [] and kitchen.flush() == []
   expect kitchen.place() == Place { service: 7, number: 1 }
 }
+
+test "an order that's waiting on the limit is held, and handing it over brings an answer" {
+  var kitchen = Kitchen.new(limit: 2)
+  expect kitchen.push(dishes([1, 2, 3, 5])) == [dish(1), dish(2)]
+  expect kitchen.place() == Place { service: 7, number: 2 }
+  expect answers_on(kitchen.flush()) == [Answer { service: 7, handed: 2, held: 0b101 }]
+  expect kitchen.push([]) == [dish(3)]
+  expect answers_on(kitchen.flush()) == [Answer { service: 7, handed: 3, held: 0b10 }]
+  expect kitchen.push([]) == [] and kitchen.flush() == []
+}
+
+test "a higher service discards what's still waiting, and shares the call's limit" {
+  var kitchen = Kitchen.new(limit: 2)
+  expect kitchen.push(dishes([1, 2, 3, 4, 5])) == [dish(1), dish(2)]
+  expect kitchen.push(dishes([1, 2, 3], service: 8)) == [dish(3), dish(4)]
+  expect kitchen.push([]) == [dish(1, 8), dish(2, 8)]
+  expect kitchen.push(dishes([1, 2], service: 9)) == [dish(3, 8), dish(1, 9)]
+}
+
+test "skipping drops the waiting orders that are confirmed" {
+  var kitchen = Kitchen.new(limit: 1)
+  expect kitchen.push(dishes([1, 2, 3, 4]) + dishes([5], confirmed: 3)) == [dish(1)]
+  expect kitchen.push([]) == [dish(4)]
+}
+
+test "the largest limit holds nothing back" {
+  var kitchen = Kitchen.new(limit: Int.max_value())
+  expect kitchen.push(dishes([2, 1])) == [dish(1), dish(2)]
+}

@@ -33,5 +33,6 @@ pub type DiningRoom = dining_room.DiningRoom
 pub type Report = outbox.Report
 pub type OrderTooLarge = outbox.OrderTooLarge
 pub type Kitchen = kitchen.Kitchen
+pub type Limit = inbox.Limit
 pub type Place = inbox.Place
 pub type Order = message.Order

@@ -151,3 +151,94 @@ test "5,000 orders cross worn couplings once each, in order" {
   // The answers are too short to reach the part of a turn where bits go wrong, but they do slip.
   expect down.wrong_bits > 0 and down.slips > 0 and back.slips > 0
 }
+
+const menu: List<Str> = ["soup", "duck", "tea", "fish", "cake"]
+
+// Orders `first` to `last` of a dining room that was given the menu.
+fn courses(first: Number, last: Number) -> List<Order> {
+  numbers(first, last).map(number => order(7, number, menu[number - 1]))
+}
+
+fn room_with(orders: [Order]) -> DiningRoom {
+  var room = DiningRoom.new(7)
+  for each in orders { _ = room.accept(each.contents) }
+  room
+}
+
+fn confirming(first: Number, last: Number) -> List<Report> {
+  numbers(first, last).map(number => Report.confirmed(number))
+}
+
+test "orders over the limit come from the following calls, and one answer confirms them all" {
+  var room = room_with(courses(1, 5)), kitchen = Kitchen.new(limit: 2)
+  expect kitchen.push(room.flush()) == courses(1, 2)
+  for expected in [courses(3, 4), courses(5, 5), []] { expect kitchen.push([]) == expected }
+  answers = kitchen.flush()
+  expect answers_on(answers).size == 1 and room.push(answers) == confirming(1, 5)
+}
+
+test "a call may hand over just as many orders as the limit" {
+  var room = room_with(courses(1, 3)), kitchen = Kitchen.new(limit: 3)
+  expect kitchen.push(room.flush()) == courses(1, 3)
+  expect room.push(kitchen.flush()) == confirming(1, 3)
+}
+
+test "the limit applies to the orders that a resent one frees" {
+  var room = room_with(courses(1, 4)), kitchen = Kitchen.new(limit: 2)
+  var damaged = room.flush()
+  damaged[20] ^= 1
+  expect kitchen.push(damaged) == []
+  answers = kitchen.flush()
+  expect answers_on(answers).size == 1 and room.push(answers) == []
+
+  for _ in 0..3 { _ = room.tick() }
+  line = room.flush()
+  expect numbers_on(line) == [1]
+  expect kitchen.push(line) == courses(1, 2)
+  expect kitchen.push([]) == courses(3, 4)
+  expect room.push(kitchen.flush()) == confirming(1, 4)
+}
+
+test "a waiting order comes from a call with a new order, a repeat or noise" {
+  var room = room_with(courses(1, 3)), kitchen = Kitchen.new(limit: 1)
+  expect kitchen.push(room.flush()) == courses(1, 1)
+  expect room.accept("fish") == 4
+  line = room.flush()
+  expect kitchen.push(line) == courses(2, 2)
+  expect kitchen.push(line) == courses(3, 3)
+  expect kitchen.push(List.filled(100, 0)) == courses(4, 4)
+  expect kitchen.push([]) == []
+}
+
+test "a limit delays nothing when the line comes a byte at a time" {
+  var room = room_with(courses(1, 3)), limited = Kitchen.new(limit: 1), unlimited = Kitchen.new()
+  for byte in room.flush() { expect limited.push([byte]) == unlimited.push([byte]) }
+  expect limited.place() == Place { service: 7, number: 3 }
+}
+
+test "the limit is for the whole call, even with a full window of the largest orders" {
+  orders = numbers(1, 64).map(number => order(7, number, number.zero_pad(4).repeat(1024)))
+  var room = room_with(orders), limited = Kitchen.new(limit: 10), unlimited = Kitchen.new()
+  line = room.flush()
+  expect limited.push(line) == orders[..10]
+  for ten in orders[10..].chunks(10) { expect limited.push([]) == ten }
+  expect limited.push([]) == []
+  expect unlimited.push(line) == orders
+}
+
+test "a kitchen can have both a place and a limit" {
+  var room = room_with(courses(1, 4))
+  var kitchen = Kitchen.new(Place { service: 7, number: 2 }, limit: 1)
+  expect kitchen.push(room.flush()) == courses(3, 3)
+  expect kitchen.push([]) == courses(4, 4)
+  expect kitchen.place() == Place { service: 7, number: 4 }
+}
+
+test "an order that's waiting on the limit isn't confirmed, so a restart doesn't lose it" {
+  var restaurant = Restaurant { room: room_with(courses(1, 4)), kitchen: Kitchen.new(limit: 2) }
+  expect restaurant.round() == serving([1, 2, 3, 4], courses(1, 2))
+  restaurant.kitchen = Kitchen.new(restaurant.kitchen.place(), limit: 2)
+  for _ in 2..=3 { expect restaurant.round() == Round {} }
+  expect restaurant.round() == serving([3], courses(3, 3))
+  expect restaurant.round() == serving([4], courses(4, 4))
+}
