@@ -3,7 +3,7 @@
 import random
 import ./bits { bits_of, harmed, line_of, scattered_harms }
 import ./frames { answers_on, line_with, payloads_on }
-import ./linecode { DiningRoom, Kitchen, Order, Place, Report }
+import ./linecode { DiningRoom, Kitchen, Limit, Order, Place, Report }
 import ./message { Answer, Number, SentOrder }
 
 type PlainRoom {
@@ -51,23 +51,43 @@ fn PlainRoom.hear(edit self, answer: Answer) -> List<Report> {
 }
 
 // It never forgets an order of its service.
-type PlainKitchen { place: Place, heard: List<Order> = [], owes_answer: Bool = false }
+type PlainKitchen {
+  place: Place,
+  limit: Limit? = none,
+  heard: List<Order> = [],
+  owes_answer: Bool = false,
+}
 
-fn PlainKitchen.hear(edit self, sent: SentOrder) -> List<Order> {
-  service = sent.order.service
-  if service < @place.service { return [] }
-  if service > @place.service { self = PlainKitchen { place: Place { service, number: 0 } } }
-  @heard.push(sent.order)
-  @owes_answer = true
-  @place.number = max(@place.number, sent.confirmed)
-
+fn PlainKitchen.push(edit self, chunk: [SentOrder]) -> List<Order> {
   var handed = List<Order>()
-  while @heard.first_where(order => order.number == @place.number + 1) is some(order) {
-    handed.push(order)
-    @place.number += 1
+  @hand_over(edit handed)
+  for sent in chunk {
+    @hear(sent)
+    @hand_over(edit handed)
   }
 
   handed
+}
+
+fn PlainKitchen.hear(edit self, sent: SentOrder) {
+  service = sent.order.service
+  if service < @place.service { return }
+  if service > @place.service {
+    self = PlainKitchen { place: Place { service, number: 0 }, limit: @limit }
+  }
+
+  @heard.push(sent.order)
+  @owes_answer = true
+  @place.number = max(@place.number, sent.confirmed)
+}
+
+fn PlainKitchen.hand_over(edit self, edit handed: List<Order>) {
+  while @heard.first_where(order => order.number == @place.number + 1) is some(order) {
+    if @limit is some(most) and handed.size == most { return }
+    handed.push(order)
+    @place.number += 1
+    @owes_answer = true
+  }
 }
 
 fn PlainKitchen.send(edit self) -> List<Answer> {
@@ -100,8 +120,7 @@ fn Evening.accept(edit self, take contents: List<u8>) {
 
 fn Evening.to_kitchen(edit self, line: [u8]) {
   heard = payloads_on(line).filter_map(payload => message.order_in(payload))
-  var expected = List<Order>()
-  for sent in heard { expected.append(@plain_kitchen.hear(sent)) }
+  expected = @plain_kitchen.push(heard)
   expect @kitchen.push(line) == expected and @kitchen.place() == @plain_kitchen.place
   @handed.append(expected)
   @places.push(@kitchen.place())
@@ -134,9 +153,9 @@ fn Evening.round(edit self, edit rng: random.Rng, harm_count: Size, loses_answer
   }
 }
 
-fn Evening.restart_kitchen(edit self, place: Place?) {
-  @kitchen = Kitchen.new(place)
-  @plain_kitchen = PlainKitchen { place: place else Place { service: 0, number: 0 } }
+fn Evening.restart_kitchen(edit self, place: Place?, limit: Limit?) {
+  @kitchen = Kitchen.new(place, limit)
+  @plain_kitchen = PlainKitchen { place: place else Place { service: 0, number: 0 }, limit }
 }
 
 // Rule 8, for the running service.
@@ -150,19 +169,23 @@ fn Evening.handed_now(self) -> List<Order> {
 
 type Wait = Int where 1 <= it <= 4
 
+const limits: List<Limit> = [1, 2, 3, 10, 63, 64]
+
 test "both ends agree with plain ones through any mishaps, and then catch up" (
   seed: Int,
   wait: Wait,
   keeps_place: Bool,
 ) {
   var rng = random.new(seed)
+  limit: Limit? = if each(false, true) { rng.choice(limits) } else { none }
   var evening = Evening {
     room: DiningRoom.new(0, wait),
     plain_room: PlainRoom { service: 0, wait },
   }
 
+  evening.restart_kitchen(none, limit)
   for _ in 0..60 {
-    match rng.below(20) {
+    match rng.below(if limit is none { 20 } else { 23 }) {
       0..=3 => for _ in 0..rng.below(4) { evening.accept(rng.bytes(rng.below(4))) }
       4 => for _ in 0..70 { evening.accept(rng.bytes(1)) }
       5..=10 => evening.round(edit rng, rng.below(4), loses_answer: rng.chance(0.3))
@@ -174,8 +197,9 @@ test "both ends agree with plain ones through any mishaps, and then catch up" (
       }
       17 | 18 => {
         older: Place? = if rng.chance(0.3) { none } else { rng.choice(evening.places) }
-        evening.restart_kitchen(if keeps_place { evening.kitchen.place() } else { older })
+        evening.restart_kitchen(if keeps_place { evening.kitchen.place() } else { older }, limit)
       }
+      20..=22 => evening.to_kitchen(rng.bytes(rng.below(3)))
       else => {
         service = evening.plain_room.service + 1
         evening.room = DiningRoom.new(service, wait)
@@ -186,8 +210,11 @@ test "both ends agree with plain ones through any mishaps, and then catch up" (
     if keeps_place { expect evening.has_handed_in_order() }
   }
 
-  // Rule 10. Once the waits have run out, a window takes at most two sends.
-  for _ in 0..(wait + 2) * (evening.room.unconfirmed().size / 64 + 2) {
+  // Rule 10. Once the waits have run out, a window takes at most two sends, and a limit adds no
+  // more rounds than it takes to hand the orders over.
+  left = evening.room.unconfirmed().size
+  extra_rounds = if limit is some(most) { left.ceil_div(most) } else { 0 }
+  for _ in 0..(wait + 2) * (left / 64 + 2) + extra_rounds {
     evening.round(edit rng, harm_count: 0, loses_answer: false)
   }
 
