@@ -12,6 +12,10 @@ pub fn line_with(payloads: [List<u8>]) -> List<u8> {
 
 pub fn payloads_on(line: [u8]) -> List<List<u8>> {
   var receiver = Receiver.new()
+  next_payloads(edit receiver, line)
+}
+
+pub fn next_payloads(edit receiver: Receiver, line: [u8]) -> List<List<u8>> {
   receiver.push(line).filter_map(arrival => if arrival is :frame(payload) { payload } else { none })
 }
 

@@ -1,3 +1,4 @@
+import ./bits { bits_of, line_of }
 import ./frames { answers_on, line_with, order }
 import ./message { Answer, Number, SentOrder }
 
@@ -107,4 +108,12 @@ test "skipping drops the waiting orders that are confirmed" {
 test "the largest limit holds nothing back" {
   var kitchen = Kitchen.new(limit: Int.max_value())
   expect kitchen.push(dishes([2, 1])) == [dish(1), dish(2)]
+}
+
+test "a frame that loses its first bit is heard if the chunk before ends with the same bit" {
+  second = bits_of(dishes([2]))
+  var kitchen = Kitchen.new()
+  expect kitchen.push(line_of("0101010{second[10..11]}")) == []
+  expect kitchen.push(line_of(second[11..] + "01010101")) == []
+  expect answers_on(kitchen.flush()) == [Answer { service: 7, handed: 0, held: 0b10 }]
 }

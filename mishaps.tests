@@ -2,8 +2,8 @@
 
 import random
 import ./bits { bits_of, harmed, line_of, scattered_harms }
-import ./frames { answers_on, line_with, payloads_on }
-import ./linecode { DiningRoom, Kitchen, Limit, Order, Place, Report }
+import ./frames { answers_on, line_with, next_payloads, payloads_on }
+import ./linecode { DiningRoom, Kitchen, Limit, Order, Place, Receiver, Report }
 import ./message { Answer, Number, SentOrder }
 
 type PlainRoom {
@@ -106,6 +106,10 @@ type Evening {
   kitchen: Kitchen = Kitchen.new(),
   plain_kitchen: PlainKitchen = PlainKitchen { place: Place { service: 0, number: 0 } },
 
+  // The plain kitchen's. It lasts as long as the kitchen, since the last bit of one line can stand
+  // in for a lost first bit of the next.
+  receiver: Receiver = Receiver.new(),
+
   // All that either end has sent, every place that a kitchen reached, and all that it handed over.
   lines: List<List<u8>> = [],
   places: List<Place> = [],
@@ -119,7 +123,7 @@ fn Evening.accept(edit self, take contents: List<u8>) {
 }
 
 fn Evening.to_kitchen(edit self, line: [u8]) {
-  heard = payloads_on(line).filter_map(payload => message.order_in(payload))
+  heard = next_payloads(edit @receiver, line).filter_map(payload => message.order_in(payload))
   expected = @plain_kitchen.push(heard)
   expect @kitchen.push(line) == expected and @kitchen.place() == @plain_kitchen.place
   @handed.append(expected)
@@ -155,6 +159,7 @@ fn Evening.round(edit self, edit rng: random.Rng, harm_count: Size, loses_answer
 
 fn Evening.restart_kitchen(edit self, place: Place?, limit: Limit?) {
   @kitchen = Kitchen.new(place, limit)
+  @receiver = Receiver.new()
   @plain_kitchen = PlainKitchen { place: place else Place { service: 0, number: 0 }, limit }
 }
 
