@@ -1,6 +1,6 @@
 // Runs a dining room and a kitchen at full size, and fails if an order or the memory goes astray.
 
-import linecode { DiningRoom, Kitchen }
+import linecode { DiningRoom, Kitchen, Limit }
 import random
 import unix
 
@@ -49,15 +49,21 @@ fn hear_noise(name: Str, noise: [u8]) {
   if peak_memory() >= max_memory_with_noise { panic("{name} filled the memory") }
 }
 
-fn send_many() {
+fn send_many(limit: Limit?) {
   start = Clock.monotonic()
-  var room = DiningRoom.new(7), kitchen = Kitchen.new(), served = 0
+  var room = DiningRoom.new(7), kitchen = Kitchen.new(limit: limit), served = 0
   for number in 1..=order_count { _ = room.accept(contents_for(number)) }
-  while not room.unconfirmed().is_empty() { served = serve(edit room, edit kitchen, served) }
+  while not room.unconfirmed().is_empty() {
+    expected = min(served + (limit else 64), order_count)
+    served = serve(edit room, edit kitchen, served)
+    if served != expected { panic("a round ended at order {served}, and not {expected}") }
+  }
+
   if served != order_count { panic("only {served} orders were served") }
 
   seconds = (Clock.monotonic() - start).float_seconds().to_fixed(2)
-  Console.print("A million 100-byte orders: {seconds} s, {peak_memory() / 1_000_000} MB")
+  pace = if limit is some(most) { ", {most} at a time" } else { "" }
+  Console.print("A million 100-byte orders{pace}: {seconds} s, {peak_memory() / 1_000_000} MB")
 }
 
 fn main() {
@@ -66,6 +72,7 @@ fn main() {
   for edit byte in noise { byte = u8(rng.below(256)) }
   hear_noise("random bytes", noise)
 
-  // This comes last, since the peak never goes down.
-  send_many()
+  // These come last, since the peak never goes down.
+  send_many(limit: none)
+  send_many(limit: 3)
 }

@@ -1,5 +1,6 @@
 #!/bin/sh
-# Gives both ends 16 MB of noise, and then a million orders, in an optimized build.
+# Gives both ends 16 MB of noise, and then a million orders with a limit and without, in an
+# optimized build.
 set -e
 stet build bench/orders.stet -o tmp/orders
 timeout 30 tmp/orders
