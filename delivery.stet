@@ -20,6 +20,9 @@ pub type Service {
   sent: List<List<u8>> = [],
   handed: List<Order> = [],
 
+  // What the kitchen's latest call has handed over, of any service.
+  this_call: List<Order> = [],
+
   // The furthest that any kitchen has got.
   served: Size = 0,
 }
@@ -114,19 +117,59 @@ pub fn Service.send_answer(edit self) -> List<List<u8>> {
   payloads
 }
 
+// A call of the kitchen's `push` is this, and then `give_kitchen` for each payload in its chunk.
+pub fn Service.begin_call(edit self) {
+  claim identical(self, Service {
+    ..old self,
+    inbox: @inbox,
+    handed: @handed,
+    this_call: @this_call,
+    served: @served,
+  })
+
+  claim @inbox.place.service == old @inbox.place.service, @inbox.is_full_count(@this_call.size)
+  claim @inbox.place.number == old @inbox.place.number + @this_call.size
+
+  @this_call = @inbox.take_waiting()
+  if @inbox.place.service == @outbox.service {
+    spec start = old @inbox.place.number
+    prove every at in start..@inbox.place.number {
+      at < @accepted.size and @this_call[at - start] == @accepted[at]
+    }
+
+    @handed.extend(@this_call)
+    prove every at in start..@inbox.place.number {
+      @handed[old @handed.size + at - start] == @accepted[at]
+    }
+
+    prove every at in start..@inbox.place.number { @handed.has(@accepted[at]) }
+    @served = max(@served, @inbox.place.number)
+  }
+}
+
 pub fn Service.give_kitchen(edit self, payload: [u8]) {
   proved require not @is_forged(payload)
-  claim identical(self, Service { ..old self, inbox: @inbox, handed: @handed, served: @served })
+  claim identical(self, Service {
+    ..old self,
+    inbox: @inbox,
+    handed: @handed,
+    this_call: @this_call,
+    served: @served,
+  })
+
   claim if message.order_in(payload) is some(sent)
       and sent.order.service == @outbox.service >= old @inbox.place.service {
     @inbox.place.service == @outbox.service
       and @inbox.owes_answer
-      and @inbox.place.number >= (old @inbox).reached(@outbox.service)
-      and (sent.order.number != sent.confirmed + 1 or @inbox.place.number >= sent.order.number)
+      and @inbox.place.number >= max((old @inbox).reached(@outbox.service), sent.confirmed)
+      and (sent.order.number != sent.confirmed + 1
+        or not (old @this_call).is_empty()
+        or @inbox.place.number >= sent.order.number)
   }
 
-  var orders = List<Order>()
-  @inbox.hear(payload, edit orders)
+  earlier_count = @this_call.size
+  @inbox.hear(payload, edit @this_call)
+  orders = @this_call[earlier_count..]
   if @inbox.place.service == @outbox.service {
     spec start = @inbox.place.number - orders.size
     prove 0 <= start <= @served
@@ -168,25 +211,35 @@ pub fn Service.catch_up(edit self) {
   claim every order in @accepted { @handed.has(order) }
 
   while not @outbox.unconfirmed.is_empty() {
-    decreases (@outbox.unconfirmed.size, @ticks_to_wait())
+    decreases (@outbox.unconfirmed.size, Int(@is_behind()), @ticks_to_wait())
 
     @run_clean_round()
   }
 }
 
-// Either the oldest order is confirmed, or it's a tick nearer to being sent again.
+// Either the oldest order is confirmed, or the kitchen is no longer behind, or that order is a tick
+// nearer to being sent again.
 fn Service.run_clean_round(edit self) {
   require @inbox.place.service <= @outbox.service, not @outbox.unconfirmed.is_empty()
   claim @accepted == old @accepted, @inbox.place.service <= @outbox.service
   claim @outbox.confirmed > old @outbox.confirmed
     or (@outbox.confirmed == old @outbox.confirmed
-      and @ticks_to_wait() < (old self).ticks_to_wait())
+      and ((old self).is_behind() or not @is_behind())
+      and (@is_behind() != (old self).is_behind() or @ticks_to_wait() < (old self).ticks_to_wait()))
 
   orders = @send_orders()
+  @begin_call()
   for at, payload in orders {
     invariant @inbox.place.service <= @outbox.service
+    invariant (old self).is_behind() or not @is_behind()
+    invariant if at == 0 and not (old self).is_behind() {
+      @this_call.is_empty() or @inbox.place.number > @outbox.confirmed
+    }
+
     invariant if at > 0 and (old self).ticks_to_wait() == 0 {
-      @inbox.owes_answer and @inbox.reached(@outbox.service) > @outbox.confirmed
+      @inbox.owes_answer
+        and not @is_behind()
+        and ((old self).is_behind() or @inbox.place.number > @outbox.confirmed)
     }
 
     @give_kitchen(payload)
@@ -194,6 +247,12 @@ fn Service.run_clean_round(edit self) {
 
   if @send_answer().first() is some(payload) { @give_dining_room(payload) }
   @tick()
+}
+
+// A kitchen that's behind may use up a call's limit on orders from before those that are
+// unconfirmed.
+spec fn Service.is_behind(self) -> Bool {
+  @inbox.place.service != @outbox.service or @inbox.place.number < @outbox.confirmed
 }
 
 // The ticks until the oldest unconfirmed order may be sent.

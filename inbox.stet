@@ -31,10 +31,37 @@ pub spec fn Inbox.contents_with(self, order: Order, number: Number) -> Contents?
   if order.service == @place.service { @held.get(number) } else { none }
 }
 
+// It holds an order whose turn has come.
+pub spec fn Inbox.has_waiting(self) -> Bool {
+  any number, _ in @held { number == @place.number + 1 }
+}
+
+// A call that has handed over this many kept to the limit, and stopped short only for want of more.
+pub spec fn Inbox.is_full_count(self, count: Int) -> Bool {
+  if @limit is some(most) {
+    count == most or (count < most and not @has_waiting())
+  } else {
+    not @has_waiting()
+  }
+}
+
 pub fn Inbox.new(place: Place, limit: Limit?) -> Inbox { Inbox { place, limit } }
 
 // Begins a call's list of orders, with those that the limit kept from the calls before.
 pub fn Inbox.take_waiting(edit self) -> List<Order> {
+  claim @limit == old @limit, @place.service == old @place.service, @is_full_count(result.size)
+  claim @owes_answer == (old @owes_answer or result.size > 0)
+  claim @place.number == old @place.number + result.size
+  claim every at, order in result {
+    order.service == @place.service
+      and order.number == old @place.number + 1 + at
+      and (old @held).get(order.number) == order.contents
+  }
+
+  claim every number: Number {
+    @held.get(number) == if number > @place.number { (old @held).get(number) } else { none }
+  }
+
   var handed = List<Order>()
   if @limit is none { return handed }
   hand_over(edit @place, edit @held, @limit, edit handed)
@@ -45,10 +72,13 @@ pub fn Inbox.take_waiting(edit self) -> List<Order> {
 // Takes in a frame's payload, and adds the orders whose turn has come to `handed`. That's the whole
 // call's list, since the limit is on its size.
 pub fn Inbox.hear(edit self, payload: [u8], edit handed: List<Order>) {
+  claim @limit == old @limit
+  claim if (old self).is_full_count(old handed.size) { @is_full_count(handed.size) }
   claim if message.order_in(payload) is some(heard) and heard.order.service >= old @place.service {
     start = max((old self).reached(heard.order.service), heard.confirmed)
     @place.service == heard.order.service
       and @owes_answer
+      and (not @has_waiting() or (@limit is some(most) and handed.size >= most))
       and is_handed_on(old self, heard.order, start, @place.number, old handed, handed)
       and every number: Number {
         @held.get(number)
@@ -118,7 +148,7 @@ pub spec fn is_handed_on(
 pub fn Inbox.take_due(edit self) -> List<List<u8>> {
   claim result.size == Int(old @owes_answer), not @owes_answer
   claim every payload in result { payload.size == message.answer_size }
-  claim @place == old @place, identical(@held, old @held)
+  claim @place == old @place, @limit == old @limit, identical(@held, old @held)
   claim every payload in result {
     message.answer_in(payload) is some(answer)
       and answer.service == @place.service

@@ -12,6 +12,8 @@ pub type Kitchen { link: Link, inbox: Inbox }
 // orders that are already confirmed, and may repeat the others. No call of `push` hands over more
 // than `limit` orders.
 pub fn Kitchen.new(place: Place? = none, limit: Limit? = none) -> Kitchen {
+  claim result.inbox.limit == limit
+
   // No service is lower than 0, so its beginning is as good as no place.
   inbox = Inbox.new(place else Place { service: 0, number: 0 }, limit)
   Kitchen { link: Link.new(order_header_size + max_order_size), inbox }
@@ -23,8 +25,18 @@ pub fn Kitchen.push(edit self, line: [u8]) -> List<Order> {
   claim never panics except [reader.line_is_too_long]
   claim terminates
 
+  // Rule 11, and that nothing is kept back from a call with room for it.
+  claim @inbox.limit == old @inbox.limit
+  claim if @inbox.limit is some(most) { result.size <= most }
+  claim result.size == @inbox.limit or not @inbox.has_waiting()
+
   var handed = @inbox.take_waiting()
-  @link.receive(line, payload => @inbox.hear(payload, edit handed))
+  @link.receive(line, payload => {
+    invariant @inbox.limit == old @inbox.limit, @inbox.is_full_count(handed.size)
+
+    @inbox.hear(payload, edit handed)
+  })
+
   handed
 }
 
