@@ -34,15 +34,18 @@ For a whole dinner on worn transformers, run `stet build demo/main.stet -o tmp/d
 | `push(line)` | Takes the kitchen's line in any chunks, and returns `:confirmed(number)` and `:line_up` reports. |
 | `tick()` | Says that a tick has passed. Returns `:line_down` at the 20th in a row with an order unconfirmed and no answer. |
 | `unconfirmed()` | Lists the unconfirmed orders, oldest first, without copying them. |
-| `Kitchen.new(place)` | Goes on from a `Place`, which may be left out. |
-| `push(line)` | Takes the dining room's line in any chunks, and hands over each `Order` whose turn has come, with its `service`, `number` and `contents`. |
-| `flush()` | Returns the outgoing line, which has one answer if an order was heard since the last call. |
+| `Kitchen.new(place, limit)` | Goes on from a `Place`. The limit is the most orders that one `push` hands over, and is 1 or more. Either may be left out, as in `Kitchen.new(limit: 2)`. |
+| `push(line)` | Takes the dining room's line in any chunks, and hands over each `Order` whose turn has come, up to the limit, with its `service`, `number` and `contents`. |
+| `flush()` | Returns the outgoing line, which has one answer if an order was heard or handed over since the last call. |
 | `place()` | Returns the `service` and the last `number` handed over, for you to save. A kitchen with no place begins at service 0, number 0. |
 
 An outgoing line is empty if there's nothing to send. Otherwise it ends with idle words, so a slipping coupling holds none of its last frame back. The dining room never gives up, so it keeps every order in memory until that's confirmed. NOTES.md has all the rules.
 
+### A few orders at a time
+A kitchen with a limit still reads all of each chunk. It holds the orders that are over the limit, and hands them over first in the following calls, whatever their chunks are. A call hands over fewer than the limit only if no other order's turn has come, so call `push([])` until it returns nothing to get them all. A waiting order isn't confirmed, and isn't counted in `place()`, so the dining room sends it again if the kitchen restarts.
+
 ### Restarts
-- Give a restarted dining room a higher service number. The kitchen then discards what it holds, and ignores the old service, whose unconfirmed orders may or may not have been handed over. If you use a number again, new orders are taken for repeats, and can be confirmed without being handed over.
+- Give a restarted dining room a higher service number. The kitchen then discards what it holds, even orders that are waiting on its limit, and ignores the old service, whose unconfirmed orders may or may not have been handed over. If you use a number again, new orders are taken for repeats, and can be confirmed without being handed over.
 - A kitchen made from the latest place loses and repeats nothing. Save the place together with the orders that `push` returned, and before you call `flush`, whose answer lets the dining room forget them.
 - **A kitchen made from an older place, or none, skips the orders that are already confirmed, and may repeat the others.** It learns what's confirmed from the frames that it hears. So an old frame that reaches it late can also make it repeat an order that has been confirmed since, or one from an earlier service.
 
@@ -100,11 +103,13 @@ Receiving (arriving.stet):
 - A frame within `max_size` whose words crossed unharmed is returned by the `push` that brings its last bit, whatever came before it (7).
 - On any line, a decoder and a receiver report exactly what plain ones would, faults and dropped frames included. The plain ones, in reading.stet and assembly.stet, go a bit and a word at a time.
 
-Orders (delivery.stet). These claims are about the real rules of both ends, in outbox.stet and inbox.stet, down to the bytes of each payload. They cover any calls in any order, with any frame lost, repeated, late or echoed, and any frames of other services:
+Orders (delivery.stet). These claims are about the real rules of both ends, in outbox.stet and inbox.stet, down to the bytes of each payload. They cover any calls in any order, with any frame lost, repeated, late or echoed, any frames of other services, and any limit or none:
 - A kitchen that keeps its place, through any restarts, hands over a service's orders as they were given, in order, with none twice and none skipped (8).
 - An order is confirmed only after a kitchen has handed it over, even if kitchens are restarted from older places or none (9).
 - Whatever has happened, clean rounds end with every accepted order handed over and confirmed, unless the kitchen has heard a higher service (10).
 - Each call does what NOTES.md says: which orders are accepted, sent, held and handed over, what an answer says, and when a confirmation, a line down or a line up is reported (outbox.stet and inbox.stet).
+
+The limit (kitchen.stet). For any chunk, `Kitchen.push` hands over no more orders than the limit that the kitchen was made with (11). If it hands over fewer, or there's no limit, the kitchen is left holding no order whose turn has come.
 
 Crashes and hangs:
 - Nothing on the line can crash or hang the `push` of a `Receiver`, a `Decoder`, a `DiningRoom` or a `Kitchen`, until the line reaches 2^63 bits. Putting and flushing can't crash or hang an encoder, given payloads under 2^32 bytes.
@@ -129,7 +134,7 @@ Crashes and hangs:
 - test/load.sh checks the answers of optimized builds, with AVX-512 and without. The other tests run vector code a lane at a time.
 
 ## What's checked at run time
-Each of these panics: a payload of 2^32 bytes or more given to `put_frame`, a line that reaches 2^63 bits, a dining room's `wait` of less than 1, a service that passes 2^56 orders, an overflow of one of `Coupling`'s two counts, and its noise generator reaching a state of all zeros.
+Each of these panics: a payload of 2^32 bytes or more given to `put_frame`, a line that reaches 2^63 bits, a dining room's `wait` or a kitchen's `limit` of less than 1, a service that passes 2^56 orders, an overflow of one of `Coupling`'s two counts, and its noise generator reaching a state of all zeros.
 
 ## Speed
 An encoder and a receiver work on 64 words at a time in vectors, and are fastest with AVX-512. They use one core. Flush after several frames and push chunks of a few KB to get the most from them.
@@ -146,4 +151,4 @@ An encoder and a receiver work on 64 words at a time in vectors, and are fastest
 
 The receiver reads pure noise at 150 MB a second. A dead line takes about three times as long, and one that slips at every word about eight. The coupling takes 35 ms for that megabyte on one core, and 85 ms if it's noisy enough to make errors, can slip, or is given under a kilobyte at a time.
 
-A dining room and a kitchen get a million 100-byte orders through clean lines in under half a second, which bench/orders.stet times. bench/main.stet times 64 MB in single calls, and bench/odd.stet times tiny and unusual ones.
+A dining room and a kitchen get a million 100-byte orders through clean lines in about half a second, or a second with a limit of 3, which bench/orders.stet times. bench/main.stet times 64 MB in single calls, and bench/odd.stet times tiny and unusual ones.
