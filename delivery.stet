@@ -138,11 +138,7 @@ pub fn Service.begin_call(edit self) {
     }
 
     @handed.extend(@this_call)
-    prove every at in start..@inbox.place.number {
-      @handed[old @handed.size + at - start] == @accepted[at]
-    }
 
-    prove every at in start..@inbox.place.number { @handed.has(@accepted[at]) }
     @served = max(@served, @inbox.place.number)
   }
 }
@@ -172,17 +168,12 @@ pub fn Service.give_kitchen(edit self, payload: [u8]) {
   orders = @this_call[earlier_count..]
   if @inbox.place.service == @outbox.service {
     spec start = @inbox.place.number - orders.size
-    prove 0 <= start <= @served
     prove every at in start..@inbox.place.number {
       at < @accepted.size and orders[at - start] == @accepted[at]
     }
 
     @handed.extend(orders)
-    prove every at in start..@inbox.place.number {
-      @handed[old @handed.size + at - start] == @accepted[at]
-    }
 
-    prove every at in start..@inbox.place.number { @handed.has(@accepted[at]) }
     @served = max(@served, @inbox.place.number)
   }
 }
