@@ -89,31 +89,33 @@ Only `:end` and `:align` have a run of five, so no bytes can imitate them, even 
 A frame is `:align :align :start`, the payload's size, the payload, a CRC-32 of those two, and `:end`. The size and the CRC take four bytes each, lowest first. The CRC guards against noise, and not against someone who can write to the line.
 
 ## What's proved
-The numbers are those of the rules in NOTES.md. The claims are about the real `Encoder`, `Decoder` and `Receiver`, with their vector code and fast paths, for any calls and any chunks.
+A number in parentheses is that of a rule in NOTES.md. The claims on sending and receiving are about the real `Encoder`, `Decoder` and `Receiver`, with their vector code and fast paths, for any calls and any chunks.
 
 Sending (encoder.stet and proved.stet):
 - An encoder gives out exactly the words for all that was put, in order, and `flush` holds nothing back.
 - In the bytes that it gives out, the running disparity stays within ±3 at every bit (2), there are never more than five equal bits in a row (3), and an alignment word appears just where one was put, even across a boundary between words (4).
-- The same goes for `:end`. So bytes that are read out of step after a slip can't close a frame, whatever they spell (6).
+- An `:end` word also appears only where one was put. So bytes that are read out of step after a slip can't close a frame, whatever they spell (6).
 
 Receiving (arriving.stet):
-- On a clean line, a decoder reports just what was put, as far as the last whole word. From a flushed line of frames and idle words, a receiver returns every frame in order and nothing else, if none is over its `max_size` (1).
+- On a clean line, a decoder reports just what was put, as far as the last whole word. From a flushed line of frames, each followed by any number of idle words, a receiver returns every frame in order and nothing else, if none is over its `max_size` (1).
 - On any line, from the first alignment word on, each illegal word is reported as one, and a byte or control is reported only where its word is. No word is passed over unless a slip is reported (5).
 - On any line, a payload is returned only if its whole frame is there, with the right size and checksum, and is within `max_size` (6). A frame's size, payload and checksum no longer agree if any one of their bytes is changed (frame.stet).
 - A frame within `max_size` whose words crossed unharmed is returned by the `push` that brings its last bit, whatever came before it (7).
 - On any line, a decoder and a receiver report exactly what plain ones would, faults and dropped frames included. The plain ones, in reading.stet and assembly.stet, go a bit and a word at a time.
 
-Orders (delivery.stet). These claims are about the real rules of both ends, in outbox.stet and inbox.stet, down to the bytes of each payload. They cover any calls in any order, with any frame lost, repeated, late or echoed, any frames of other services, and any limit or none:
-- A kitchen that keeps its place, through any restarts, hands over a service's orders as they were given, in order, with none twice and none skipped (8).
+Orders (delivery.stet). These claims are about the code that decides what each end sends, hands over and reports, in outbox.stet and inbox.stet. That `DiningRoom` and `Kitchen` use that code rightly is only tested. The claims cover any calls in any order, with any frame lost, repeated, late or echoed, any frames of other services, and any limit or none:
+- A kitchen that's only ever restarted from its latest place hands over a service's orders as they were given, in order, with none twice and none skipped (8). Once it hears a higher service, the rest never come.
 - An order is confirmed only after a kitchen has handed it over, even if kitchens are restarted from older places or none (9).
-- Whatever has happened, clean rounds end with every accepted order handed over and confirmed, unless the kitchen has heard a higher service (10).
-- Each call does what NOTES.md says: which orders are accepted, sent, held and handed over, what an answer says, and when a confirmation, a line down or a line up is reported (outbox.stet and inbox.stet).
+- Whatever has happened, once both lines stay clean, rounds like those in the example at the top end with every accepted order handed over and confirmed, unless the kitchen has heard a higher service (10).
+- That code follows NOTES.md on which orders are accepted, sent, held and handed over, what an answer says, and when a confirmation, a line down or a line up is reported.
 
-The limit (kitchen.stet). For any chunk, `Kitchen.push` hands over no more orders than the limit that the kitchen was made with (11). If it hands over fewer, or there's no limit, the kitchen is left holding no order whose turn has come.
+The limit (kitchen.stet). These claims are about `Kitchen.push` itself, for any chunk:
+- It hands over no more orders than the limit that the kitchen was made with (11).
+- If it hands over fewer, or there's no limit, the kitchen is left holding no order whose turn has come. That doesn't mean that you got them all, since a higher service discards those that were waiting.
 
 Crashes and hangs:
 - Nothing on the line can crash or hang the `push` of a `Receiver`, a `Decoder`, a `DiningRoom` or a `Kitchen`, until the line reaches 2^63 bits. Putting and flushing can't crash or hang an encoder, given payloads under 2^32 bytes.
-- Every index and sum in the package is safe, apart from `Coupling`'s counts of wrong bits and slips. The gate refuses a new one that isn't proved, unless it only counts.
+- No index in the package is out of range and no sum overflows, apart from `Coupling`'s counts of wrong bits and slips.
 
 ## Where the proofs stop
 - They can't see a call of the function that you give to `Decoder.push`. They follow each event as far as `tell` in decoder.stet, whose two lines call your function and note the event. They're made for a function that does nothing, so a panic or a hang in yours isn't covered.
@@ -123,9 +125,10 @@ Crashes and hangs:
 - The encoder's proofs assume that the lookup which `pack` is given for a block of words (packer.stet) returns.
 - Rule 6 is about what's on the line. Damage that leaves a whole frame with the right size and checksum gets through. Nothing is proved about how rare that is, or that it takes more than one error.
 - Rules 8 to 10 assume that each message of the service which arrives is one that an end sent, so rule 6's exception is theirs too. They also assume that no service number is used twice, and that a kitchen's place is one that a kitchen reached.
+- Rule 10 promises nothing while a line still makes errors. An order has to cross whole, so on a worn line a large one may never arrive, and it holds up all those after it.
 
 ## What's only tested
-- That a `DiningRoom` and a `Kitchen` pass each payload between their rules and their lines (link.stet), and that their idle words push a last frame through. The whole ends are tested against plain versions, through generated damage, repeats and restarts, and across worn couplings.
+- That a `DiningRoom` and a `Kitchen` start from the service, wait and place that you give them, and pass every order, answer and report between you, the proved code and the line. That includes reading the rest of a chunk once the limit is reached, and sending the idle words that push a last frame through. Both ends are tested against plain versions, through generated damage, repeats and restarts, and across worn couplings.
 - That a message's bytes are those in "The frames" above, and that a malformed one is ignored. It's proved that each message reads back as it was written, and never as the other kind.
 - That noise doesn't make either end's memory grow. test/orders.sh gives each 16 MB of it in one chunk.
 - One bit that's flipped, lost or added in a frame never gives a wrong payload. The frame arrives as sent or is reported as dropped. The tests use short payloads.
