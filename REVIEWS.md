@@ -19,3 +19,22 @@ Each of these follows the rules as they're written, but could hurt a user. The w
 5. **Using a service number again confirms orders that are never handed over.** After three orders of service 7, a new dining room with the same number sent four. All four were confirmed, and only the fourth was handed over. The last ticket settled this as the caller's mistake.
 6. **A limit can double the traffic on a clean line.** With a limit of 1 and one call a round, the 200,000 orders took 2.06 GB of line, against 1.03 GB with a limit of 64. The oldest unconfirmed order is sent again even if the kitchen holds it. Calling `push([])` until it returns nothing, before `flush`, would leave none waiting.
 7. **A plain receiver's `max_size` doesn't bound its memory.** With a `max_size` of 100, one chunk of 16 MB of dead line gave 12.8 million faults, and the program took 400 MB. README.md warns of this, and an earlier ticket settled it.
+
+## 2027-01-06, a second review, at dea8056
+**No bug was found.** I called the package from a separate project, and tried what the first review didn't:
+- A model of all but `Coupling`, written in Python with its own tables and zlib's CRC. It agreed exactly on 12 million calls, over 2,000 plain lines and 2,000 pairs of ends. They had sizes around each block and buffer, damaged and inverted bits, malformed messages, older places, places up to 2^56, and waits and limits up to 2^63 - 1.
+- Those same calls in a release, and in plain, `--no-avx512`, `--min` and `--dev` builds. I didn't run JavaScript, Wasm or another processor.
+- 16 MB and 64 MB, put with no flush between calls, and received as one frame, in parts from one byte to the whole. The time grew with the size and no faster. The slowest was 64 MB received a byte at a time, in 12 s.
+- 21 MB lines across four kinds of coupling, of which the slowest took 5 s, and 16 couplings at once, which gave the same answers as one at a time.
+- Saving the largest `Place` and an order as JSON, and reading them back.
+
+### For the owner to decide
+These also follow the rules as they're written. The worst is first.
+
+8. **A slow line clogs with repeats, even if it's clean.** An order counts as sent when `flush` returns it, so it's sent again while it's still queued for the line. I gave 1,000 orders of 100 bytes to a line that carries 1,000 bytes a tick, and flushed at every tick, as README.md's example does. After 100,000 ticks only 502 were handed over, 255 MB was queued, and the line was never reported down. It all took 1,004 ticks with a wait of 10, and 172 if I flushed only when the queue was empty. Should README.md say to do that?
+9. **One flipped bit can cost a `Decoder` all the rest of a line.** I sent 1 MB by `put_bytes`. With any of the first ten bits flipped, the decoder gave no bytes and no fault, since that's the only alignment word. In 10,000 random bytes, 124 of 10,000 later flips each caused over 100 faults. A flip of bit 74 left 5,602 bytes and 4,362 faults. NOTES.md has both rules. Should README.md tell those who do their own framing to put `:align` regularly, and to look at `is_aligned`?
+10. **A transformer that's wired backwards can give a `Decoder` wrong bytes and no fault.** With every bit inverted, "tea" arrived as "+:>". Of a million random bytes, 624,458 were wrong, with just three faults. A frame is dropped, as it should be. Should README.md warn of this?
+11. **Giving a restarted dining room its unconfirmed orders can cook a dish twice.** "soup" was handed over, and the answer was lost. Service 8 accepted what `unconfirmed()` listed, and "soup" was handed over again. README.md warns that such orders may have been handed over, but the dining room has no way to learn which.
+12. **Two flipped bits can pass for a good plain frame, if it's long.** The payload was "B", 145,211 of "a" and "D", from a new encoder. With bits 89 and 1,452,202 flipped, counting from 0, it arrived with no fault, beginning with `0xba` and ending with `0xed`. That's rule 6's exception. No two changed bytes cancel in the CRC at a shorter distance, so orders are safe from this.
+13. **Anyone who can write to the return line can lose an order.** One made-up answer confirmed "soup", which no kitchen had heard. README.md says that the CRC doesn't guard against this.
+14. **With a long wait, one lost frame is reported as a line down.** With a wait of 30 and otherwise clean lines, the line was down from round 20 to round 31, though nothing had been sent since the loss.
