@@ -155,14 +155,19 @@ test "5,000 orders cross worn couplings once each, in order" {
 const menu: List<Str> = ["soup", "duck", "tea", "fish", "cake"]
 
 // Orders `first` to `last` of a dining room that was given the menu.
-fn courses(first: Number, last: Number) -> List<Order> {
-  numbers(first, last).map(number => order(7, number, menu[number - 1]))
+fn courses(first: Number, last: Number, service: u32 = 7) -> List<Order> {
+  numbers(first, last).map(number => order(service, number, menu[number - 1]))
 }
 
 fn room_with(orders: [Order]) -> DiningRoom {
-  var room = DiningRoom.new(7)
+  var room = DiningRoom.new(orders[0].service)
   for each in orders { _ = room.accept(each.contents) }
   room
+}
+
+fn line_for(orders: [Order]) -> List<u8> {
+  var room = room_with(orders)
+  room.flush()
 }
 
 fn confirming(first: Number, last: Number) -> List<Report> {
@@ -241,4 +246,55 @@ test "an order that's waiting on the limit isn't confirmed, so a restart doesn't
   for _ in 2..=3 { expect restaurant.round() == Round {} }
   expect restaurant.round() == serving([3], courses(3, 3))
   expect restaurant.round() == serving([4], courses(4, 4))
+}
+
+test "an earlier service's waiting orders come first, though the place moves on at once" {
+  var room = room_with(courses(1, 1, service: 8)), kitchen = Kitchen.new(limit: 1)
+  expect kitchen.push(line_for(courses(1, 5)) + room.flush()) == courses(1, 1)
+  expect kitchen.place() == Place { service: 8, number: 0 }
+  answers = kitchen.flush()
+  expect answers_on(answers).map(answer => answer.service) == [8] and room.push(answers) == []
+
+  for expected in courses(2, 5) + courses(1, 1, service: 8) {
+    expect kitchen.push([]) == [expected]
+  }
+
+  expect kitchen.push([]) == []
+  expect room.push(kitchen.flush()) == [:confirmed(1)]
+}
+
+test "restarting the kitchen loses an earlier service's waiting orders" {
+  earlier = line_for(courses(1, 5))
+  later = line_for(courses(1, 1, service: 8))
+  var kitchen = Kitchen.new(limit: 1)
+  expect kitchen.push(earlier + later) == courses(1, 1)
+
+  kitchen = Kitchen.new(kitchen.place(), limit: 1)
+  expect kitchen.push([]) == [] and kitchen.push(earlier) == []
+  expect kitchen.push(later) == courses(1, 1, service: 8)
+}
+
+test "several services' orders wait in turn, but not those after a gap, even if it's filled later" {
+  undamaged = line_for(courses(1, 5))
+  var line = undamaged + line_for(courses(1, 2, service: 8)) + line_for(courses(1, 1, service: 9))
+  line[175] ^= 1  // This is in "fish", which is order 4.
+
+  var kitchen = Kitchen.new(limit: 2)
+  expect kitchen.push(line) == courses(1, 2)
+  expect kitchen.push(each([], undamaged)) == courses(3, 3) + courses(1, 1, service: 8)
+  expect kitchen.push([]) == courses(2, 2, service: 8) + courses(1, 1, service: 9)
+  expect kitchen.push([]) == []
+}
+
+test "the line stays up while a new service waits behind a full window of the last one" {
+  orders = numbers(1, 64).map(number => order(7, number, "{number}"))
+  duck = order(8, 1, "duck")
+  var restaurant = Restaurant { room: room_with([duck]), kitchen: Kitchen.new(limit: 1) }
+  expect restaurant.kitchen.push(line_for(orders)) == orders[..1]
+  for expected in orders[1..] {
+    round = restaurant.round()
+    expect round.handed == [expected] and round.answer_count == 1 and round.reports == []
+  }
+
+  expect restaurant.round() == serving([1], [duck])
 }
