@@ -1,3 +1,4 @@
+import random
 import ./bits { bits_of, line_of }
 import ./frames { answers_on, line_with, order }
 import ./message { Answer, Number, SentOrder }
@@ -103,6 +104,39 @@ test "skipping drops the waiting orders that are confirmed" {
   var kitchen = Kitchen.new(limit: 1)
   expect kitchen.push(dishes([1, 2, 3, 4]) + dishes([5], confirmed: 3)) == [dish(1)]
   expect kitchen.push([]) == [dish(4)]
+}
+
+// The services mostly rise. Only another kitchen could have confirmed any of these orders.
+fn drawn_orders(edit rng: random.Rng, has_other_kitchen: Bool) -> List<SentOrder> {
+  List.filled_by(40, at => {
+    confirmed = if has_other_kitchen and rng.chance(0.2) { rng.below(4) } else { 0 }
+    service = u32(at / 10 + rng.below(2))
+    SentOrder { order: dish(confirmed + 1 + rng.below(5), service), confirmed }
+  })
+}
+
+test "a limit changes only when orders are handed over" (seed: Int, has_other_kitchen: Bool) {
+  var rng = random.new(seed)
+  all_sent = drawn_orders(edit rng, has_other_kitchen)
+  limit = 1 + rng.below(3)
+  var limited = Kitchen.new(limit: limit), unlimited = Kitchen.new()
+  var calls = List<List<Order>>(), expected = List<Order>()
+  for chunk in line_with(all_sent.map(sent => sent.payload())).chunks(1 + rng.below(2000)) {
+    calls.push(limited.push(chunk))
+    expected.append(unlimited.push(chunk))
+  }
+
+  for _ in 0..expected.size.ceil_div(limit) { calls.push(limited.push([])) }
+  expect calls.all(call => call.size <= limit) and limited.place() == unlimited.place()
+
+  // It may skip an order that a frame said was confirmed.
+  handed = calls.join([])
+  expect handed == expected.filter(each => {
+    handed.has(each)
+      or not all_sent.any(
+        sent => sent.order.service == each.service and sent.confirmed >= each.number
+      )
+  })
 }
 
 test "the largest limit holds nothing back" {
