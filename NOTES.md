@@ -1,9 +1,5 @@
 # Notes
 
-## Open questions
-- The ticket doesn't say what becomes of orders that are waiting on the limit when the kitchen hears a higher service. They're discarded with the rest of what it holds, and were never confirmed. A kitchen without a limit would have handed them over.
-- The ticket doesn't say whether a call that hands over waiting orders, and hears none, leads to an answer. It does, so that the dining room needn't send one again to learn of them.
-
 ## Rules that must always hold
 1. On a clean line, every byte and control word arrives as I sent it, however the line is cut into chunks.
 2. Whatever I send, the line stays balanced: the running disparity never leaves -3 to +3.
@@ -15,7 +11,8 @@
 8. Whatever is lost, damaged or repeated on either line, a kitchen that keeps its place hands over a service's orders as I gave them, in order, with none twice and none skipped. Rule 6's exception applies.
 9. An order is confirmed only after a kitchen has handed it over.
 10. Once both lines are clean, every order that the running dining room accepted is handed over and confirmed.
-11. No call hands over more orders than the kitchen's limit.
+11. No call hands over more orders than the kitchen's limit, counting all services together.
+12. A limit changes only when I get orders. Given the same chunks, and then empty ones, a running kitchen hands over just what one without a limit would, in the same order. It may still skip orders that it learns another kitchen has handed over.
 
 ## Other rules
 - A new encoder opens its line with an alignment word, which a decoder reports like any other control.
@@ -36,12 +33,12 @@
 - An order's turn has come once those before it are handed over. The kitchen hands it over at once, unless the call has reached the kitchen's limit. It holds the others and drops repeats.
 - A call hands over the orders that were waiting on the limit first, and then reads all of its chunk. It hands over fewer than the limit only if no other order's turn has come.
 - An order that's waiting on the limit is held, like an early one. Neither the kitchen's place nor its answer counts it as handed over.
-- After it hears any order of its service, even a repeat, or hands one over, the kitchen's next outgoing line has one answer. An order of a lower service gets none.
+- After it hears any order of its service, even a repeat, or hands over one of any service, the kitchen's next outgoing line has one answer. An order of a lower service gets none.
 - Each number is reported as confirmed once, in order.
 - An unconfirmed order is sent again once the wait (3 ticks by default) has passed since it was last sent, unless the latest answer says that the kitchen holds it and an older one is unconfirmed. The dining room never gives up.
 - The latest answer is the last one heard, even if it's an old one repeated. It never takes a confirmation back.
 - After 20 ticks in a row with an order unconfirmed and no answer, the line is reported down, once. That's the 20th tick after the latest answer. It's reported up at the next answer, before what that confirms. A stray isn't an answer.
-- On hearing a higher service, the kitchen discards what it holds, even orders that are waiting on the limit, and begins that service.
-- A kitchen made from its latest place loses and repeats nothing. One made from an older place, or none, skips the orders that had been confirmed when the frame that it hears was sent, and may repeat the others.
+- On hearing a higher service, the kitchen discards the orders whose turn hadn't come, and its place and answers move to that service at once. It hands over the others within its limit, lowest service first, then lowest number, before any of the new service.
+- A kitchen made from its latest place repeats nothing, and loses only an earlier service's waiting orders. One made from an older place, or none, skips the orders that had been confirmed when the frame that it hears was sent, and may repeat the others.
 - Each end ignores its own frames, malformed ones, answers for another service, and answers that confirm an order never sent.
 - Neither end reports faults or dropped frames, and noise doesn't make its memory grow.

@@ -42,11 +42,14 @@ For a whole dinner on worn transformers, run `stet build demo/main.stet -o tmp/d
 An outgoing line is empty if there's nothing to send. Otherwise it ends with idle words, so a slipping coupling holds none of its last frame back. The dining room never gives up, so it keeps every order in memory until that's confirmed. NOTES.md has all the rules.
 
 ### A few orders at a time
-A kitchen with a limit still reads all of each chunk. It holds the orders that are over the limit, and hands them over first in the following calls, whatever their chunks are. A call hands over fewer than the limit only if no other order's turn has come, so call `push([])` until it returns nothing to get them all. A waiting order isn't confirmed, and isn't counted in `place()`, so the dining room sends it again if the kitchen restarts.
+A kitchen with a limit still reads all of each chunk. It holds the orders that are over the limit, and hands them over first in the following calls, whatever their chunks are. A call hands over fewer than the limit only if no other order's turn has come, so call `push([])` until it returns nothing to get them all. A waiting order isn't confirmed, and isn't counted in `place()`, so its dining room, if that's still running, sends it again after the kitchen restarts.
+
+A limit changes only when you get orders. A running kitchen hands over just what one without a limit would, in the same order, except that it may skip orders that it learns another kitchen has handed over. Up to 64 orders of each service can wait, and they stay in memory until you take them.
 
 ### Restarts
-- Give a restarted dining room a higher service number. The kitchen then discards what it holds, even orders that are waiting on its limit, and ignores the old service, whose unconfirmed orders may or may not have been handed over. If you use a number again, new orders are taken for repeats, and can be confirmed without being handed over.
-- A kitchen made from the latest place loses and repeats nothing. Save the place together with the orders that `push` returned, and before you call `flush`, whose answer lets the dining room forget them.
+- Give a restarted dining room a higher service number. The kitchen's place and answers then move to the new service at once. It discards the orders whose turn hadn't come, and hands over those that were waiting on its limit before any of the new service. So the old service's unconfirmed orders may or may not be handed over. If you use a number again, new orders are taken for repeats, and can be confirmed without being handed over.
+- A kitchen made from the latest place repeats nothing, and loses nothing of that place's service. Save the place together with the orders that `push` returned, and before you call `flush`, whose answer lets the dining room forget them.
+- **Restarting a kitchen loses an earlier service's waiting orders,** since nobody is left to resend them. Before you stop one that has a limit, call `push([])` until it returns nothing.
 - **A kitchen made from an older place, or none, skips the orders that are already confirmed, and may repeat the others.** It learns what's confirmed from the frames that it hears. So an old frame that reaches it late can also make it repeat an order that has been confirmed since, or one from an earlier service.
 
 ### The frames
@@ -104,14 +107,14 @@ Receiving (arriving.stet):
 - On any line, a decoder and a receiver report exactly what plain ones would, faults and dropped frames included. The plain ones, in reading.stet and assembly.stet, go a bit and a word at a time.
 
 Orders (delivery.stet). These claims are about the code that decides what each end sends, hands over and reports, in outbox.stet and inbox.stet. That `DiningRoom` and `Kitchen` use that code rightly is only tested. The claims cover any calls in any order, with any frame lost, repeated, late or echoed, any frames of other services, and any limit or none:
-- A kitchen that's only ever restarted from its latest place hands over a service's orders as they were given, in order, with none twice and none skipped (8). Once it hears a higher service, the rest never come.
+- A kitchen that's only ever restarted from its latest place hands over a service's orders as they were given, in order, with none twice and none skipped (8). Once it hears a higher service, those whose turn hadn't come never do.
 - An order is confirmed only after a kitchen has handed it over, even if kitchens are restarted from older places or none (9).
 - Whatever has happened, once both lines stay clean, rounds like those in the example at the top end with every accepted order handed over and confirmed, unless the kitchen has heard a higher service (10).
 - That code follows NOTES.md on which orders are accepted, sent, held and handed over, what an answer says, and when a confirmation, a line down or a line up is reported.
 
 The limit (kitchen.stet). These claims are about `Kitchen.push` itself, for any chunk:
-- It hands over no more orders than the limit that the kitchen was made with (11).
-- If it hands over fewer, or there's no limit, the kitchen is left holding no order whose turn has come. That doesn't mean that you got them all, since a higher service discards those that were waiting.
+- It hands over no more orders than the limit that the kitchen was made with, counting all services together (11).
+- If it hands over fewer, or there's no limit, the kitchen is left with no order, of any service, whose turn has come.
 
 Crashes and hangs:
 - Nothing on the line can crash or hang the `push` of a `Receiver`, a `Decoder`, a `DiningRoom` or a `Kitchen`, until the line reaches 2^63 bits. Putting and flushing can't crash or hang an encoder, given payloads under 2^32 bytes.

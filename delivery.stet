@@ -5,6 +5,8 @@
 // lost or damaged is one that's never given to an end, and any frame can be given to either, at any
 // time and any number of times.
 
+part proofs/delivery
+
 import ./inbox { Inbox, Limit, Place }
 import ./message { Order }
 import ./outbox { Outbox, Report, Wait }
@@ -23,7 +25,7 @@ pub type Service {
   // What the kitchen's latest call has handed over, of any service.
   this_call: List<Order> = [],
 
-  // The furthest that any kitchen has got.
+  // The furthest that any kitchen's place has got.
   served: Size = 0,
 }
   // Rule 8.
@@ -44,9 +46,15 @@ pub type Service {
     }
   }
   claim if @has_kept_place {
-    @handed.size == @served
-      and (@inbox.place.service > @outbox.service or @inbox.reached(@outbox.service) == @served)
+    (@handed + of_service(@inbox.leftovers.items(), @outbox.service)).is_prefix_of(@accepted)
+      and @handed.size >= @served
+      and (@inbox.place.service > @outbox.service
+        or @handed.size == @inbox.reached(@outbox.service) == @served)
   }
+
+spec fn of_service(orders: [Order], service: u32) -> [Order] {
+  orders.filter(order => order.service == service)
+}
 
 spec fn Service.sent_count(self) -> Int { @outbox.confirmed + @outbox.ticks_left.size }
 
@@ -78,6 +86,7 @@ pub spec fn Service.is_forged(self, payload: [u8]) -> Bool {
 // The kitchen may be in any state, so long as it hasn't met this service.
 pub fn Service.new(service: u32, wait: Wait, take inbox: Inbox) -> Service {
   require inbox.place.service != service or (inbox.place.number == 0 and inbox.held.is_empty())
+  require inbox.leftovers.all(order => order.service != service)
 
   Service { outbox: Outbox.new(service, wait), inbox }
 }
@@ -128,16 +137,19 @@ pub fn Service.begin_call(edit self) {
   })
 
   claim @inbox.place.service == old @inbox.place.service, @inbox.is_full_count(@this_call.size)
-  claim @inbox.place.number == old @inbox.place.number + @this_call.size
+  claim @inbox.leftovers.size == max(old @inbox.leftovers.size - @this_call.size, 0)
+  claim @inbox.place.number
+    == old @inbox.place.number + max(@this_call.size - old @inbox.leftovers.size, 0)
 
   @this_call = @inbox.take_waiting()
+  orders = @this_call.filter(order => order.service == @outbox.service)
+  proof own_orders_follow_leftovers(old @inbox, @this_call, @outbox.service)
+  @handed.extend(orders)
   if @inbox.place.service == @outbox.service {
     spec start = old @inbox.place.number
     prove every at in start..@inbox.place.number {
-      at < @accepted.size and @this_call[at - start] == @accepted[at]
+      at < @accepted.size and orders[at - start] == @accepted[at]
     }
-
-    @handed.extend(@this_call)
 
     @served = max(@served, @inbox.place.number)
   }
@@ -163,9 +175,13 @@ pub fn Service.give_kitchen(edit self, payload: [u8]) {
         or @inbox.place.number >= sent.order.number)
   }
 
+  claim @inbox.place.service != old @inbox.place.service
+    or @inbox.leftovers.size == old @inbox.leftovers.size
+
   earlier_count = @this_call.size
   @inbox.hear(payload, edit @this_call)
   orders = @this_call[earlier_count..]
+  proof own_orders_follow_leftovers(old @inbox, @inbox.leftovers.items(), @outbox.service)
   if @inbox.place.service == @outbox.service {
     spec start = @inbox.place.number - orders.size
     prove every at in start..@inbox.place.number {
@@ -202,35 +218,40 @@ pub fn Service.catch_up(edit self) {
   claim every order in @accepted { @handed.has(order) }
 
   while not @outbox.unconfirmed.is_empty() {
-    decreases (@outbox.unconfirmed.size, Int(@is_behind()), @ticks_to_wait())
+    decreases (@outbox.unconfirmed.size, Int(@is_behind()), @inbox.leftovers.size, @ticks_to_wait())
 
     @run_clean_round()
   }
 }
 
-// Either the oldest order is confirmed, or the kitchen is no longer behind, or that order is a tick
-// nearer to being sent again.
+// Either the oldest order is confirmed, or the kitchen is no longer behind, or it has fewer
+// leftovers, or that order is a tick nearer to being sent again.
 fn Service.run_clean_round(edit self) {
   require @inbox.place.service <= @outbox.service, not @outbox.unconfirmed.is_empty()
   claim @accepted == old @accepted, @inbox.place.service <= @outbox.service
   claim @outbox.confirmed > old @outbox.confirmed
     or (@outbox.confirmed == old @outbox.confirmed
       and ((old self).is_behind() or not @is_behind())
-      and (@is_behind() != (old self).is_behind() or @ticks_to_wait() < (old self).ticks_to_wait()))
+      and (@is_behind() != (old self).is_behind()
+        or @inbox.leftovers.size < old @inbox.leftovers.size
+        or (@inbox.leftovers.is_empty() and @ticks_to_wait() < (old self).ticks_to_wait())))
 
   orders = @send_orders()
   @begin_call()
+  spec leftover_count = @inbox.leftovers.size
+  spec was_ready = not (old self).is_behind() and old @inbox.leftovers.size == 0
   for at, payload in orders {
     invariant @inbox.place.service <= @outbox.service
     invariant (old self).is_behind() or not @is_behind()
-    invariant if at == 0 and not (old self).is_behind() {
+    invariant @is_behind() != (old self).is_behind() or @inbox.leftovers.size == leftover_count
+    invariant if at == 0 and was_ready {
       @this_call.is_empty() or @inbox.place.number > @outbox.confirmed
     }
 
     invariant if at > 0 and (old self).ticks_to_wait() == 0 {
       @inbox.owes_answer
         and not @is_behind()
-        and ((old self).is_behind() or @inbox.place.number > @outbox.confirmed)
+        and (not was_ready or @inbox.place.number > @outbox.confirmed)
     }
 
     @give_kitchen(payload)

@@ -14,11 +14,16 @@ pub type Inbox {
 
   // The orders that came early or are waiting on the limit, by number.
   pub readonly held: Map<Number, Contents> = Map(),
+
+  // The orders of earlier services that are still waiting on the limit, in their turns.
+  pub readonly leftovers: Deque<Order> = Deque(),
   pub readonly owes_answer: Bool = false,
 }
-  // At most 64 orders wait, and only a limit keeps one waiting once its turn has come.
+  // At most 64 orders are held, and only a limit keeps one waiting once its turn has come.
   claim every number, _ in @held { @place.number < number <= @place.number + 64 }
   claim @limit is not none or every number, _ in @held { @place.number + 1 < number }
+  claim @limit is not none or @leftovers.is_empty()
+  claim every order in @leftovers.items() { order.service < @place.service }
 
 // How far it has got in a service, which counts as 0 in any but its own.
 pub spec fn Inbox.reached(self, service: u32) -> Int {
@@ -31,9 +36,33 @@ pub spec fn Inbox.contents_with(self, order: Order, number: Number) -> Contents?
   if order.service == @place.service { @held.get(number) } else { none }
 }
 
-// It holds an order whose turn has come.
+pub spec fn Inbox.holds(self, wanted: Int) -> Bool {
+  any number, _ in @held { number == wanted }
+}
+
+// It has an order, of any service, whose turn has come.
 pub spec fn Inbox.has_waiting(self) -> Bool {
-  any number, _ in @held { number == @place.number + 1 }
+  not @leftovers.is_empty() or @holds(@place.number + 1)
+}
+
+// These are the next orders to hand over: the leftovers, and then the held ones in their turns.
+pub spec fn Inbox.are_next(self, orders: [Order]) -> Bool {
+  every at, order in orders {
+    if at < @leftovers.size {
+      order == @leftovers.items()[at]
+    } else {
+      order.service == @place.service
+        and order.number == @place.number + 1 + at - @leftovers.size
+        and @held.get(order.number) == order.contents
+    }
+  }
+}
+
+// These are all the orders whose turn has come.
+pub spec fn Inbox.are_waiting(self, orders: [Order]) -> Bool {
+  @are_next(orders)
+    and orders.size >= @leftovers.size
+    and not @holds(@place.number + 1 + orders.size - @leftovers.size)
 }
 
 // A call that has handed over this many kept to the limit, and stopped short only for want of more.
@@ -51,26 +80,24 @@ pub fn Inbox.new(place: Place, limit: Limit?) -> Inbox { Inbox { place, limit } 
 pub fn Inbox.take_waiting(edit self) -> List<Order> {
   claim @limit == old @limit, @place.service == old @place.service, @is_full_count(result.size)
   claim @owes_answer == (old @owes_answer or result.size > 0)
-  claim @place.number == old @place.number + result.size
-  claim every at, order in result {
-    order.service == @place.service
-      and order.number == old @place.number + 1 + at
-      and (old @held).get(order.number) == order.contents
-  }
-
+  claim (old self).are_next(result)
+  claim @leftovers.items() == (old @leftovers).items()[min(result.size, old @leftovers.size)..]
+  claim @place.number == old @place.number + max(result.size - old @leftovers.size, 0)
   claim every number: Number {
     @held.get(number) == if number > @place.number { (old @held).get(number) } else { none }
   }
 
   var handed = List<Order>()
   if @limit is none { return handed }
+  while has_room(handed, @limit) and @leftovers.pop_front() is some(order) { handed.push(order) }
   hand_over(edit @place, edit @held, @limit, edit handed)
   if not handed.is_empty() { @owes_answer = true }
   handed
 }
 
 // Takes in a frame's payload, and adds the orders whose turn has come to `handed`. That's the whole
-// call's list, since the limit is on its size.
+// call's list, since the limit is on its size. It began with `take_waiting`, so it has no room for
+// an order to get ahead of a leftover.
 pub fn Inbox.hear(edit self, payload: [u8], edit handed: List<Order>) {
   claim @limit == old @limit
   claim if (old self).is_full_count(old handed.size) { @is_full_count(handed.size) }
@@ -78,7 +105,7 @@ pub fn Inbox.hear(edit self, payload: [u8], edit handed: List<Order>) {
     start = max((old self).reached(heard.order.service), heard.confirmed)
     @place.service == heard.order.service
       and @owes_answer
-      and (not @has_waiting() or (@limit is some(most) and handed.size >= most))
+      and (not @holds(@place.number + 1) or (@limit is some(most) and handed.size >= most))
       and is_handed_on(old self, heard.order, start, @place.number, old handed, handed)
       and every number: Number {
         @held.get(number)
@@ -92,12 +119,16 @@ pub fn Inbox.hear(edit self, payload: [u8], edit handed: List<Order>) {
     identical(self, old self) and handed == old handed
   }
 
+  claim if @place.service == old @place.service {
+    identical(@leftovers, old @leftovers)
+  } else {
+    (old self).are_waiting(@leftovers.items())
+  }
+
   sent = message.order_in(payload) else return
   SentOrder { order, confirmed } = take sent
   if order.service < @place.service { return }
-  if order.service > @place.service {
-    self = Inbox.new(Place { service: order.service, number: 0 }, @limit)
-  }
+  if order.service > @place.service { @begin_service(order.service) }
 
   // Only a kitchen that has lost its place can be behind what's confirmed.
   if confirmed > @place.number {
@@ -110,19 +141,68 @@ pub fn Inbox.hear(edit self, payload: [u8], edit handed: List<Order>) {
   hand_over(edit @place, edit @held, @limit, edit handed)
 }
 
-// The place moves only here or past confirmed orders, so no answer confirms one that's waiting.
+// Keeps the orders whose turn has come, which a kitchen without a limit would have handed over.
+fn Inbox.begin_service(edit self, service: u32) {
+  require service > @place.service
+  claim (old self).are_waiting(@leftovers.items())
+  claim (old self).has_waiting() or @leftovers.is_empty()
+  claim @place == Place { service, number: 0 }, @held.is_empty(), @limit == old @limit
+
+  while take_next(edit @place, edit @held) is some(order) {
+    invariant (old self).are_next(@leftovers.items()), @leftovers.size >= old @leftovers.size
+    invariant @place.service == old @place.service
+    invariant @place.number == old @place.number + @leftovers.size - old @leftovers.size
+    invariant every number: Number {
+      @held.get(number) == if number > @place.number { (old @held).get(number) } else { none }
+    }
+
+    @leftovers.push_back(order)
+  }
+
+  @held.clear()
+  @place = Place { service, number: 0 }
+}
+
 fn hand_over(
   edit place: Place,
   edit held: Map<Number, Contents>,
   limit: Limit?,
   edit handed: List<Order>,
 ) {
-  while not (limit is some(most) and handed.size >= most)
-      and Number.of(place.number + 1) is some(number)
-      and held.swap_remove(number) is some(contents) {
-    handed.push(Order { service: place.service, number, contents })
-    place.number = number
+  proved require every number, _ in held { number > place.number }
+  claim place.service == old place.service, handed.size >= old handed.size
+  claim place.number == old place.number + handed.size - old handed.size
+  claim if limit is some(most) { handed.size <= max(most, old handed.size) }
+  claim if has_room(handed, limit) {
+    every number, _ in held { number > place.number + 1 }
   }
+
+  claim handed[..old handed.size] == old handed
+  claim every at in old handed.size..handed.size {
+    handed[at].service == place.service
+      and handed[at].number == old place.number + 1 + at - old handed.size
+      and (old held).get(handed[at].number) == handed[at].contents
+  }
+
+  claim every number: Number {
+    held.get(number) == if number > place.number { (old held).get(number) } else { none }
+  }
+
+  while has_room(handed, limit) and take_next(edit place, edit held) is some(order) {
+    handed.push(order)
+  }
+}
+
+fn has_room(handed: [Order], limit: Limit?) -> Bool {
+  not (limit is some(most) and handed.size >= most)
+}
+
+// The place moves on only here or past confirmed orders, so no answer confirms one that's held.
+fn take_next(edit place: Place, edit held: Map<Number, Contents>) -> Order? {
+  number = try Number.of(place.number + 1)
+  contents = try held.swap_remove(number)
+  place.number = number
+  Order { service: place.service, number, contents }
 }
 
 // The list has grown by the orders after `start` and up to `end`, each as it was heard.

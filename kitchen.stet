@@ -10,7 +10,7 @@ pub type Kitchen { link: Link, inbox: Inbox }
 
 // Give it the place that the last kitchen reached. With an older place, or none, it skips the
 // orders that are already confirmed, and may repeat the others. No call of `push` hands over more
-// than `limit` orders.
+// than `limit` orders. Those of an earlier service that the last kitchen left waiting are lost.
 pub fn Kitchen.new(place: Place? = none, limit: Limit? = none) -> Kitchen {
   claim result.inbox.limit == limit
 

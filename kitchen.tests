@@ -34,7 +34,7 @@ test "a kitchen with no place takes any service" {
   expect kitchen.push(dishes([1], service)) == [dish(1, service)]
 }
 
-test "a higher service discards what's held, and a lower one is ignored" {
+test "a higher service discards early orders, and a lower one is ignored" {
   var kitchen = Kitchen.new()
   expect kitchen.push(dishes([1, 3]) + dishes([2], service: 8)) == [dish(1)]
   expect answers_on(kitchen.flush()) == [Answer { service: 8, handed: 0, held: 0b10 }]
@@ -92,12 +92,13 @@ test "an order that's waiting on the limit is held, and handing it over brings a
   expect kitchen.push([]) == [] and kitchen.flush() == []
 }
 
-test "a higher service discards what's still waiting, and shares the call's limit" {
+test "a higher service comes after what's still waiting, and shares the call's limit" {
   var kitchen = Kitchen.new(limit: 2)
   expect kitchen.push(dishes([1, 2, 3, 4, 5])) == [dish(1), dish(2)]
   expect kitchen.push(dishes([1, 2, 3], service: 8)) == [dish(3), dish(4)]
-  expect kitchen.push([]) == [dish(1, 8), dish(2, 8)]
-  expect kitchen.push(dishes([1, 2], service: 9)) == [dish(3, 8), dish(1, 9)]
+  expect kitchen.push([]) == [dish(5), dish(1, 8)]
+  expect kitchen.push(dishes([4], service: 8)) == [dish(2, 8), dish(3, 8)]
+  expect kitchen.push(dishes([1, 2], service: 9)) == [dish(4, 8), dish(1, 9)]
 }
 
 test "skipping drops the waiting orders that are confirmed" {

@@ -29,6 +29,7 @@ fn Restaurant.round(edit self, flipped_bit: Size? = none) -> Round {
   var line = @room.flush()
   round.sent = numbers_on(line)
   if flipped_bit is some(bit) { line[bit / 8] ^= 0x80 >> (bit % 8) }
+  if line.is_empty() { round.handed = @kitchen.push([]) }
   for chunk in line.chunks(@chunk_size) { round.handed.append(@kitchen.push(chunk)) }
 
   var answers = @kitchen.flush()

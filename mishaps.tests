@@ -55,6 +55,7 @@ type PlainKitchen {
   place: Place,
   limit: Limit? = none,
   heard: List<Order> = [],
+  earlier: List<Order> = [],
   owes_answer: Bool = false,
 }
 
@@ -73,7 +74,8 @@ fn PlainKitchen.hear(edit self, sent: SentOrder) {
   service = sent.order.service
   if service < @place.service { return }
   if service > @place.service {
-    self = PlainKitchen { place: Place { service, number: 0 }, limit: @limit }
+    while @next() is some(order) { @earlier.push(order) }
+    self = PlainKitchen { place: Place { service, number: 0 }, limit: @limit, earlier: @earlier }
   }
 
   @heard.push(sent.order)
@@ -82,12 +84,18 @@ fn PlainKitchen.hear(edit self, sent: SentOrder) {
 }
 
 fn PlainKitchen.hand_over(edit self, edit handed: List<Order>) {
-  while @heard.first_where(order => order.number == @place.number + 1) is some(order) {
-    if @limit is some(most) and handed.size == most { return }
+  @earlier.sort_by(order => (order.service, order.number))
+  while handed.size != @limit {
+    order = if @earlier.is_empty() { @next() else return } else { @earlier.remove(0) }
     handed.push(order)
-    @place.number += 1
     @owes_answer = true
   }
+}
+
+fn PlainKitchen.next(edit self) -> Order? {
+  order = try @heard.first_where(each => each.number == @place.number + 1)
+  @place.number += 1
+  order
 }
 
 fn PlainKitchen.send(edit self) -> List<Answer> {
