@@ -107,6 +107,14 @@ test "skipping drops the waiting orders that are confirmed" {
   expect kitchen.push([]) == [dish(4)]
 }
 
+test "a repeat with other contents doesn't replace an order that's waiting, or one that's early" {
+  repeat = line_with([SentOrder { order: order(7, 2, "other"), confirmed: 0 }.payload()])
+  var kitchen = Kitchen.new(limit: 1)
+  expect kitchen.push(each(dishes([1, 2]) + repeat, dishes([2]) + repeat + dishes([1])))
+    == [dish(1)]
+  expect kitchen.push([]) == [dish(2)]
+}
+
 // The services mostly rise. Only another kitchen could have confirmed any of these orders.
 fn drawn_orders(edit rng: random.Rng, has_other_kitchen: Bool) -> List<SentOrder> {
   List.filled_by(40, at => {
