@@ -115,12 +115,13 @@ test "a repeat with other contents doesn't replace an order that's waiting, or o
   expect kitchen.push([]) == [dish(2)]
 }
 
-// The services mostly rise. Only another kitchen could have confirmed any of these orders.
+// The services mostly rise, and no two frames have the same contents. Only another kitchen could
+// have confirmed any of these orders.
 fn drawn_orders(edit rng: random.Rng, has_other_kitchen: Bool) -> List<SentOrder> {
   List.filled_by(40, at => {
     confirmed = if has_other_kitchen and rng.chance(0.2) { rng.below(4) } else { 0 }
     service = u32(at / 10 + rng.below(2))
-    SentOrder { order: dish(confirmed + 1 + rng.below(5), service), confirmed }
+    SentOrder { order: order(service, confirmed + 1 + rng.below(5), "{at}"), confirmed }
   })
 }
 
