@@ -30,10 +30,10 @@ pub spec fn Inbox.reached(self, service: u32) -> Int {
   if service == @place.service { @place.number } else { 0 }
 }
 
-// What it has for a number, given this order too.
+// What it has for a number, given this order too. A repeat replaces nothing.
 pub spec fn Inbox.contents_with(self, order: Order, number: Number) -> Contents? {
-  if number == order.number { return order.contents }
-  if order.service == @place.service { @held.get(number) } else { none }
+  if order.service == @place.service and @held.has(number) { return @held.get(number) }
+  if number == order.number { order.contents } else { none }
 }
 
 pub spec fn Inbox.holds(self, wanted: Int) -> Bool {
@@ -137,7 +137,10 @@ pub fn Inbox.hear(edit self, payload: [u8], edit handed: List<Order>) {
   }
 
   @owes_answer = true
-  if order.number > @place.number { @held.put(order.number, take order.contents) }
+  if order.number > @place.number and not @held.has(order.number) {
+    @held.put(order.number, take order.contents)
+  }
+
   hand_over(edit @place, edit @held, @limit, edit handed)
 }
 
