@@ -116,6 +116,9 @@ The limit (kitchen.stet). These claims are about `Kitchen.push` itself, for any 
 - It hands over no more orders than the limit that the kitchen was made with, counting all services together (11).
 - If it hands over fewer, or there's no limit, the kitchen is left with no order, of any service, whose turn has come.
 
+A limit against none (pacing.stet). These claims are about inbox.stet, for any payloads in any calls. That `Kitchen` gives it just the payloads that are on the line is only tested:
+- From the same place, a kitchen with a limit hands over just what one without a limit does, in the same order, and has caught up whenever a call stops short of the limit. The one exception is a waiting order that it skips because a frame of its current service says that it's confirmed (12).
+
 Crashes and hangs:
 - Nothing on the line can crash or hang the `push` of a `Receiver`, a `Decoder`, a `DiningRoom` or a `Kitchen`, until the line reaches 2^63 bits. Putting and flushing can't crash or hang an encoder, given payloads under 2^32 bytes.
 - No index in the package is out of range and no sum overflows, apart from `Coupling`'s counts of wrong bits and slips.

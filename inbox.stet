@@ -102,27 +102,9 @@ pub fn Inbox.hear(edit self, payload: [u8], edit handed: List<Order>) {
   claim @limit == old @limit
   claim if (old self).is_full_count(old handed.size) { @is_full_count(handed.size) }
   claim if message.order_in(payload) is some(heard) and heard.order.service >= old @place.service {
-    start = max((old self).reached(heard.order.service), heard.confirmed)
-    @place.service == heard.order.service
-      and @owes_answer
-      and (not @holds(@place.number + 1) or (@limit is some(most) and handed.size >= most))
-      and is_handed_on(old self, heard.order, start, @place.number, old handed, handed)
-      and every number: Number {
-        @held.get(number)
-          == if number > @place.number {
-            (old self).contents_with(heard.order, number)
-          } else {
-            none
-          }
-      }
+    @has_heard(heard, old self, old handed, handed)
   } else {
     identical(self, old self) and handed == old handed
-  }
-
-  claim if @place.service == old @place.service {
-    identical(@leftovers, old @leftovers)
-  } else {
-    (old self).are_waiting(@leftovers.items())
   }
 
   sent = message.order_in(payload) else return
@@ -206,6 +188,30 @@ fn take_next(edit place: Place, edit held: Map<Number, Contents>) -> Order? {
   contents = try held.swap_remove(number)
   place.number = number
   Order { service: place.service, number, contents }
+}
+
+// It was `earlier` until it heard this order, which took the call's list from `before` to `after`.
+pub spec fn Inbox.has_heard(
+  self,
+  heard: SentOrder,
+  earlier: Inbox,
+  before: [Order],
+  after: [Order],
+) -> Bool {
+  start = max(earlier.reached(heard.order.service), heard.confirmed)
+  @place.service == heard.order.service
+    and @owes_answer
+    and (not @holds(@place.number + 1) or (@limit is some(most) and after.size >= most))
+    and is_handed_on(earlier, heard.order, start, @place.number, before, after)
+    and (if @place.service == earlier.place.service {
+      identical(@leftovers, earlier.leftovers)
+    } else {
+      earlier.are_waiting(@leftovers.items())
+    })
+    and every number: Number {
+      @held.get(number)
+        == if number > @place.number { earlier.contents_with(heard.order, number) } else { none }
+    }
 }
 
 // The list has grown by the orders after `start` and up to `end`, each as it was heard.
