@@ -299,3 +299,39 @@ test "the line stays up while a new service waits behind a full window of the la
 
   expect restaurant.round() == serving([1], [duck])
 }
+
+test "a dining room is told once that it's shut out, and again if it was served in between" {
+  place = Place { service: 9, number: 1 }
+  var restaurant = Restaurant { room: room_with(courses(1, 1)), kitchen: Kitchen.new(place) }
+  for number in 1..=50 {
+    var expected = if number % 3 == 1 { serving([1], []) } else { Round {} }
+    if number == 1 { expected.reports.push(:shut_out(9)) }
+    expect restaurant.round() == expected and restaurant.kitchen.place() == place
+  }
+
+  restaurant.kitchen = Kitchen.new()
+  expect restaurant.round() == Round {}
+  expect restaurant.round() == serving([1], courses(1, 1))
+
+  restaurant.kitchen = Kitchen.new(place)
+  restaurant.take_orders(["duck"])
+  expect restaurant.round() == Round { sent: [2], answer_count: 1, reports: [:shut_out(9)] }
+}
+
+test "an answer for the highest service brings the line up, and then shuts the dining room out" {
+  var restaurant = Restaurant {
+    room: room_with(courses(1, 1)),
+    kitchen: Kitchen.new(Place { service: 0xffff_ffff, number: 1 }),
+  }
+
+  for number in 1..=99 {
+    restaurant.is_return_line_dead = number < 25
+    expected: List<Report> = match number {
+      20 => [:line_down]
+      25 => [:line_up, :shut_out(0xffff_ffff)]
+      else => []
+    }
+
+    expect restaurant.round().reports == expected
+  }
+}

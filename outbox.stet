@@ -10,7 +10,9 @@ const max_silence = 20
 // How many ticks pass before an order is sent again.
 pub type Wait = Int where it >= 1
 
-pub type Report = confirmed(Number) | line_down | line_up
+// `:shut_out` has the higher service that the kitchen is serving in place of this one.
+pub type Report = confirmed(Number) | line_down | line_up | shut_out(u32)
+
 pub data OrderTooLarge { size: Size }
 
 OrderTooLarge is Shown {

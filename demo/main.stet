@@ -53,6 +53,7 @@ fn describe(report: Report) -> Text {
     :confirmed(number) => "    (confirmed: {number})"
     :line_down => "    (the line is down)"
     :line_up => "    (the line is up)"
+    :shut_out(service) => "    (shut out by service {service})"
   }
 }
 
