@@ -335,3 +335,21 @@ test "an answer for the highest service brings the line up, and then shuts the d
     expect restaurant.round().reports == expected
   }
 }
+
+const services: List<u32> = [0, 1, 7, 0xffff_fffe, 0xffff_ffff]
+
+test "clean lines are never reported down, and a dining room that isn't served is told why" (
+  seed: Int,
+  limit: Limit?,
+) {
+  var rng = random.new(seed)
+  service = services[rng.below(services.size)]
+  place = Place { service: services[rng.below(services.size)], number: rng.below(4) }
+  var restaurant = Restaurant { room: DiningRoom.new(service), kitchen: Kitchen.new(place, limit) }
+  restaurant.take_orders(["soup", "duck", "tea"])
+
+  var reports = List<Report>()
+  for _ in 0..50 { reports.append(restaurant.round().reports) }
+  expect reports
+    == if place.service > service { [:shut_out(place.service)] } else { confirming(1, 3) }
+}
