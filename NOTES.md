@@ -13,6 +13,7 @@
 10. Once both lines are clean, every order that the running dining room accepted is handed over and confirmed.
 11. No call hands over more orders than the kitchen's limit, counting all services together.
 12. A limit changes only when I get orders. Given the same chunks, and then empty ones, a running kitchen hands over just what one without a limit would, in the same order. It may still skip orders that it learns another kitchen has handed over.
+13. An answer for another service never confirms an order.
 
 ## Other rules
 - A new encoder opens its line with an alignment word, which a decoder reports like any other control.
@@ -33,12 +34,13 @@
 - An order's turn has come once those before it are handed over. The kitchen hands it over at once, unless the call has reached the kitchen's limit. It holds the others and drops repeats.
 - A call hands over the orders that were waiting on the limit first, and then reads all of its chunk. It hands over fewer than the limit only if no other order's turn has come.
 - An order that's waiting on the limit is held, like an early one. Neither the kitchen's place nor its answer counts it as handed over.
-- After it hears any order of its service, even a repeat, or hands over one of any service, the kitchen's next outgoing line has one answer. An order of a lower service gets none.
+- After it hears or hands over any order of any service, even a repeat, the kitchen's next outgoing line has one answer, for its own service. An order of a lower service changes nothing else.
 - Each number is reported as confirmed once, in order.
 - An unconfirmed order is sent again once the wait (3 ticks by default) has passed since it was last sent, unless the latest answer says that the kitchen holds it and an older one is unconfirmed. The dining room never gives up.
-- The latest answer is the last one heard, even if it's an old one repeated. It never takes a confirmation back.
-- After 20 ticks in a row with an order unconfirmed and no answer, the line is reported down, once. That's the 20th tick after the latest answer. It's reported up at the next answer, before what that confirms. A stray isn't an answer.
+- That latest answer is the last one heard for the dining room's own service, even if it's an old one repeated. It never takes a confirmation back.
+- After 20 ticks in a row with an order unconfirmed and no answer, the line is reported down, once. That's the 20th tick after the last answer. It's reported up at the next answer, before anything else that it shows. An answer for a higher service counts, and a stray doesn't.
+- A dining room that hears an answer for a higher service reports that it's shut out, with that service's number, even if no order is unconfirmed. It doesn't repeat that until it has heard an answer for its own service or a different higher one. Such an answer doesn't change which orders are sent, or when.
 - On hearing a higher service, the kitchen discards the orders whose turn hadn't come, and its place and answers move to that service at once. It hands over the others within its limit, lowest service first, then lowest number, before any of the new service.
 - A kitchen made from its latest place repeats nothing, and loses only an earlier service's waiting orders. One made from an older place, or none, skips the orders that had been confirmed when the frame that it hears was sent, and may repeat the others.
-- Each end ignores its own frames, malformed ones, answers for another service, and answers that confirm an order never sent.
+- Each end ignores strays: its own frames, malformed ones, answers for a lower service, and answers for its own service that confirm an order never sent. So none of those lets `:shut_out` be repeated.
 - Neither end reports faults or dropped frames, and noise doesn't make its memory grow.

@@ -31,12 +31,12 @@ For a whole dinner on worn transformers, run `stet build demo/main.stet -o tmp/d
 | `DiningRoom.new(service, wait: 3)` | The service number is from 0 to 2^32 - 1. An unconfirmed order is sent again after `wait` ticks, which is 1 or more. |
 | `accept(contents)` | Takes an order of up to 4,096 bytes and returns its number, or fails with `OrderTooLarge`. |
 | `flush()` | Returns the outgoing line, with the orders that are due among the 64 from the oldest unconfirmed one. |
-| `push(line)` | Takes the kitchen's line in any chunks, and returns `:confirmed(number)` and `:line_up` reports. |
+| `push(line)` | Takes the kitchen's line in any chunks, and returns `:line_up`, `:confirmed(number)` and `:shut_out(service)` reports. |
 | `tick()` | Says that a tick has passed. Returns `:line_down` at the 20th in a row with an order unconfirmed and no answer. |
 | `unconfirmed()` | Lists the unconfirmed orders, oldest first, without copying them. |
 | `Kitchen.new(place, limit)` | Goes on from a `Place`. The limit is the most orders that one `push` hands over, and is 1 or more. Either may be left out, as in `Kitchen.new(limit: 2)`. |
 | `push(line)` | Takes the dining room's line in any chunks, and hands over each `Order` whose turn has come, up to the limit, with its `service`, `number` and `contents`. |
-| `flush()` | Returns the outgoing line, which has one answer if an order was heard or handed over since the last call. |
+| `flush()` | Returns the outgoing line, which has one answer, for the kitchen's own service, if an order of any service was heard or handed over since the last call. |
 | `place()` | Returns the `service` and the last `number` handed over, for you to save. A kitchen with no place begins at service 0, number 0. |
 
 An outgoing line is empty if there's nothing to send. Otherwise it ends with idle words, so a slipping coupling holds none of its last frame back. The dining room never gives up, so it keeps every order in memory until that's confirmed. NOTES.md has all the rules.
@@ -51,6 +51,13 @@ A limit changes only when you get orders. A running kitchen hands over just what
 - A kitchen made from the latest place repeats nothing, and loses nothing of that place's service. Save the place together with the orders that `push` returned, and before you call `flush`, whose answer lets the dining room forget them.
 - **Restarting a kitchen loses an earlier service's waiting orders,** since nobody is left to resend them. Before you stop one that has a limit, call `push([])` until it returns nothing.
 - **A kitchen made from an older place, or none, skips the orders that are already confirmed, and may repeat the others.** It learns what's confirmed from the frames that it hears. So an old frame that reaches it late can also make it repeat an order that has been confirmed since, or one from an earlier service.
+
+### When a dining room is shut out
+A kitchen takes no more orders of a service once it has heard a higher one. It still answers them, and the dining room reports `:shut_out(service)` with the kitchen's service. It doesn't repeat that until it has heard an answer for its own service or a different higher one. Such an answer shows that the line is up, but confirms nothing, and the dining room goes on sending.
+
+If a newer dining room has taken over, just stop the old one. Otherwise, stop whatever sent the higher service, and recover in one of two ways:
+- **Restart the dining room** with a service above the one reported, and not equal to it. Give it the orders that the old one's `unconfirmed()` lists. Any of those that the kitchen heard before the higher service may be handed over twice.
+- **Replace the kitchen,** which is the only way back from service 2^32 - 1, since there's none above it. Call `push([])` until it returns nothing, and wait until no frame of the higher service is left on the line, as one would shut the dining room out again. Then discard the saved place, and make a kitchen with no place. The dining room needs no restart, and its next resend is served. Like any kitchen with no place, this one may repeat an unconfirmed order.
 
 ### The frames
 Each order and each answer is the payload of one ordinary frame. Numbers go lowest byte first.
@@ -110,7 +117,8 @@ Orders (delivery.stet). These claims are about the code that decides what each e
 - A kitchen that's only ever restarted from its latest place hands over a service's orders as they were given, in order, with none twice and none skipped (8). Once it hears a higher service, those whose turn hadn't come never do.
 - An order is confirmed only after a kitchen has handed it over, even if kitchens are restarted from older places or none (9).
 - Whatever has happened, once both lines stay clean, rounds like those in the example at the top end with every accepted order handed over and confirmed, unless the kitchen has heard a higher service (10).
-- That code follows NOTES.md on which orders are accepted, sent, held and handed over, what an answer says, and when a confirmation, a line down or a line up is reported.
+- An answer for another service never confirms an order (13).
+- That code follows NOTES.md on which orders are accepted, sent, held and handed over, what an answer says, and when a confirmation, a line down, a line up or being shut out is reported.
 
 The limit (kitchen.stet). These claims are about `Kitchen.push` itself, for any chunk:
 - It hands over no more orders than the limit that the kitchen was made with, counting all services together (11).

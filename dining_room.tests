@@ -111,10 +111,31 @@ test "a stray doesn't bring the line up, or keep an order from being sent again"
   stray = each(
     echo,
     answer(0, held: 0b10, service: 6),
-    answer(0, held: 0b10, service: 8),
     answer(3),
     line_with([copy good[..20], good + [0], []]),
   )
   expect room.push(stray) == []
   expect numbers_on(room.flush()) == [1, 2]
+}
+
+test "an answer for a higher service brings the line up, but confirms and holds back nothing" {
+  var room = DiningRoom.new(7)
+  room.take_orders(3)
+  _ = room.flush()
+  expect room.push(answer(0, held: 0b100)) == []
+  expect room.ticks_that_report() == [20]
+
+  expect room.push(answer(each(0, 1, 3, 4, 1 << 56), held: 0b10, service: 8))
+    == [:line_up, :shut_out(8)]
+  expect room.unconfirmed().size == 3 and numbers_on(room.flush()) == [1, 2]
+  expect room.ticks_that_report() == [20]
+}
+
+test "being shut out is reported again only after an answer for this service or another higher one" {
+  var room = DiningRoom.new(7)
+  nine = answer(1, service: 9)
+  expect room.push(nine + nine) == [:shut_out(9)]
+  expect room.push(answer(0, service: 6) + answer(1) + nine) == []  // The first two are strays.
+  expect room.push(answer(1, service: 8) + nine) == [:shut_out(8), :shut_out(9)]
+  expect room.push(answer(0) + nine) == [:shut_out(9)]
 }

@@ -104,11 +104,16 @@ pub fn Inbox.hear(edit self, payload: [u8], edit handed: List<Order>) {
   claim if message.order_in(payload) is some(heard) and heard.order.service >= old @place.service {
     @has_heard(heard, old self, old handed, handed)
   } else {
-    identical(self, old self) and handed == old handed
+    identical(self, Inbox { ..old self, owes_answer: @owes_answer })
+      and @owes_answer == (old @owes_answer or message.order_in(payload) is not none)
+      and handed == old handed
   }
 
   sent = message.order_in(payload) else return
   SentOrder { order, confirmed } = take sent
+
+  // Even a lower service is answered, which tells its dining room that it's shut out.
+  @owes_answer = true
   if order.service < @place.service { return }
   if order.service > @place.service { @begin_service(order.service) }
 
@@ -118,7 +123,6 @@ pub fn Inbox.hear(edit self, payload: [u8], edit handed: List<Order>) {
     @held.retain((number, _) => number > confirmed)
   }
 
-  @owes_answer = true
   if order.number > @place.number and not @held.has(order.number) {
     @held.put(order.number, take order.contents)
   }

@@ -34,11 +34,12 @@ test "a kitchen with no place takes any service" {
   expect kitchen.push(dishes([1], service)) == [dish(1, service)]
 }
 
-test "a higher service discards early orders, and a lower one is ignored" {
+test "a higher service discards early orders, and a lower one only gets an answer" {
   var kitchen = Kitchen.new()
   expect kitchen.push(dishes([1, 3]) + dishes([2], service: 8)) == [dish(1)]
   expect answers_on(kitchen.flush()) == [Answer { service: 8, handed: 0, held: 0b10 }]
-  expect kitchen.push(dishes([1, 2])) == [] and kitchen.flush() == []
+  expect kitchen.push(dishes([1, 2]) + dishes([5], confirmed: 4)) == []
+  expect answers_on(kitchen.flush()) == [Answer { service: 8, handed: 0, held: 0b10 }]
   expect kitchen.push(dishes([1], service: 8)) == [dish(1, 8), dish(2, 8)]
 }
 

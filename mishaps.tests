@@ -15,6 +15,7 @@ type PlainRoom {
   sent_at: Map<Int, Int> = Map(),
   said_held: List<Int> = [],
   silent_ticks: Int = 0,
+  last_answered: u32? = none,
 }
 
 fn PlainRoom.send(edit self) -> List<SentOrder> {
@@ -34,14 +35,19 @@ fn PlainRoom.tick(edit self) -> Report? {
 }
 
 fn PlainRoom.hear(edit self, answer: Answer) -> List<Report> {
-  if answer.service != @service or (answer.handed > 0 and not @sent_at.has(answer.handed)) {
-    return []
-  }
+  is_unsent = answer.handed > 0 and not @sent_at.has(answer.handed)
+  if answer.service < @service or (answer.service == @service and is_unsent) { return [] }
 
   var reports: List<Report> = if @silent_ticks >= 20 { [:line_up] } else { [] }
+  @silent_ticks = 0
+  is_news = replace(edit @last_answered, answer.service) != answer.service
+  if answer.service > @service {
+    if is_news { reports.push(:shut_out(answer.service)) }
+    return reports
+  }
+
   for number in @confirmed + 1..=answer.handed { reports.push(:confirmed(number)) }
   @confirmed = max(@confirmed, answer.handed)
-  @silent_ticks = 0
   @said_held.clear()
   for bit in 0..64 {
     if (answer.held >> bit) & 1 == 1 { @said_held.push(answer.handed + 1 + bit) }
@@ -71,15 +77,16 @@ fn PlainKitchen.push(edit self, chunk: [SentOrder]) -> List<Order> {
 }
 
 fn PlainKitchen.hear(edit self, sent: SentOrder) {
+  @owes_answer = true
   service = sent.order.service
   if service < @place.service { return }
   if service > @place.service {
     while @next() is some(order) { @earlier.push(order) }
-    self = PlainKitchen { place: Place { service, number: 0 }, limit: @limit, earlier: @earlier }
+    @place = Place { service, number: 0 }
+    @heard.clear()
   }
 
   @heard.push(sent.order)
-  @owes_answer = true
   @place.number = max(@place.number, sent.confirmed)
 }
 
@@ -198,7 +205,7 @@ test "both ends agree with plain ones through any mishaps, and then catch up" (
 
   evening.restart_kitchen(none, limit)
   for _ in 0..60 {
-    match rng.below(if limit is none { 20 } else { 23 }) {
+    match rng.below(if limit is none { 22 } else { 25 }) {
       0..=3 => for _ in 0..rng.below(4) { evening.accept(rng.bytes(rng.below(4))) }
       4 => for _ in 0..70 { evening.accept(rng.bytes(1)) }
       5..=10 => evening.round(edit rng, rng.below(4), loses_answer: rng.chance(0.3))
@@ -212,7 +219,12 @@ test "both ends agree with plain ones through any mishaps, and then catch up" (
         older: Place? = if rng.chance(0.3) { none } else { rng.choice(evening.places) }
         evening.restart_kitchen(if keeps_place { evening.kitchen.place() } else { older }, limit)
       }
-      20..=22 => evening.to_kitchen(rng.bytes(rng.below(3)))
+      20 | 21 => {
+        service = evening.plain_room.service + u32(1 + rng.below(2))
+        answer = Answer { service, handed: rng.below(4), held: u64(rng.below(256)) }
+        evening.to_room(line_with([answer.payload()]))
+      }
+      22..=24 => evening.to_kitchen(rng.bytes(rng.below(3)))
       else => {
         service = evening.plain_room.service + 1
         evening.room = DiningRoom.new(service, wait)

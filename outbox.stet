@@ -33,6 +33,9 @@ pub type Outbox {
   pub readonly ticks_left: List<Int> = [],
   pub readonly latest_answer: Answer? = none,
 
+  // The service of the last answer that was heard, if that was a higher one.
+  shut_out_by: u32? = none,
+
   // The ticks spent waiting since the latest answer, which stop once the line is down.
   silence: Int where 0 <= it <= max_silence = 0,
 }
@@ -142,18 +145,39 @@ pub fn Outbox.hear(edit self, payload: [u8], edit reports: List<Report>) {
       and heard.handed <= old @confirmed + old @ticks_left.size {
     @confirmed == max(old @confirmed, heard.handed)
       and @latest_answer == heard
+      and @shut_out_by is none
       and @silence == 0
       and @is_further_on(old self)
       and reports == old reports + reports_for(old @silence == 20, old @confirmed, @confirmed)
+  } else if message.answer_in(payload) is some(heard) and heard.service > old @service {
+    identical(self, Outbox { ..old self, shut_out_by: heard.service, silence: 0 })
+      and reports
+        == old reports
+          + reports_for(old @silence == 20, 0, 0)
+          + if old @shut_out_by == heard.service { [] } else { [Report.shut_out(heard.service)] }
   } else {
     identical(self, old self) and reports == old reports
   }
 
+  // Rule 13.
+  claim if message.answer_in(payload)?.service != old @service {
+    identical(@unconfirmed, old @unconfirmed)
+      and every report in reports[old reports.size..] { report is not :confirmed(_) }
+  }
+
   answer = message.answer_in(payload) else return
-  if answer.service != @service or answer.handed > @confirmed + @ticks_left.size { return }
+  if answer.service < @service { return }
+  if answer.service == @service and answer.handed > @confirmed + @ticks_left.size { return }
 
   if @silence == max_silence { reports.push(:line_up) }
   @silence = 0
+  if answer.service > @service {
+    if @shut_out_by != answer.service { reports.push(:shut_out(answer.service)) }
+    @shut_out_by = answer.service
+    return
+  }
+
+  @shut_out_by = none
   @latest_answer = answer
   while @confirmed < answer.handed {
     invariant reports == old reports + reports_for(old @silence == 20, old @confirmed, @confirmed)
