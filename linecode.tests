@@ -9,6 +9,9 @@ type Restaurant {
   kitchen: Kitchen = Kitchen.new(),
   chunk_size: Int = 1 << 20,
   is_return_line_dead: Bool = false,
+
+  // What's on its way back, with an item for each round that an answer takes.
+  return_line: List<List<u8>> = [],
 }
 
 // What happened in a round. By default, nothing did.
@@ -35,7 +38,9 @@ fn Restaurant.round(edit self, flipped_bit: Size? = none) -> Round {
   var answers = @kitchen.flush()
   round.answer_count = answers_on(answers).size
   if @is_return_line_dead { answers = List.filled(max(answers.size, 40), 0) }
-  for chunk in answers.chunks(@chunk_size) { round.reports.append(@room.push(chunk)) }
+  @return_line.push(answers)
+  arrived = @return_line.remove(0)
+  for chunk in arrived.chunks(@chunk_size) { round.reports.append(@room.push(chunk)) }
   if @room.tick() is some(report) { round.reports.push(report) }
   round
 }
@@ -352,4 +357,42 @@ test "clean lines are never reported down, and a dining room that isn't served i
   for _ in 0..50 { reports.append(restaurant.round().reports) }
   expect reports
     == if place.service > service { [:shut_out(place.service)] } else { confirming(1, 3) }
+}
+
+fn waiting_for_soup(wait: Wait, answer_delay: Size = 0) -> Restaurant {
+  var restaurant = Restaurant {
+    room: DiningRoom.new(7, wait),
+    return_line: List.filled(answer_delay, []),
+  }
+
+  restaurant.take_orders(["soup"])
+  restaurant
+}
+
+test "with a long wait, one lost frame isn't a line down" {
+  var restaurant = waiting_for_soup(wait: 30)
+  expect restaurant.round(flipped_bit: 300) == Round { sent: [1] }
+  for _ in 2..=30 { expect restaurant.round() == Round {} }
+  expect restaurant.round() == serving([1], courses(1, 1))
+}
+
+test "with a long wait, a slow answer isn't a line down" {
+  var restaurant = waiting_for_soup(wait: 30, answer_delay: 25)
+  for _ in 1..=25 { expect restaurant.round().reports == [] }
+  expect restaurant.round().reports == [:confirmed(1)]
+}
+
+test "a dead line is down after 20 ticks or twice the wait, whichever is more" {
+  (wait, down_round) = each((1, 20), (10, 20), (11, 22), (30, 60))
+  var restaurant = waiting_for_soup(wait)
+  restaurant.is_return_line_dead = true
+  for number in 1..=100 {
+    expect restaurant.round().reports == if number == down_round { [:line_down] } else { [] }
+  }
+}
+
+test "twice the longest waits doesn't overflow" {
+  var restaurant = waiting_for_soup(wait: each(1 << 62, Int.max_value()))
+  restaurant.is_return_line_dead = true
+  for _ in 1..=1000 { expect restaurant.round().reports == [] }
 }
