@@ -396,3 +396,17 @@ test "twice the longest waits doesn't overflow" {
   restaurant.is_return_line_dead = true
   for _ in 1..=1000 { expect restaurant.round().reports == [] }
 }
+
+test "a line that answers within the wait isn't reported down for losing one frame" (seed: Int) {
+  var rng = random.new(seed)
+  wait = 1 + rng.below(100)
+  var restaurant = waiting_for_soup(wait, answer_delay: each(rng.below(wait), wait - 1))
+
+  // Either the order is lost, or its answer is.
+  loses_order = each(true, false)
+  restaurant.is_return_line_dead = not loses_order
+  var reports = restaurant.round(flipped_bit: if loses_order { 300 } else { none }).reports
+  restaurant.is_return_line_dead = false
+  for _ in 0..3 * wait { reports.append(restaurant.round().reports) }
+  expect reports == [:confirmed(1)]
+}
