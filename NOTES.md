@@ -38,7 +38,7 @@
 - Each number is reported as confirmed once, in order.
 - An unconfirmed order is sent again once the wait (3 ticks by default) has passed since it was last sent, unless the latest answer says that the kitchen holds it and an older one is unconfirmed. The dining room never gives up.
 - That latest answer is the last one heard for the dining room's own service, even if it's an old one repeated. It never takes a confirmation back.
-- After 20 ticks in a row with an order unconfirmed and no answer, the line is reported down, once. That's the 20th tick after the last answer. It's reported up at the next answer, before anything else that it shows. An answer for a higher service counts, and a stray doesn't.
+- After 20 ticks in a row or twice the wait, whichever is more, with an order unconfirmed and no answer, the line is reported down, once, by the last of those ticks. It's reported up at the next answer, before anything else that it shows. An answer for a higher service counts, and a stray doesn't.
 - A dining room that hears an answer for a higher service reports that it's shut out, with that service's number, even if no order is unconfirmed. It doesn't repeat that until it has heard an answer for its own service or a different higher one. Such an answer doesn't change which orders are sent, or when.
 - On hearing a higher service, the kitchen discards the orders whose turn hadn't come, and its place and answers move to that service at once. It hands over the others within its limit, lowest service first, then lowest number, before any of the new service.
 - A kitchen made from its latest place repeats nothing, and loses only an earlier service's waiting orders. One made from an older place, or none, skips the orders that had been confirmed when the frame that it hears was sent, and may repeat the others.

@@ -32,7 +32,7 @@ For a whole dinner on worn transformers, run `stet build demo/main.stet -o tmp/d
 | `accept(contents)` | Takes an order of up to 4,096 bytes and returns its number, or fails with `OrderTooLarge`. |
 | `flush()` | Returns the outgoing line, with the orders that are due among the 64 from the oldest unconfirmed one. |
 | `push(line)` | Takes the kitchen's line in any chunks, and returns `:line_up`, `:confirmed(number)` and `:shut_out(service)` reports. |
-| `tick()` | Says that a tick has passed. Returns `:line_down` at the 20th in a row with an order unconfirmed and no answer. |
+| `tick()` | Says that a tick has passed. Returns `:line_down` once an order has been unconfirmed, with no answer, for 20 ticks in a row or twice the wait, whichever is more. |
 | `unconfirmed()` | Lists the unconfirmed orders, oldest first, without copying them. |
 | `Kitchen.new(place, limit)` | Goes on from a `Place`. The limit is the most orders that one `push` hands over, and is 1 or more. Either may be left out, as in `Kitchen.new(limit: 2)`. |
 | `push(line)` | Takes the dining room's line in any chunks, and hands over each `Order` whose turn has come, up to the limit, with its `service`, `number` and `contents`. |

@@ -32,8 +32,8 @@ pub fn DiningRoom.push(edit self, line: [u8]) -> List<Report> {
   reports
 }
 
-// Tells it that a tick has passed, as it reads no clock. Returns :line_down at the 20th in a row
-// with an order unconfirmed and no answer.
+// Tells it that a tick has passed, as it reads no clock. Returns :line_down once an order has been
+// unconfirmed, with no answer, for 20 ticks in a row or twice the wait, whichever is more.
 pub fn DiningRoom.tick(edit self) -> Report? { @outbox.tick() }
 
 // Lists the orders that aren't confirmed, oldest first, without copying them.

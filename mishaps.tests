@@ -31,14 +31,14 @@ fn PlainRoom.send(edit self) -> List<SentOrder> {
 fn PlainRoom.tick(edit self) -> Report? {
   @now += 1
   @silent_ticks = if @confirmed < @accepted.size { @silent_ticks + 1 } else { 0 }
-  if @silent_ticks == 20 { :line_down } else { none }
+  if @silent_ticks == max(20, 2 * @wait) { :line_down } else { none }
 }
 
 fn PlainRoom.hear(edit self, answer: Answer) -> List<Report> {
   is_unsent = answer.handed > 0 and not @sent_at.has(answer.handed)
   if answer.service < @service or (answer.service == @service and is_unsent) { return [] }
 
-  var reports: List<Report> = if @silent_ticks >= 20 { [:line_up] } else { [] }
+  var reports: List<Report> = if @silent_ticks >= max(20, 2 * @wait) { [:line_up] } else { [] }
   @silent_ticks = 0
   is_news = replace(edit @last_answered, answer.service) != answer.service
   if answer.service > @service {
@@ -187,16 +187,17 @@ fn Evening.handed_now(self) -> List<Order> {
   @handed.filter(order => order.service == @plain_room.service)
 }
 
-type Wait = Int where 1 <= it <= 4
+type ShortWait = Int where 1 <= it <= 4
 
 const limits: List<Limit> = [1, 2, 3, 10, 63, 64]
 
 test "both ends agree with plain ones through any mishaps, and then catch up" (
   seed: Int,
-  wait: Wait,
+  short_wait: ShortWait,
   keeps_place: Bool,
 ) {
   var rng = random.new(seed)
+  wait = short_wait + if rng.chance(0.25) { 9 } else { 0 }
   limit: Limit? = if each(false, true) { rng.choice(limits) } else { none }
   var evening = Evening {
     room: DiningRoom.new(0, wait),

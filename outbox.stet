@@ -4,11 +4,16 @@ part proofs/outbox
 
 import ./message { Answer, Number, Order, SentOrder, max_order_size, window_size }
 
-// The line is down after this many ticks with an order unconfirmed and no answer.
-const max_silence = 20
-
 // How many ticks pass before an order is sent again.
 pub type Wait = Int where it >= 1
+
+// The line is down after this many ticks with an order unconfirmed and no answer, which leaves time
+// for an order to be sent again and answered. Twice the longest wait only fits in a u64.
+fn max_silence(wait: Wait) -> u64 {
+  claim result == max(20, 2 * wait)
+
+  max(20, 2 * u64(wait))
+}
 
 // `:shut_out` has the higher service that the kitchen is serving in place of this one.
 pub type Report = confirmed(Number) | line_down | line_up | shut_out(u32)
@@ -37,7 +42,7 @@ pub type Outbox {
   shut_out_by: u32? = none,
 
   // The ticks spent waiting since the latest answer, which stop once the line is down.
-  silence: Int where 0 <= it <= max_silence = 0,
+  silence: u64 = 0,
 }
   claim every at, order in @unconfirmed.items() {
     order.service == @service and order.number == @confirmed + 1 + at
@@ -45,6 +50,9 @@ pub type Outbox {
 
   claim @ticks_left.size <= min(@unconfirmed.size, 64)
   claim every ticks in @ticks_left { 0 <= ticks <= @wait }
+  claim @silence <= max_silence(@wait)
+
+fn Outbox.is_line_down(self) -> Bool { @silence == max_silence(@wait) }
 
 pub fn Outbox.new(service: u32, wait: Wait) -> Outbox { Outbox { service, wait } }
 
@@ -126,20 +134,28 @@ pub fn Outbox.tick(edit self) -> Report? {
   claim identical(self, Outbox { ..old self, ticks_left: @ticks_left, silence: @silence })
   claim @ticks_left.size == old @ticks_left.size
   claim every at, ticks in @ticks_left { ticks == max((old @ticks_left)[at] - 1, 0) }
-  claim @silence == if @unconfirmed.is_empty() { old @silence } else { min(old @silence + 1, 20) }
-  claim result == if old @silence < 20 and @silence == 20 { some(Report.line_down) } else { none }
+  claim @silence
+    == if @unconfirmed.is_empty() {
+      old @silence
+    } else {
+      min(old @silence + 1, max_silence(@wait))
+    }
+
+  claim result
+    == if old @silence < @silence == max_silence(@wait) { some(Report.line_down) } else { none }
 
   for edit ticks in @ticks_left {
     if ticks > 0 { ticks -= 1 }
   }
 
-  if @unconfirmed.is_empty() or @silence == max_silence { return none }
+  if @unconfirmed.is_empty() or @is_line_down() { return none }
   @silence += 1
-  if @silence == max_silence { :line_down } else { none }
+  if @is_line_down() { :line_down } else { none }
 }
 
 // Takes in a frame's payload, and adds to `reports` what it shows.
 pub fn Outbox.hear(edit self, payload: [u8], edit reports: List<Report>) {
+  spec was_down = old @silence == max_silence(old @wait)
   claim if message.answer_in(payload) is some(heard)
       and heard.service == old @service
       and heard.handed <= old @confirmed + old @ticks_left.size {
@@ -148,12 +164,12 @@ pub fn Outbox.hear(edit self, payload: [u8], edit reports: List<Report>) {
       and @shut_out_by is none
       and @silence == 0
       and @is_further_on(old self)
-      and reports == old reports + reports_for(old @silence == 20, old @confirmed, @confirmed)
+      and reports == old reports + reports_for(was_down, old @confirmed, @confirmed)
   } else if message.answer_in(payload) is some(heard) and heard.service > old @service {
     identical(self, Outbox { ..old self, shut_out_by: heard.service, silence: 0 })
       and reports
         == old reports
-          + reports_for(old @silence == 20, 0, 0)
+          + reports_for(was_down, 0, 0)
           + if old @shut_out_by == heard.service { [] } else { [Report.shut_out(heard.service)] }
   } else {
     identical(self, old self) and reports == old reports
@@ -169,7 +185,7 @@ pub fn Outbox.hear(edit self, payload: [u8], edit reports: List<Report>) {
   if answer.service < @service { return }
   if answer.service == @service and answer.handed > @confirmed + @ticks_left.size { return }
 
-  if @silence == max_silence { reports.push(:line_up) }
+  if @is_line_down() { reports.push(:line_up) }
   @silence = 0
   if answer.service > @service {
     if @shut_out_by != answer.service { reports.push(:shut_out(answer.service)) }
@@ -180,7 +196,7 @@ pub fn Outbox.hear(edit self, payload: [u8], edit reports: List<Report>) {
   @shut_out_by = none
   @latest_answer = answer
   while @confirmed < answer.handed {
-    invariant reports == old reports + reports_for(old @silence == 20, old @confirmed, @confirmed)
+    invariant reports == old reports + reports_for(was_down, old @confirmed, @confirmed)
 
     @unconfirmed.pop_front()
     @ticks_left.remove(0)
