@@ -12,6 +12,7 @@ fn main() {
   _ = dining_room.accept("table 7: 2 x onion soup")
 
   while not dining_room.unconfirmed().is_empty() {
+    // Flush only once the last line has all left. Here it has, since `carry` takes all of it.
     for order in kitchen.push(to_kitchen.carry(dining_room.flush())) {
       Console.print("{order.number}: {order.contents.utf8_lossy()}")
     }
@@ -22,6 +23,8 @@ fn main() {
   }
 }
 ```
+
+**Take an end's outgoing line only once the last one has all left.** If you queue bytes for a slow line, call `flush` only when that queue is empty, and go on calling `push` and `tick` meanwhile. An end can't see your queue, and an order counts as sent when `flush` returns it. So if you flush sooner, orders that are still queued are sent again, and even a clean line clogs with repeats. At 1,000 bytes a tick, 1,000 orders of 100 bytes take 172 ticks by this rule. With a flush at every tick, only 502 had come after 100,000 ticks, and 255 MB was queued.
 
 For a whole dinner on worn transformers, run `stet build demo/main.stet -o tmp/demo && tmp/demo`.
 

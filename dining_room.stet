@@ -19,7 +19,8 @@ pub fn DiningRoom.accept(edit self, contents: [u8]) -> Number fails OrderTooLarg
   @outbox.accept(contents)
 }
 
-// Returns the outgoing line, which is empty if no order is due.
+// Returns the outgoing line, which is empty if no order is due. Call it only once the last one has
+// all left, or orders that are still in your queue are sent again, and clog a slow line.
 pub fn DiningRoom.flush(edit self) -> List<u8> { @link.send(@outbox.take_due()) }
 
 // Reads the next part of the kitchen's line, and returns what it showed, in order.

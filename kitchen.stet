@@ -42,7 +42,7 @@ pub fn Kitchen.push(edit self, line: [u8]) -> List<Order> {
 
 // Returns the outgoing line, which is empty unless an order was heard or handed over since the last
 // call. It lets the dining room forget what was handed over, so deal with those orders and save the
-// place first.
+// place first. Call it only once the last one has all left.
 pub fn Kitchen.flush(edit self) -> List<u8> { @link.send(@inbox.take_due()) }
 
 pub fn Kitchen.place(self) -> Place { @inbox.place }

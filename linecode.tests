@@ -410,3 +410,23 @@ test "a line that answers within the wait isn't reported down for losing one fra
   for _ in 0..3 * wait { reports.append(restaurant.round().reports) }
   expect reports == [:confirmed(1)]
 }
+
+test "a slow line carries each order once, if it's taken only when the last one has all left" {
+  orders = numbers(1, 1000).map(number => order(7, number, number.zero_pad(100)))
+  var room = room_with(orders), kitchen = Kitchen.new(), queue = List<u8>()
+  var sent = List<Number>(), handed = List<Order>(), reports = List<Report>()
+  for _ in 1..=172 {
+    expect not room.unconfirmed().is_empty()
+    if queue.is_empty() {
+      queue = room.flush()
+      sent.append(numbers_on(queue))
+    }
+
+    handed.append(kitchen.push(queue.first_items(1000)))
+    queue.remove_range(0, min(queue.size, 1000))
+    reports.append(room.push(kitchen.flush()))
+    expect room.tick() is none
+  }
+
+  expect sent == numbers(1, 1000) and handed == orders and reports == confirming(1, 1000)
+}
