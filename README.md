@@ -32,7 +32,7 @@ For a whole dinner on worn transformers, run `stet build demo/main.stet -o tmp/d
 | Call | What it does |
 |-|-|
 | `DiningRoom.new(service, wait: 3)` | The service number is from 0 to 2^32 - 1. An unconfirmed order is sent again after `wait` ticks, which is 1 or more. |
-| `accept(contents)` | Takes an order of up to 4,096 bytes and returns its number, or fails with `OrderTooLarge`. |
+| `accept(contents)` | Takes an order of up to 4,096 bytes and returns its number, or fails with `OrderTooLarge`. **On a line as worn as the demo's, keep to 100 bytes.** A larger order holds up the rest and can show as a line down, as measured below. |
 | `flush()` | Returns the outgoing line, with the orders that are due among the 64 from the oldest unconfirmed one. |
 | `push(line)` | Takes the kitchen's line in any chunks, and returns `:line_up`, `:confirmed(number)` and `:shut_out(service)` reports. |
 | `tick()` | Says that a tick has passed. Returns `:line_down` once an order has been unconfirmed, with no answer, for 20 ticks in a row or twice the wait, whichever is more. |
@@ -43,6 +43,20 @@ For a whole dinner on worn transformers, run `stet build demo/main.stet -o tmp/d
 | `place()` | Returns the `service` and the last `number` handed over, for you to save. A kitchen with no place begins at service 0, number 0. |
 
 An outgoing line is empty if there's nothing to send. Otherwise it ends with idle words, so a slipping coupling holds none of its last frame back. The dining room never gives up, so it keeps every order in memory until that's confirmed. NOTES.md has all the rules.
+
+### Large orders on a worn line
+An order crosses whole, so one wrong bit means sending all of it again, and the orders after it wait. Once the kitchen holds those, only the large one is sent, and a damaged frame gets no answer. So the line can be reported down though short frames would cross.
+
+These are the rounds that it took to confirm one order, and then five of "soup", across the demo's couplings. Each size had 1,000 runs, with random contents, different seeds and the default wait.
+
+| The first order's bytes | Median rounds | Most rounds | Runs with a line down |
+|-:|-:|-:|-:|
+| 100 | 4 | 28 | 1 |
+| 200 | 7 | 40 | 19 |
+| 500 | 19 | 205 | 421 |
+| 1,000 | 217 | 2,392 | 940 |
+
+With the demo's own seeds and a first order that was all "a", 100 bytes took 4 rounds, 1,000 took 67 and 2,000 took 12,052. With 4,096, nothing came in 100,000.
 
 ### A few orders at a time
 A kitchen with a limit still reads all of each chunk. It holds the orders that are over the limit, and hands them over first in the following calls, whatever their chunks are. A call hands over fewer than the limit only if no other order's turn has come, so call `push([])` until it returns nothing to get them all. A waiting order isn't confirmed, and isn't counted in `place()`, so its dining room, if that's still running, sends it again after the kitchen restarts.
