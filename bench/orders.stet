@@ -66,6 +66,33 @@ fn send_many(limit: Limit?) {
   Console.print("A million 100-byte orders{pace}: {seconds} s, {peak_memory() / 1_000_000} MB")
 }
 
+// All but one of the orders wait at the same time, since the services' lines come in one chunk.
+fn restart_many() {
+  start = Clock.monotonic()
+  var line = List<u8>(), kitchen = Kitchen.new(limit: 1)
+  for service in 0..order_count / 64 {
+    var room = DiningRoom.new(u32(service))
+    for number in 1..=64 { _ = room.accept(contents_for(64 * service + number)) }
+    line.append(room.flush())
+  }
+
+  var handed = kitchen.push(line)
+  for count in 1..=order_count {
+    if handed.size != 1 or handed[0].contents != contents_for(count).bytes {
+      panic("call {count} went wrong")
+    }
+
+    handed = kitchen.push([])
+  }
+
+  if not handed.is_empty() { panic("too many orders were served") }
+
+  seconds = (Clock.monotonic() - start).float_seconds().to_fixed(2)
+  Console.print(
+    "A million orders waiting, 64 to a service: {seconds} s, {peak_memory() / 1_000_000} MB"
+  )
+}
+
 fn main() {
   var noise = List.filled(noise_size, u8(0)), rng = random.new(1)
   hear_noise("zeros", noise)
@@ -75,4 +102,5 @@ fn main() {
   // These come last, since the peak never goes down.
   send_many(limit: none)
   send_many(limit: 3)
+  restart_many()
 }
