@@ -54,7 +54,6 @@ pub fn Twins.begin_call(edit self) {
   @this_call = @limited.take_waiting()
   proof next_orders_are_owed(old @limited, old @unlimited, old @owed, @this_call)
   cross_off(edit @owed, @this_call)
-  proof owed_orders_are_waiting(@limited, @unlimited, @owed)
 }
 
 pub fn Twins.give(edit self, payload: [u8]) {

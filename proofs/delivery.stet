@@ -15,14 +15,5 @@ proof fn own_orders_follow_leftovers(inbox: Inbox, orders: [Order], service: u32
   if inbox.are_next(orders) {
     spec (earlier, own) = (orders[..count], orders[count..])
     prove orders == earlier + own
-    prove leftovers == earlier + leftovers[count..]
-    filter_join(earlier, own, order => order.service == service)
-    filter_join(earlier, leftovers[count..], order => order.service == service)
-    if service == inbox.place.service {
-      filter_none(earlier, order => order.service == service)
-      filter_all(own, order => order.service == service)
-    } else {
-      filter_none(own, order => order.service == service)
-    }
   }
 }

@@ -3,8 +3,6 @@ part of pacing
 proof fn owed_orders_are_waiting(limited: Inbox, unlimited: Inbox, owed: [Order]) {
   require trails(limited, unlimited, owed)
   claim owed.size == 0 or limited.has_waiting()
-
-  if owed.size > 0 and limited.leftovers.is_empty() { prove limited.held.has(owed[0].number) }
 }
 
 proof fn next_orders_are_owed(limited: Inbox, unlimited: Inbox, owed: [Order], orders: [Order]) {
@@ -13,8 +11,6 @@ proof fn next_orders_are_owed(limited: Inbox, unlimited: Inbox, owed: [Order], o
   claim if limited.are_waiting(orders) { orders == owed }
 
   if orders.size > owed.size { prove unlimited.held.has(orders[owed.size].number) }
-  prove orders.size <= owed.size
-  prove every at in 0..orders.size { orders[at] == owed[at] }
   if limited.leftovers.size <= orders.size < owed.size {
     prove limited.held.has(owed[orders.size].number)
   }
@@ -74,27 +70,14 @@ proof fn hearing_keeps_step(
     }
   }
 
-  prove every number: Number {
-    number <= end
-      or before.limited.contents_with(order, number)
-        == before.unlimited.contents_with(order, number)
-  }
-
-  prove is_run(fresh, end, before.limited, order)
+  // What's handed over is the start of that same run, and never gets ahead of the other kitchen.
   prove is_run(owed[count..], start, before.limited, order)
   prove is_run(handed, start, before.limited, order)
-  prove count == 0 or handed.size == 0 by {
-    owed_orders_are_waiting(before.limited, before.unlimited, before.owed)
-  }
-
   prove limited.place.number <= unlimited.place.number by {
     if limited.place.number > unlimited.place.number {
       prove unlimited.held.has(handed[unlimited.place.number - start].number)
     }
   }
-
-  prove every at in 0..handed.size { handed[at] == owed[at] }
-  prove limited.are_next(owed[handed.size..])
 }
 
 proof fn skipping_leaves_a_run(twins: Twins, heard: SentOrder, kept: [Order]) {
