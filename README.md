@@ -160,6 +160,7 @@ Crashes and hangs:
 
 ## What's only tested
 - That a `DiningRoom` and a `Kitchen` start from the service, wait and place that you give them, and pass every order, answer and report between you, the proved code and the line. That includes reading the rest of a chunk once the limit is reached, and sending the idle words that push a last frame through. Both ends are tested against plain versions, through generated damage, repeats and restarts, and across worn couplings.
+- That a slow line doesn't clog if you flush only once the last line has left, which is tested at one speed. The figures for large orders are measurements, and a test repeats two of them.
 - That a message's bytes are those in "The frames" above, and that a malformed one is ignored. It's proved that each message reads back as it was written, and never as the other kind.
 - That noise doesn't make either end's memory grow. test/orders.sh gives each 16 MB of it in one chunk.
 - One bit that's flipped, lost or added in a frame never gives a wrong payload. The frame arrives as sent or is reported as dropped. The tests use short payloads.

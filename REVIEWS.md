@@ -1,4 +1,5 @@
 # Reviews
+Each describes the package as it was at that commit. The owner has since settled gaps 1, 2, 3, 8 and 14.
 
 ## 2027-01-06, at 1ea66c7
 **No bug was found.** I called the package from a separate program, in an optimized build, and tried:
