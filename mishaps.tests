@@ -1,4 +1,4 @@
-// Both ends through generated mishaps, beside plain versions that are written from NOTES.md.
+// Both ends through generated mishaps, beside plain versions written from README.md and NOTES.md.
 
 import random
 import ./bits { bits_of, harmed, line_of, scattered_harms }

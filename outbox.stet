@@ -108,7 +108,7 @@ fn Outbox.is_due(self, at: Size) -> Bool {
   ticks_left == 0 and (at == 0 or not is_held)
 }
 
-// The rule in NOTES.md, for the unconfirmed order at some position in the window.
+// The rules on sending in README.md and NOTES.md, for the unconfirmed order at this position.
 pub spec fn Outbox.should_send(self, at: Int) -> Bool {
   require at >= 0
 
