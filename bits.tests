@@ -54,3 +54,6 @@ pub fn harmed(bits: Str, harms: [Harm]) -> Text {
 
   out.into_text_lossy()
 }
+
+// What a transformer that's wired backwards makes of a line.
+pub fn inverted(line: [u8]) -> List<u8> { line.map(byte => ~byte) }

@@ -33,6 +33,8 @@ fn decoded_words(words: [Str]) -> List<Report> {
 
 fn fault(kind: FaultKind, at_bit: Int) -> Report { :fault(Fault { kind, at_bit }) }
 
+fn spelling(bytes: [u8]) -> List<Report> { bytes.map(byte => Report.symbol(:byte(byte))) }
+
 const aligned = Report.symbol(:control(:align))
 
 // The plain decoder, which looks for an alignment word at every bit.
@@ -104,6 +106,22 @@ test "an alignment word that lacks its first bits isn't one" {
   expect decoder.is_aligned
 }
 
+test "nothing is reported, not even a fault, until an alignment word crosses intact" {
+  var encoder = Encoder.new()
+  encoder.put_bytes("soup")
+  encoder.put_control(:align)
+  encoder.put_bytes("tea")
+  line = line_of(harmed(bits.bits_of(encoder.flush()), [:flip(u16(each(0..10)))]))
+  expect decoded(line, 1000)
+    == [aligned] + spelling("tea") + [Report.symbol(:control(:idle))].repeat(3)
+}
+
+test "a line with every bit inverted can give wrong bytes and no fault" {
+  var encoder = Encoder.new()
+  encoder.put_bytes("tea")
+  expect decoded(bits.inverted(encoder.flush()), 1000) == [aligned] + spelling("+:>")
+}
+
 // A few of them forge an alignment word with the end of the idle word, and show as a slip.
 test "every illegal word is reported, and gives no data" {
   for n in 0..1024 {
@@ -166,7 +184,7 @@ test "runs around the size of an event arrive whole" {
   for _ in 0..8 { encoder.put_control(:idle) }
 
   seen = decoded(encoder.flush(), 10_000)[1 + idle_count..]
-  expect seen[..bytes.size] == bytes.map(byte => Report.symbol(:byte(byte)))
+  expect seen[..bytes.size] == spelling(bytes)
   expect seen[bytes.size..].all(each => each is :symbol(:control(:idle)))
 }
 

@@ -139,3 +139,14 @@ test "being shut out is reported again only after an answer for this service or 
   expect room.push(answer(1, service: 8) + nine) == [:shut_out(8), :shut_out(9)]
   expect room.push(answer(0) + nine) == [:shut_out(9)]
 }
+
+test "being shut out isn't reported again when the line comes back up" {
+  var room = DiningRoom.new(7)
+  room.take_orders(1)
+  _ = room.flush()
+  nine = answer(0, service: 9)
+  expect room.push(nine) == [:shut_out(9)]
+  for _ in 1..20 { expect room.tick() is none }
+  expect room.tick() == :line_down
+  expect room.push(nine) == [:line_up]
+}

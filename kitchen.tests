@@ -108,6 +108,27 @@ test "skipping drops the waiting orders that are confirmed" {
   expect kitchen.push([]) == [dish(4)]
 }
 
+test "an earlier service's waiting orders aren't skipped, whatever its frames say is confirmed" {
+  var kitchen = Kitchen.new(limit: 1)
+  expect kitchen.push(dishes([1, 2, 3]) + dishes([1], service: 8)) == [dish(1)]
+  expect kitchen.push(dishes([4], confirmed: 3)) == [dish(2)]
+  expect kitchen.push([]) == [dish(3)]
+  expect kitchen.push([]) == [dish(1, 8)]
+  expect kitchen.push([]) == []
+}
+
+test "a higher service skips what's confirmed at once, though an earlier one's order is waiting" {
+  var kitchen = Kitchen.new(limit: 1)
+  holding_five = Answer { service: 8, handed: 4, held: 0b1 }
+  expect kitchen.push(dishes([1, 2]) + dishes([5], service: 8, confirmed: 4)) == [dish(1)]
+  expect kitchen.place() == Place { service: 8, number: 4 }
+  expect answers_on(kitchen.flush()) == [holding_five]
+  expect kitchen.push([]) == [dish(2)]
+  expect answers_on(kitchen.flush()) == [holding_five]
+  expect kitchen.push([]) == [dish(5, 8)]
+  expect kitchen.place() == Place { service: 8, number: 5 }
+}
+
 test "a repeat with other contents doesn't replace an order that's waiting, or one that's early" {
   repeat = line_with([SentOrder { order: order(7, 2, "other"), confirmed: 0 }.payload()])
   var kitchen = Kitchen.new(limit: 1)

@@ -131,6 +131,12 @@ test "a new service isn't misled by its own echo, or by recordings of the last o
   expect kitchen.place() == Place { service: 8, number: 1 }
 }
 
+test "a service number that's used again has orders confirmed that are never handed over" {
+  var room = room_with(courses(1, 4)), kitchen = Kitchen.new(Place { service: 7, number: 3 })
+  expect kitchen.push(room.flush()) == courses(4, 4)
+  expect room.push(kitchen.flush()) == confirming(1, 4)
+}
+
 fn worn_coupling(seed: Int) -> Coupling {
   Coupling.new(CouplingOptions { noise: 0.2, wobble: 0.4, slip_chance: 0.0001, seed })
 }

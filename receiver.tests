@@ -84,6 +84,10 @@ test "a frame with an illegal word is dropped, and the word is reported" {
     == [:fault(Fault { kind: :illegal_word, at_bit: 90 }), :dropped(:line_fault)]
 }
 
+test "a frame with every bit inverted is dropped" {
+  expect received(bits.inverted(sent([copy "tea".bytes]))) == [:dropped(:wrong_size)]
+}
+
 test "a false end after a checksum in the payload doesn't give a shorter frame" {
   header: [u8] = [9, 0, 0, 0]
   front = concat([header, "tea"])
@@ -116,6 +120,11 @@ test "max_size is the largest payload that's taken" {
   var receiver = Receiver.new(max_size: 3)
   arrivals = receiver.push(sent([copy "soup".bytes, copy "tea".bytes]))
   expect arrivals == [:dropped(:too_large), :frame(copy "tea".bytes)]
+}
+
+test "a max_size of 0 takes only empty frames" {
+  expect received(sent([[], ['a'], []]), max_size: 0)
+    == [:frame([]), :dropped(:too_large), :frame([])]
 }
 
 test "a frame that runs past its size is dropped without waiting for its end" {
