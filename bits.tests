@@ -3,6 +3,8 @@
 import random
 import ./code { Symbol }
 
+pub const idle_bits = "0101010101"
+
 pub fn bits_of(line: [u8]) -> Text { line.map(byte => Int(byte).to_radix(2, 8)).join("") }
 
 // The plain encoder. It counts the ones and zeros, and sends whichever word brings them closer.
@@ -21,6 +23,10 @@ pub fn plain_encode(symbols: [Symbol]) -> Text {
 pub fn line_of(bits: Str) -> List<u8> {
   List.filled_by(bits.size / 8, i => u8(number_at(bits, 8 * i, 8)))
 }
+
+// Leaves no bit off. It fills the last byte with idling, of which there's too little to make a
+// word.
+pub fn padded_line_of(bits: Str) -> List<u8> { line_of(bits + idle_bits[..7]) }
 
 pub fn number_at(bits: Str, at: Int, size: Int) -> Int {
   bits[at..at + size].parse_digits(2) else panic("not bits")

@@ -1,5 +1,5 @@
 import random
-import ./bits { Harm, harmed, line_of, number_at, plain_encode }
+import ./bits { Harm, harmed, line_of, number_at, padded_line_of, plain_encode }
 import ./code { Symbol, Word }
 import ./encoder { Encoder }
 
@@ -26,10 +26,7 @@ fn decoded(line: [u8], chunk_size: Int) -> List<Report> {
   seen
 }
 
-// Decodes some words, with too few bits after them to make another.
-fn decoded_words(words: [Str]) -> List<Report> {
-  decoded(line_of(words.join("") + "0101010"), 1000)
-}
+fn decoded_words(words: [Str]) -> List<Report> { decoded(padded_line_of(words.join("")), 1000) }
 
 fn fault(kind: FaultKind, at_bit: Int) -> Report { :fault(Fault { kind, at_bit }) }
 

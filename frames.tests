@@ -2,7 +2,7 @@
 
 import ./encoder { Encoder }
 import ./message { Answer, Number, Order }
-import ./receiver { Receiver }
+import ./receiver { Arrival, Receiver }
 
 pub fn line_with(payloads: [List<u8>]) -> List<u8> {
   var encoder = Encoder.new()
@@ -12,11 +12,11 @@ pub fn line_with(payloads: [List<u8>]) -> List<u8> {
 
 pub fn payloads_on(line: [u8]) -> List<List<u8>> {
   var receiver = Receiver.new()
-  next_payloads(edit receiver, line)
+  payloads_in(receiver.push(line))
 }
 
-pub fn next_payloads(edit receiver: Receiver, line: [u8]) -> List<List<u8>> {
-  receiver.push(line).filter_map(arrival => if arrival is :frame(payload) { payload } else { none })
+pub fn payloads_in(arrivals: [Arrival]) -> List<List<u8>> {
+  arrivals.filter_map(arrival => if arrival is :frame(payload) { payload } else { none })
 }
 
 pub fn numbers_on(line: [u8]) -> List<Number> {

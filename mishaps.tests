@@ -2,7 +2,7 @@
 
 import random
 import ./bits { bits_of, harmed, line_of, scattered_harms }
-import ./frames { answers_on, line_with, next_payloads, payloads_on }
+import ./frames { answers_on, line_with, payloads_in, payloads_on }
 import ./linecode { DiningRoom, Kitchen, Limit, Order, Place, Receiver, Report }
 import ./message { Answer, Number, SentOrder }
 
@@ -138,7 +138,7 @@ fn Evening.accept(edit self, take contents: List<u8>) {
 }
 
 fn Evening.to_kitchen(edit self, line: [u8]) {
-  heard = next_payloads(edit @receiver, line).filter_map(payload => message.order_in(payload))
+  heard = payloads_in(@receiver.push(line)).filter_map(payload => message.order_in(payload))
   expected = @plain_kitchen.push(heard)
   expect @kitchen.push(line) == expected and @kitchen.place() == @plain_kitchen.place
   @handed.append(expected)

@@ -1,9 +1,9 @@
 import crc
 import random
-import ./bits { Harm, bits_of, harmed, line_of, plain_encode }
+import ./bits { Harm, bits_of, harmed, idle_bits, line_of, padded_line_of, plain_encode }
 import ./code { Symbol }
 import ./decoder { Decoder }
-import ./encoder { Encoder }
+import ./frames { line_with, payloads_in }
 
 type ChunkSize = Int where 1 <= it <= 300
 
@@ -16,12 +16,6 @@ const idle = Symbol.control(:idle)
 // The body of a frame that holds "tea". Its checksum is from zlib.
 const tea: [u8] = [3, 0, 0, 0, 't', 'e', 'a', 0x43, 0xcb, 0x43, 0xdd]
 
-fn sent(payloads: [List<u8>]) -> List<u8> {
-  var encoder = Encoder.new()
-  for payload in payloads { encoder.put_frame(payload) }
-  encoder.flush()
-}
-
 fn received(
   line: [u8],
   chunk_size: Int = 1000,
@@ -32,19 +26,20 @@ fn received(
   arrivals
 }
 
-fn payloads_in(arrivals: [Arrival]) -> List<List<u8>> {
-  arrivals.filter_map(arrival => if arrival is :frame(payload) { payload } else { none })
-}
-
 fn as_symbols(bytes: [u8]) -> List<Symbol> { bytes.map(byte => Symbol.byte(byte)) }
 
+// The idle word keeps the last symbol out of the last byte, which may be left off.
 fn received_symbols(symbols: [Symbol]) -> List<Arrival> {
   received(line_of(plain_encode([align] + symbols + [idle])))
 }
 
+// Leaving off the word that opens a line gives the frame only its own alignment words to recover
+// by.
+fn lone_frame_bits(payload: List<u8>) -> Text { bits_of(line_with([payload]))[word_size..] }
+
 test "a frame, worked by hand" {
   expected = plain_encode([align] + opening + as_symbols(tea) + [end])
-  expect bits_of(sent([copy "tea".bytes])) == expected
+  expect bits_of(line_with([copy "tea".bytes])) == expected
   expect received(line_of(expected)) == [:frame(copy "tea".bytes)]
 }
 
@@ -52,7 +47,8 @@ test "on a clean line every frame arrives, and nothing else" (
   payloads: List<List<u8>>,
   chunk_size: ChunkSize,
 ) {
-  expect received(sent(payloads), chunk_size) == payloads.map(payload => Arrival.frame(payload))
+  expect received(line_with(payloads), chunk_size)
+    == payloads.map(payload => Arrival.frame(payload))
 }
 
 test "a byte that was changed to any other is caught, though each word is legal" {
@@ -79,13 +75,13 @@ test "a frame that lacks a part is dropped, with the reason" {
 }
 
 test "a frame with an illegal word is dropped, and the word is reported" {
-  clean = bits_of(sent([copy "tea".bytes]))
+  clean = bits_of(line_with([copy "tea".bytes]))
   expect received(line_of(clean[..90] + "1111111111" + clean[100..]))
     == [:fault(Fault { kind: :illegal_word, at_bit: 90 }), :dropped(:line_fault)]
 }
 
 test "a frame with every bit inverted is dropped" {
-  expect received(bits.inverted(sent([copy "tea".bytes]))) == [:dropped(:wrong_size)]
+  expect received(bits.inverted(line_with([copy "tea".bytes]))) == [:dropped(:wrong_size)]
 }
 
 test "a false end after a checksum in the payload doesn't give a shorter frame" {
@@ -118,12 +114,12 @@ test "one lost bit can't cut a frame out of a payload" {
 
 test "max_size is the largest payload that's taken" {
   var receiver = Receiver.new(max_size: 3)
-  arrivals = receiver.push(sent([copy "soup".bytes, copy "tea".bytes]))
+  arrivals = receiver.push(line_with([copy "soup".bytes, copy "tea".bytes]))
   expect arrivals == [:dropped(:too_large), :frame(copy "tea".bytes)]
 }
 
 test "a max_size of 0 takes only empty frames" {
-  expect received(sent([[], ['a'], []]), max_size: 0)
+  expect received(line_with([[], ['a'], []]), max_size: 0)
     == [:frame([]), :dropped(:too_large), :frame([])]
 }
 
@@ -135,7 +131,7 @@ test "a frame that runs past its size is dropped without waiting for its end" {
 }
 
 test "a line that ends inside a frame says so" {
-  line = sent([copy "tea".bytes])
+  line = line_with([copy "tea".bytes])
   var receiver = Receiver.new()
   size = each(0..=line.size)
   arrivals = receiver.push(line[..size])
@@ -145,7 +141,7 @@ test "a line that ends inside a frame says so" {
 
 test "one bad bit is always noticed, and costs at most the frame that it's in" {
   payloads: List<List<u8>> = [copy "soup".bytes, [0, 255, 170, 161, 160, 200], copy "pie".bytes]
-  clean = bits_of(sent(payloads)) + "0101010101"
+  clean = bits_of(line_with(payloads))
 
   // The middle frame is 18 words long, and comes after 17.
   for at in 170..350 {
@@ -155,7 +151,7 @@ test "one bad bit is always noticed, and costs at most the frame that it's in" {
       :insert(u16(at), true),
       :insert(u16(at), false),
     ] {
-      arrivals = received(line_of(harmed(clean, [harm])))
+      arrivals = received(padded_line_of(harmed(clean, [harm])))
       expect arrivals.any(arrival => arrival is not :frame(_))
       expect payloads_in(arrivals) == payloads
         or payloads_in(arrivals) == [payloads[0], payloads[2]]
@@ -168,10 +164,13 @@ test "a frame with one bad bit arrives as sent or is reported as dropped, whatev
   harm: Harm,
 ) {
   // The harm falls in the frame, and not in the word that opens the line.
-  clean = bits_of(sent([payload]))
+  clean = bits_of(line_with([payload]))
   frame_end = word_size * (1 + frame.overhead + payload.size)
   damaged = clean[..word_size] + harmed(clean[word_size..frame_end], [harm])
-  arrivals = received(line_of(damaged + "01".repeat(10)))
+
+  // A frame that has lost its :end may only be dropped at the next word. Two idle words leave a
+  // whole one, even after a slip and with the last byte left off.
+  arrivals = received(line_of(damaged + idle_bits.repeat(2)))
   expect payloads_in(arrivals) == [payload]
     or (payloads_in(arrivals) == [] and arrivals.any(arrival => arrival is :dropped(_)))
 }
@@ -182,12 +181,7 @@ test "damage invents no frame, and doesn't reach the next one" (
   last: List<u8>,
   chunk_size: ChunkSize,
 ) {
-  var encoder = Encoder.new()
-  encoder.put_frame(last)
-
-  // Leaving off the opening word gives the frame only its own alignment words to recover by.
-  line =
-    line_of(harmed(bits_of(sent(payloads)), harms) + bits_of(encoder.flush())[10..] + "0101010")
+  line = padded_line_of(harmed(bits_of(line_with(payloads)), harms) + lone_frame_bits(last))
   arrivals = received(line, chunk_size)
   expect arrivals == received(line, line.size)
   expect arrivals.last() == Arrival.frame(last)
@@ -206,7 +200,7 @@ test "an intact frame arrives after any noise" (
   payload: List<u8>,
 ) {
   before = bits_of(noise) + bits_of([extra_bits])[..each(0..8)]
-  line = line_of(before + bits_of(sent([payload]))[10..] + "0101010")
+  line = padded_line_of(before + lone_frame_bits(payload))
   expect received(line).last() == Arrival.frame(payload)
 }
 
