@@ -1,19 +1,14 @@
 import random
 import ./bits { bits_of, line_of }
-import ./frames { answers_on, line_with, order }
-import ./message { Answer, Number, SentOrder }
-
-fn dish(number: Number, service: u32 = 7) -> Order { order(service, number, "{service}/{number}") }
-
-fn dishes(numbers: [Number], service: u32 = 7, confirmed: Number = 0) -> List<u8> {
-  line_with(numbers.map(number => SentOrder { order: dish(number, service), confirmed }.payload()))
-}
+import ./frames { line_with }
+import ./message { Answer, SentOrder }
+import ./orders { answers_on, dish, dish_line, order }
 
 test "early orders are held until their turn, and repeats are dropped" {
   var kitchen = Kitchen.new()
-  expect kitchen.push(dishes([1, 3, 64, 3, 1, 4])) == [dish(1)]
+  expect kitchen.push(dish_line([1, 3, 64, 3, 1, 4])) == [dish(1)]
   expect answers_on(kitchen.flush()) == [Answer { service: 7, handed: 1, held: (1 << 62) | 0b110 }]
-  expect kitchen.push(dishes([2, 2, 3])) == [dish(2), dish(3), dish(4)]
+  expect kitchen.push(dish_line([2, 2, 3])) == [dish(2), dish(3), dish(4)]
   expect answers_on(kitchen.flush()) == [Answer { service: 7, handed: 4, held: 1 << 59 }]
   expect kitchen.place() == Place { service: 7, number: 4 }
 }
@@ -22,7 +17,7 @@ test "there's one answer after any order, even a repeat, and otherwise no line" 
   var kitchen = Kitchen.new()
   expect kitchen.flush() == []
   for _ in 0..2 {
-    _ = kitchen.push(dishes([1]))
+    _ = kitchen.push(dish_line([1]))
     expect answers_on(kitchen.flush()) == [Answer { service: 7, handed: 1, held: 0 }]
     expect kitchen.flush() == []
   }
@@ -31,41 +26,41 @@ test "there's one answer after any order, even a repeat, and otherwise no line" 
 test "a kitchen with no place takes any service" {
   service: u32 = each(0, 1, 0xffff_ffff)
   var kitchen = Kitchen.new()
-  expect kitchen.push(dishes([1], service)) == [dish(1, service)]
+  expect kitchen.push(dish_line([1], service)) == [dish(1, service)]
 }
 
 test "a higher service discards early orders, and a lower one only gets an answer" {
   var kitchen = Kitchen.new()
-  expect kitchen.push(dishes([1, 3]) + dishes([2], service: 8)) == [dish(1)]
+  expect kitchen.push(dish_line([1, 3]) + dish_line([2], service: 8)) == [dish(1)]
   expect answers_on(kitchen.flush()) == [Answer { service: 8, handed: 0, held: 0b10 }]
-  expect kitchen.push(dishes([1, 2]) + dishes([5], confirmed: 4)) == []
+  expect kitchen.push(dish_line([1, 2]) + dish_line([5], confirmed: 4)) == []
   expect answers_on(kitchen.flush()) == [Answer { service: 8, handed: 0, held: 0b10 }]
-  expect kitchen.push(dishes([1], service: 8)) == [dish(1, 8), dish(2, 8)]
+  expect kitchen.push(dish_line([1], service: 8)) == [dish(1, 8), dish(2, 8)]
 }
 
 test "a kitchen made from a place goes on from there" {
   var kitchen = Kitchen.new(Place { service: 7, number: 2 })
-  expect kitchen.push(dishes([1], service: 6)) == []
-  expect kitchen.push(dishes([1, 2, 3])) == [dish(3)]
+  expect kitchen.push(dish_line([1], service: 6)) == []
+  expect kitchen.push(dish_line([1, 2, 3])) == [dish(3)]
 }
 
 test "a kitchen with an older place, or none, skips what's confirmed" {
   place: Place? = each(none, Place { service: 6, number: 900 }, Place { service: 7, number: 1 })
   var kitchen = Kitchen.new(place)
-  expect kitchen.push(dishes([501, 502], confirmed: 500)) == [dish(501), dish(502)]
+  expect kitchen.push(dish_line([501, 502], confirmed: 500)) == [dish(501), dish(502)]
 }
 
 test "skipping drops the held orders that are confirmed, and frees those after them" {
   var kitchen = Kitchen.new()
-  expect kitchen.push(dishes([2, 3, 4, 6])) == []
-  expect kitchen.push(dishes([7], confirmed: 3)) == [dish(4)]
+  expect kitchen.push(dish_line([2, 3, 4, 6])) == []
+  expect kitchen.push(dish_line([7], confirmed: 3)) == [dish(4)]
   expect answers_on(kitchen.flush()) == [Answer { service: 7, handed: 4, held: 0b110 }]
 }
 
 test "the last number that there is can be handed over" {
   last = 1 << 56
   var kitchen = Kitchen.new()
-  expect kitchen.push(dishes([last, last], confirmed: last - 1)) == [dish(last)]
+  expect kitchen.push(dish_line([last, last], confirmed: last - 1)) == [dish(last)]
 }
 
 test "a stray changes nothing, and gets no answer" {
@@ -85,7 +80,7 @@ test "a stray changes nothing, and gets no answer" {
 
 test "an order that's waiting on the limit is held, and handing it over brings an answer" {
   var kitchen = Kitchen.new(limit: 2)
-  expect kitchen.push(dishes([1, 2, 3, 5])) == [dish(1), dish(2)]
+  expect kitchen.push(dish_line([1, 2, 3, 5])) == [dish(1), dish(2)]
   expect kitchen.place() == Place { service: 7, number: 2 }
   expect answers_on(kitchen.flush()) == [Answer { service: 7, handed: 2, held: 0b101 }]
   expect kitchen.push([]) == [dish(3)]
@@ -95,23 +90,23 @@ test "an order that's waiting on the limit is held, and handing it over brings a
 
 test "a higher service comes after what's still waiting, and shares the call's limit" {
   var kitchen = Kitchen.new(limit: 2)
-  expect kitchen.push(dishes([1, 2, 3, 4, 5])) == [dish(1), dish(2)]
-  expect kitchen.push(dishes([1, 2, 3], service: 8)) == [dish(3), dish(4)]
+  expect kitchen.push(dish_line([1, 2, 3, 4, 5])) == [dish(1), dish(2)]
+  expect kitchen.push(dish_line([1, 2, 3], service: 8)) == [dish(3), dish(4)]
   expect kitchen.push([]) == [dish(5), dish(1, 8)]
-  expect kitchen.push(dishes([4], service: 8)) == [dish(2, 8), dish(3, 8)]
-  expect kitchen.push(dishes([1, 2], service: 9)) == [dish(4, 8), dish(1, 9)]
+  expect kitchen.push(dish_line([4], service: 8)) == [dish(2, 8), dish(3, 8)]
+  expect kitchen.push(dish_line([1, 2], service: 9)) == [dish(4, 8), dish(1, 9)]
 }
 
 test "skipping drops the waiting orders that are confirmed" {
   var kitchen = Kitchen.new(limit: 1)
-  expect kitchen.push(dishes([1, 2, 3, 4]) + dishes([5], confirmed: 3)) == [dish(1)]
+  expect kitchen.push(dish_line([1, 2, 3, 4]) + dish_line([5], confirmed: 3)) == [dish(1)]
   expect kitchen.push([]) == [dish(4)]
 }
 
 test "an earlier service's waiting orders aren't skipped, whatever its frames say is confirmed" {
   var kitchen = Kitchen.new(limit: 1)
-  expect kitchen.push(dishes([1, 2, 3]) + dishes([1], service: 8)) == [dish(1)]
-  expect kitchen.push(dishes([4], confirmed: 3)) == [dish(2)]
+  expect kitchen.push(dish_line([1, 2, 3]) + dish_line([1], service: 8)) == [dish(1)]
+  expect kitchen.push(dish_line([4], confirmed: 3)) == [dish(2)]
   expect kitchen.push([]) == [dish(3)]
   expect kitchen.push([]) == [dish(1, 8)]
   expect kitchen.push([]) == []
@@ -120,7 +115,7 @@ test "an earlier service's waiting orders aren't skipped, whatever its frames sa
 test "a higher service skips what's confirmed at once, though an earlier one's order is waiting" {
   var kitchen = Kitchen.new(limit: 1)
   holding_five = Answer { service: 8, handed: 4, held: 0b1 }
-  expect kitchen.push(dishes([1, 2]) + dishes([5], service: 8, confirmed: 4)) == [dish(1)]
+  expect kitchen.push(dish_line([1, 2]) + dish_line([5], service: 8, confirmed: 4)) == [dish(1)]
   expect kitchen.place() == Place { service: 8, number: 4 }
   expect answers_on(kitchen.flush()) == [holding_five]
   expect kitchen.push([]) == [dish(2)]
@@ -132,7 +127,7 @@ test "a higher service skips what's confirmed at once, though an earlier one's o
 test "a repeat with other contents doesn't replace an order that's waiting, or one that's early" {
   repeat = line_with([SentOrder { order: order(7, 2, "other"), confirmed: 0 }.payload()])
   var kitchen = Kitchen.new(limit: 1)
-  expect kitchen.push(each(dishes([1, 2]) + repeat, dishes([2]) + repeat + dishes([1])))
+  expect kitchen.push(each(dish_line([1, 2]) + repeat, dish_line([2]) + repeat + dish_line([1])))
     == [dish(1)]
   expect kitchen.push([]) == [dish(2)]
 }
@@ -173,11 +168,11 @@ test "a limit changes only when orders are handed over" (seed: Int, has_other_ki
 
 test "the largest limit holds nothing back" {
   var kitchen = Kitchen.new(limit: Int.max_value())
-  expect kitchen.push(dishes([2, 1])) == [dish(1), dish(2)]
+  expect kitchen.push(dish_line([2, 1])) == [dish(1), dish(2)]
 }
 
 test "a frame that loses its first bit is heard if the chunk before ends with the same bit" {
-  second = bits_of(dishes([2]))
+  second = bits_of(dish_line([2]))
   var kitchen = Kitchen.new()
   expect kitchen.push(line_of("0101010{second[10..11]}")) == []
   expect kitchen.push(line_of(second[11..] + "01010101")) == []

@@ -1,11 +1,13 @@
 // A dining room and a kitchen together, a round at a time.
 
 import random
-import ./frames { answers_on, numbers, numbers_on, order }
 import ./message { Number }
+import ./orders {
+  answers_on, confirming, dish, dish_line, dishes, numbers, numbers_on, order, room_with,
+}
 
 type Restaurant {
-  room: DiningRoom = DiningRoom.new(7),
+  room: DiningRoom,
   kitchen: Kitchen = Kitchen.new(),
   chunk_size: Int = 1 << 20,
   is_return_line_dead: Bool = false,
@@ -20,10 +22,6 @@ data Round {
   handed: List<Order> = [],
   answer_count: Int = 0,
   reports: List<Report> = [],
-}
-
-fn Restaurant.take_orders(edit self, orders: [Str]) {
-  for contents in orders { _ = @room.accept(contents) }
 }
 
 // The flipped bit is counted from the start of the dining room's line in this round.
@@ -52,47 +50,44 @@ fn serving(sent: [Number], handed: [Order]) -> Round {
 }
 
 test "on clean lines, orders are handed over and confirmed at once, and then all is quiet" {
-  var restaurant = Restaurant { chunk_size: each(1 << 20, 1) }
-  restaurant.take_orders(["soup", "", "soup"])
-  expect restaurant.round()
-    == serving([1, 2, 3], [order(7, 1, "soup"), order(7, 2, ""), order(7, 3, "soup")])
+  orders = [order(7, 1, "soup"), order(7, 2, ""), order(7, 3, "soup")]
+  var restaurant = Restaurant { room: room_with(orders), chunk_size: each(1 << 20, 1) }
+  expect restaurant.round() == serving([1, 2, 3], orders)
   for _ in 0..30 { expect restaurant.round() == Round {} }
 }
 
 // Round 1 with three orders, of which the second is damaged.
-fn after_losing_duck(wait: Int) -> Restaurant {
-  var restaurant = Restaurant { room: DiningRoom.new(7, wait) }
-  restaurant.take_orders(["soup", "duck", "tea"])
+fn after_losing_the_second(wait: Int) -> Restaurant {
+  var restaurant = Restaurant { room: room_with(dishes(1, 3), wait) }
 
-  // Before "duck" come the line's first word, the frame for "soup", and 28 words of its own frame.
-  expect restaurant.round(flipped_bit: 10 * (1 + 37 + 28) + each(0, 17, 39))
-    == serving([1, 2, 3], [order(7, 1, "soup")])
-  expect restaurant.room.unconfirmed() == Deque.of([order(7, 2, "duck"), order(7, 3, "tea")])
+  // Before it come the line's first word, the first order's frame, and 28 words of its own frame.
+  expect restaurant.round(flipped_bit: 10 * (1 + 36 + 28) + each(0, 17, 29))
+    == serving([1, 2, 3], [dish(1)])
+  expect restaurant.room.unconfirmed() == Deque.of(dishes(2, 3))
   restaurant
 }
 
 test "a damaged order is sent again after the wait, and one that's held isn't" {
   wait = each(3, 1)
-  var restaurant = after_losing_duck(wait)
+  var restaurant = after_losing_the_second(wait)
   for _ in 1..wait { expect restaurant.round() == Round {} }
-  expect restaurant.round() == serving([2], [order(7, 2, "duck"), order(7, 3, "tea")])
+  expect restaurant.round() == serving([2], dishes(2, 3))
 }
 
 test "an order that only the last kitchen held is sent again, with a place or without" {
-  var restaurant = after_losing_duck(3)
+  var restaurant = after_losing_the_second(3)
   expect restaurant.kitchen.place() == Place { service: 7, number: 1 }
   restaurant.kitchen = Kitchen.new(each(some(restaurant.kitchen.place()), none))
   for _ in 2..=3 { expect restaurant.round() == Round {} }
-  expect restaurant.round() == serving([2], [order(7, 2, "duck")])
-  expect restaurant.round() == serving([3], [order(7, 3, "tea")])
+  expect restaurant.round() == serving([2], [dish(2)])
+  expect restaurant.round() == serving([3], [dish(3)])
 }
 
 test "a dead return line is reported once, and the order goes on being sent" {
-  var restaurant = Restaurant { is_return_line_dead: true }
-  restaurant.take_orders(["soup"])
+  var restaurant = Restaurant { room: room_with([dish(1)]), is_return_line_dead: true }
   for number in 1..25 {
     var expected = if number % 3 == 1 { serving([1], []) } else { Round {} }
-    if number == 1 { expected.handed.push(order(7, 1, "soup")) }
+    if number == 1 { expected.handed.push(dish(1)) }
     if number == 20 { expected.reports.push(:line_down) }
     expect restaurant.round() == expected
   }
@@ -103,10 +98,9 @@ test "a dead return line is reported once, and the order goes on being sent" {
 }
 
 test "a full window of the largest orders waits for its first" {
-  var restaurant = Restaurant {}
+  orders = dishes(1, 100, size: 4096)
+  var restaurant = Restaurant { room: room_with(orders) }
   expect restaurant.room.accept("x".repeat(4097)) fails OrderTooLarge { size: 4097 }
-  orders = numbers(1, 100).map(number => order(7, number, number.zero_pad(4).repeat(1024)))
-  for each in orders { expect restaurant.room.accept(each.contents) == each.number }
 
   expect restaurant.round(flipped_bit: 5000) == serving(numbers(1, 64), [])
   for _ in 2..=3 { expect restaurant.round() == Round {} }
@@ -115,25 +109,23 @@ test "a full window of the largest orders waits for its first" {
 }
 
 test "a new service isn't misled by its own echo, or by recordings of the last one" {
-  var room = DiningRoom.new(7), kitchen = Kitchen.new()
-  for contents in ["soup", "tea"] { _ = room.accept(contents) }
+  var room = room_with(dishes(1, 2)), kitchen = Kitchen.new()
   old_orders = room.flush()
   expect kitchen.push(old_orders).size == 2
   old_answers = kitchen.flush()
   expect room.push(old_answers) == [:confirmed(1), :confirmed(2)]
 
-  room = DiningRoom.new(8)
-  _ = room.accept("duck")
+  room = room_with([dish(1, service: 8)])
   line = room.flush()
   expect room.push(line) == [] and room.push(old_answers) == []
-  expect kitchen.push(line) == [order(8, 1, "duck")]
+  expect kitchen.push(line) == [dish(1, service: 8)]
   expect kitchen.push(old_orders) == []
   expect kitchen.place() == Place { service: 8, number: 1 }
 }
 
 test "a service number that's used again has orders confirmed that are never handed over" {
-  var room = room_with(courses(1, 4)), kitchen = Kitchen.new(Place { service: 7, number: 3 })
-  expect kitchen.push(room.flush()) == courses(4, 4)
+  var room = room_with(dishes(1, 4)), kitchen = Kitchen.new(Place { service: 7, number: 3 })
+  expect kitchen.push(room.flush()) == [dish(4)]
   expect room.push(kitchen.flush()) == confirming(1, 4)
 }
 
@@ -143,10 +135,10 @@ fn worn_coupling(seed: Int) -> Coupling {
 
 test "5,000 orders cross worn couplings once each, in order" {
   set_time_limit(120s)
-  var rng = random.new(1), room = DiningRoom.new(7), kitchen = Kitchen.new()
+  var rng = random.new(1)
   orders = numbers(1, 5000)
     .map(number => Order { service: 7, number, contents: rng.bytes(20 + rng.below(131)) })
-  for each in orders { _ = room.accept(each.contents) }
+  var room = room_with(orders), kitchen = Kitchen.new()
 
   var down = worn_coupling(1), back = worn_coupling(2)
   var handed = List<Order>(), reports = List<Report>()
@@ -157,51 +149,28 @@ test "5,000 orders cross worn couplings once each, in order" {
   }
 
   expect handed == orders
-  expect reports.filter(report => report is :confirmed(_))
-    == orders.map(each => Report.confirmed(each.number))
+  expect reports.filter(report => report is :confirmed(_)) == confirming(1, 5000)
 
   // The answers are too short to reach the part of a turn where bits go wrong, but they do slip.
   expect down.wrong_bits > 0 and down.slips > 0 and back.slips > 0
 }
 
-const menu: List<Str> = ["soup", "duck", "tea", "fish", "cake"]
-
-// Orders `first` to `last` of a dining room that was given the menu.
-fn courses(first: Number, last: Number, service: u32 = 7) -> List<Order> {
-  numbers(first, last).map(number => order(service, number, menu[number - 1]))
-}
-
-fn room_with(orders: [Order]) -> DiningRoom {
-  var room = DiningRoom.new(orders[0].service)
-  for each in orders { _ = room.accept(each.contents) }
-  room
-}
-
-fn line_for(orders: [Order]) -> List<u8> {
-  var room = room_with(orders)
-  room.flush()
-}
-
-fn confirming(first: Number, last: Number) -> List<Report> {
-  numbers(first, last).map(number => Report.confirmed(number))
-}
-
 test "orders over the limit come from the following calls, and one answer confirms them all" {
-  var room = room_with(courses(1, 5)), kitchen = Kitchen.new(limit: 2)
-  expect kitchen.push(room.flush()) == courses(1, 2)
-  for expected in [courses(3, 4), courses(5, 5), []] { expect kitchen.push([]) == expected }
+  var room = room_with(dishes(1, 5)), kitchen = Kitchen.new(limit: 2)
+  expect kitchen.push(room.flush()) == dishes(1, 2)
+  for expected in [dishes(3, 4), [dish(5)], []] { expect kitchen.push([]) == expected }
   answers = kitchen.flush()
   expect answers_on(answers).size == 1 and room.push(answers) == confirming(1, 5)
 }
 
 test "a call may hand over just as many orders as the limit" {
-  var room = room_with(courses(1, 3)), kitchen = Kitchen.new(limit: 3)
-  expect kitchen.push(room.flush()) == courses(1, 3)
+  var room = room_with(dishes(1, 3)), kitchen = Kitchen.new(limit: 3)
+  expect kitchen.push(room.flush()) == dishes(1, 3)
   expect room.push(kitchen.flush()) == confirming(1, 3)
 }
 
 test "the limit applies to the orders that a resent one frees" {
-  var room = room_with(courses(1, 4)), kitchen = Kitchen.new(limit: 2)
+  var room = room_with(dishes(1, 4)), kitchen = Kitchen.new(limit: 2)
   var damaged = room.flush()
   damaged[20] ^= 1
   expect kitchen.push(damaged) == []
@@ -211,30 +180,30 @@ test "the limit applies to the orders that a resent one frees" {
   for _ in 0..3 { _ = room.tick() }
   line = room.flush()
   expect numbers_on(line) == [1]
-  expect kitchen.push(line) == courses(1, 2)
-  expect kitchen.push([]) == courses(3, 4)
+  expect kitchen.push(line) == dishes(1, 2)
+  expect kitchen.push([]) == dishes(3, 4)
   expect room.push(kitchen.flush()) == confirming(1, 4)
 }
 
 test "a waiting order comes from a call with a new order, a repeat or noise" {
-  var room = room_with(courses(1, 3)), kitchen = Kitchen.new(limit: 1)
-  expect kitchen.push(room.flush()) == courses(1, 1)
-  expect room.accept("fish") == 4
+  var room = room_with(dishes(1, 3)), kitchen = Kitchen.new(limit: 1)
+  expect kitchen.push(room.flush()) == [dish(1)]
+  expect room.accept(dish(4).contents) == 4
   line = room.flush()
-  expect kitchen.push(line) == courses(2, 2)
-  expect kitchen.push(line) == courses(3, 3)
-  expect kitchen.push(List.filled(100, 0)) == courses(4, 4)
+  expect kitchen.push(line) == [dish(2)]
+  expect kitchen.push(line) == [dish(3)]
+  expect kitchen.push(List.filled(100, 0)) == [dish(4)]
   expect kitchen.push([]) == []
 }
 
 test "a limit delays nothing when the line comes a byte at a time" {
-  var room = room_with(courses(1, 3)), limited = Kitchen.new(limit: 1), unlimited = Kitchen.new()
+  var room = room_with(dishes(1, 3)), limited = Kitchen.new(limit: 1), unlimited = Kitchen.new()
   for byte in room.flush() { expect limited.push([byte]) == unlimited.push([byte]) }
   expect limited.place() == Place { service: 7, number: 3 }
 }
 
 test "the limit is for the whole call, even with a full window of the largest orders" {
-  orders = numbers(1, 64).map(number => order(7, number, number.zero_pad(4).repeat(1024)))
+  orders = dishes(1, 64, size: 4096)
   var room = room_with(orders), limited = Kitchen.new(limit: 10), unlimited = Kitchen.new()
   line = room.flush()
   expect limited.push(line) == orders[..10]
@@ -244,76 +213,77 @@ test "the limit is for the whole call, even with a full window of the largest or
 }
 
 test "a kitchen can have both a place and a limit" {
-  var room = room_with(courses(1, 4))
+  var room = room_with(dishes(1, 4))
   var kitchen = Kitchen.new(Place { service: 7, number: 2 }, limit: 1)
-  expect kitchen.push(room.flush()) == courses(3, 3)
-  expect kitchen.push([]) == courses(4, 4)
+  expect kitchen.push(room.flush()) == [dish(3)]
+  expect kitchen.push([]) == [dish(4)]
   expect kitchen.place() == Place { service: 7, number: 4 }
 }
 
 test "an order that's waiting on the limit isn't confirmed, so a restart doesn't lose it" {
-  var restaurant = Restaurant { room: room_with(courses(1, 4)), kitchen: Kitchen.new(limit: 2) }
-  expect restaurant.round() == serving([1, 2, 3, 4], courses(1, 2))
+  var restaurant = Restaurant { room: room_with(dishes(1, 4)), kitchen: Kitchen.new(limit: 2) }
+  expect restaurant.round() == serving([1, 2, 3, 4], dishes(1, 2))
   restaurant.kitchen = Kitchen.new(restaurant.kitchen.place(), limit: 2)
   for _ in 2..=3 { expect restaurant.round() == Round {} }
-  expect restaurant.round() == serving([3], courses(3, 3))
-  expect restaurant.round() == serving([4], courses(4, 4))
+  expect restaurant.round() == serving([3], [dish(3)])
+  expect restaurant.round() == serving([4], [dish(4)])
 }
 
 test "an earlier service's waiting orders come first, though the place moves on at once" {
-  var room = room_with(courses(1, 1, service: 8)), kitchen = Kitchen.new(limit: 1)
-  expect kitchen.push(line_for(courses(1, 5)) + room.flush()) == courses(1, 1)
+  var room = room_with([dish(1, service: 8)]), kitchen = Kitchen.new(limit: 1)
+  expect kitchen.push(dish_line(numbers(1, 5)) + room.flush()) == [dish(1)]
   expect kitchen.place() == Place { service: 8, number: 0 }
   answers = kitchen.flush()
   expect answers_on(answers).map(answer => answer.service) == [8] and room.push(answers) == []
 
-  for expected in courses(2, 5) + courses(1, 1, service: 8) {
-    expect kitchen.push([]) == [expected]
-  }
+  for expected in dishes(2, 5) + [dish(1, service: 8)] { expect kitchen.push([]) == [expected] }
 
   expect kitchen.push([]) == []
   expect room.push(kitchen.flush()) == [:confirmed(1)]
 }
 
 test "restarting the kitchen loses an earlier service's waiting orders" {
-  earlier = line_for(courses(1, 5))
-  later = line_for(courses(1, 1, service: 8))
+  earlier = dish_line(numbers(1, 5))
+  later = dish_line([1], service: 8)
   var kitchen = Kitchen.new(limit: 1)
-  expect kitchen.push(earlier + later) == courses(1, 1)
+  expect kitchen.push(earlier + later) == [dish(1)]
 
   kitchen = Kitchen.new(kitchen.place(), limit: 1)
   expect kitchen.push([]) == [] and kitchen.push(earlier) == []
-  expect kitchen.push(later) == courses(1, 1, service: 8)
+  expect kitchen.push(later) == [dish(1, service: 8)]
 }
 
 test "several services' orders wait in turn, but not those after a gap, even if it's filled later" {
-  undamaged = line_for(courses(1, 5))
-  var line = undamaged + line_for(courses(1, 2, service: 8)) + line_for(courses(1, 1, service: 9))
-  line[175] ^= 1  // This is in "fish", which is order 4.
+  undamaged = dish_line(numbers(1, 5))
+  var line = undamaged + dish_line([1, 2], service: 8) + dish_line([1], service: 9)
+  line[175] ^= 1  // This is in order 4.
 
   var kitchen = Kitchen.new(limit: 2)
-  expect kitchen.push(line) == courses(1, 2)
-  expect kitchen.push(each([], undamaged)) == courses(3, 3) + courses(1, 1, service: 8)
-  expect kitchen.push([]) == courses(2, 2, service: 8) + courses(1, 1, service: 9)
+  expect kitchen.push(line) == dishes(1, 2)
+  expect kitchen.push(each([], undamaged)) == [dish(3), dish(1, service: 8)]
+  expect kitchen.push([]) == [dish(2, service: 8), dish(1, service: 9)]
   expect kitchen.push([]) == []
 }
 
 test "the line stays up while a new service waits behind a full window of the last one" {
-  orders = numbers(1, 64).map(number => order(7, number, "{number}"))
-  duck = order(8, 1, "duck")
-  var restaurant = Restaurant { room: room_with([duck]), kitchen: Kitchen.new(limit: 1) }
-  expect restaurant.kitchen.push(line_for(orders)) == orders[..1]
+  orders = dishes(1, 64)
+  var restaurant = Restaurant {
+    room: room_with([dish(1, service: 8)]),
+    kitchen: Kitchen.new(limit: 1),
+  }
+
+  expect restaurant.kitchen.push(dish_line(numbers(1, 64))) == orders[..1]
   for expected in orders[1..] {
     round = restaurant.round()
     expect round.handed == [expected] and round.answer_count == 1 and round.reports == []
   }
 
-  expect restaurant.round() == serving([1], [duck])
+  expect restaurant.round() == serving([1], [dish(1, service: 8)])
 }
 
 test "a dining room is told once that it's shut out, and again if it was served in between" {
   place = Place { service: 9, number: 1 }
-  var restaurant = Restaurant { room: room_with(courses(1, 1)), kitchen: Kitchen.new(place) }
+  var restaurant = Restaurant { room: room_with([dish(1)]), kitchen: Kitchen.new(place) }
   for number in 1..=50 {
     var expected = if number % 3 == 1 { serving([1], []) } else { Round {} }
     if number == 1 { expected.reports.push(:shut_out(9)) }
@@ -322,16 +292,16 @@ test "a dining room is told once that it's shut out, and again if it was served 
 
   restaurant.kitchen = Kitchen.new()
   expect restaurant.round() == Round {}
-  expect restaurant.round() == serving([1], courses(1, 1))
+  expect restaurant.round() == serving([1], [dish(1)])
 
   restaurant.kitchen = Kitchen.new(place)
-  restaurant.take_orders(["duck"])
+  _ = restaurant.room.accept("duck")
   expect restaurant.round() == Round { sent: [2], answer_count: 1, reports: [:shut_out(9)] }
 }
 
 test "an answer for the highest service brings the line up, and then shuts the dining room out" {
   var restaurant = Restaurant {
-    room: room_with(courses(1, 1)),
+    room: room_with([dish(1)]),
     kitchen: Kitchen.new(Place { service: 0xffff_ffff, number: 1 }),
   }
 
@@ -356,8 +326,10 @@ test "clean lines are never reported down, and a dining room that isn't served i
   var rng = random.new(seed)
   service = services[rng.below(services.size)]
   place = Place { service: services[rng.below(services.size)], number: rng.below(4) }
-  var restaurant = Restaurant { room: DiningRoom.new(service), kitchen: Kitchen.new(place, limit) }
-  restaurant.take_orders(["soup", "duck", "tea"])
+  var restaurant = Restaurant {
+    room: room_with(dishes(1, 3, service)),
+    kitchen: Kitchen.new(place, limit),
+  }
 
   var reports = List<Report>()
   for _ in 0..50 { reports.append(restaurant.round().reports) }
@@ -365,32 +337,26 @@ test "clean lines are never reported down, and a dining room that isn't served i
     == if place.service > service { [:shut_out(place.service)] } else { confirming(1, 3) }
 }
 
-fn waiting_for_soup(wait: Wait, answer_delay: Size = 0) -> Restaurant {
-  var restaurant = Restaurant {
-    room: DiningRoom.new(7, wait),
-    return_line: List.filled(answer_delay, []),
-  }
-
-  restaurant.take_orders(["soup"])
-  restaurant
-}
-
 test "with a long wait, one lost frame isn't a line down" {
-  var restaurant = waiting_for_soup(wait: 30)
+  var restaurant = Restaurant { room: room_with([dish(1)], wait: 30) }
   expect restaurant.round(flipped_bit: 300) == Round { sent: [1] }
   for _ in 2..=30 { expect restaurant.round() == Round {} }
-  expect restaurant.round() == serving([1], courses(1, 1))
+  expect restaurant.round() == serving([1], [dish(1)])
 }
 
 test "with a long wait, a slow answer isn't a line down" {
-  var restaurant = waiting_for_soup(wait: 30, answer_delay: 25)
+  var restaurant = Restaurant {
+    room: room_with([dish(1)], wait: 30),
+    return_line: List.filled(25, []),
+  }
+
   for _ in 1..=25 { expect restaurant.round().reports == [] }
   expect restaurant.round().reports == [:confirmed(1)]
 }
 
 test "a dead line is down after 20 ticks or twice the wait, whichever is more" {
   (wait, down_round) = each((1, 20), (10, 20), (11, 22), (30, 60))
-  var restaurant = waiting_for_soup(wait)
+  var restaurant = Restaurant { room: room_with([dish(1)], wait) }
   restaurant.is_return_line_dead = true
   for number in 1..=100 {
     expect restaurant.round().reports == if number == down_round { [:line_down] } else { [] }
@@ -398,7 +364,7 @@ test "a dead line is down after 20 ticks or twice the wait, whichever is more" {
 }
 
 test "twice the longest waits doesn't overflow" {
-  var restaurant = waiting_for_soup(wait: each(1 << 62, Int.max_value()))
+  var restaurant = Restaurant { room: room_with([dish(1)], wait: each(1 << 62, Int.max_value())) }
   restaurant.is_return_line_dead = true
   for _ in 1..=1000 { expect restaurant.round().reports == [] }
 }
@@ -406,7 +372,10 @@ test "twice the longest waits doesn't overflow" {
 test "a line that answers within the wait isn't reported down for losing one frame" (seed: Int) {
   var rng = random.new(seed)
   wait = 1 + rng.below(100)
-  var restaurant = waiting_for_soup(wait, answer_delay: each(rng.below(wait), wait - 1))
+  var restaurant = Restaurant {
+    room: room_with([dish(1)], wait),
+    return_line: List.filled(each(rng.below(wait), wait - 1), []),
+  }
 
   // Either the order is lost, or its answer is.
   loses_order = each(true, false)
@@ -418,7 +387,7 @@ test "a line that answers within the wait isn't reported down for losing one fra
 }
 
 test "a slow line carries each order once, if it's taken only when the last one has all left" {
-  orders = numbers(1, 1000).map(number => order(7, number, number.zero_pad(100)))
+  orders = dishes(1, 1000, size: 100)
   var room = room_with(orders), kitchen = Kitchen.new(), queue = List<u8>()
   var sent = List<Number>(), handed = List<Order>(), reports = List<Report>()
   for _ in 1..=172 {

@@ -2,9 +2,10 @@
 
 import random
 import ./bits { bits_of, harmed, line_of, scattered_harms }
-import ./frames { answers_on, line_with, payloads_in, payloads_on }
+import ./frames { line_with, payloads_in, payloads_on }
 import ./linecode { DiningRoom, Kitchen, Limit, Order, Place, Receiver, Report }
 import ./message { Answer, Number, SentOrder }
+import ./orders { answers_on }
 
 type PlainRoom {
   service: u32,
