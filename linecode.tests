@@ -1,9 +1,11 @@
 // A dining room and a kitchen together, a round at a time.
 
 import random
+import ./code { word_size }
 import ./message { Number }
 import ./orders {
-  answers_on, confirming, dish, dish_line, dishes, numbers, numbers_on, order, room_with,
+  Hit, answers_on, confirming, damaged, dish, dish_line, dishes, numbers, numbers_on, order,
+  room_with,
 }
 
 type Restaurant {
@@ -24,12 +26,11 @@ data Round {
   reports: List<Report> = [],
 }
 
-// The flipped bit is counted from the start of the dining room's line in this round.
-fn Restaurant.round(edit self, flipped_bit: Size? = none) -> Round {
+fn Restaurant.round(edit self, hit: Hit? = none) -> Round {
   var round = Round {}
   var line = @room.flush()
   round.sent = numbers_on(line)
-  if flipped_bit is some(bit) { line[bit / 8] ^= 0x80 >> (bit % 8) }
+  if hit is some(target) { line = damaged(line, target) }
   if line.is_empty() { round.handed = @kitchen.push([]) }
   for chunk in line.chunks(@chunk_size) { round.handed.append(@kitchen.push(chunk)) }
 
@@ -60,9 +61,8 @@ test "on clean lines, orders are handed over and confirmed at once, and then all
 fn after_losing_the_second(wait: Int) -> Restaurant {
   var restaurant = Restaurant { room: room_with(dishes(1, 3), wait) }
 
-  // Before it come the line's first word, the first order's frame, and 28 words of its own frame.
-  expect restaurant.round(flipped_bit: 10 * (1 + 36 + 28) + each(0, 17, 29))
-    == serving([1, 2, 3], [dish(1)])
+  // These are the first bit of its contents, one in the middle and the last.
+  expect restaurant.round(Hit { order: 2, bit: each(0, 17, 29) }) == serving([1, 2, 3], [dish(1)])
   expect restaurant.room.unconfirmed() == Deque.of(dishes(2, 3))
   restaurant
 }
@@ -102,7 +102,8 @@ test "a full window of the largest orders waits for its first" {
   var restaurant = Restaurant { room: room_with(orders) }
   expect restaurant.room.accept("x".repeat(4097)) fails OrderTooLarge { size: 4097 }
 
-  expect restaurant.round(flipped_bit: 5000) == serving(numbers(1, 64), [])
+  expect restaurant.round(Hit { order: 1, bit: 4096 * word_size / 2 })
+    == serving(numbers(1, 64), [])
   for _ in 2..=3 { expect restaurant.round() == Round {} }
   expect restaurant.round() == serving([1], orders[..64])
   expect restaurant.round() == serving(numbers(65, 100), orders[64..])
@@ -171,9 +172,7 @@ test "a call may hand over just as many orders as the limit" {
 
 test "the limit applies to the orders that a resent one frees" {
   var room = room_with(dishes(1, 4)), kitchen = Kitchen.new(limit: 2)
-  var damaged = room.flush()
-  damaged[20] ^= 1
-  expect kitchen.push(damaged) == []
+  expect kitchen.push(damaged(room.flush(), Hit { order: 1, part: :header })) == []
   answers = kitchen.flush()
   expect answers_on(answers).size == 1 and room.push(answers) == []
 
@@ -255,8 +254,9 @@ test "restarting the kitchen loses an earlier service's waiting orders" {
 
 test "several services' orders wait in turn, but not those after a gap, even if it's filled later" {
   undamaged = dish_line(numbers(1, 5))
-  var line = undamaged + dish_line([1, 2], service: 8) + dish_line([1], service: 9)
-  line[175] ^= 1  // This is in order 4.
+  line = damaged(undamaged, Hit { order: 4 })
+    + dish_line([1, 2], service: 8)
+    + dish_line([1], service: 9)
 
   var kitchen = Kitchen.new(limit: 2)
   expect kitchen.push(line) == dishes(1, 2)
@@ -339,7 +339,7 @@ test "clean lines are never reported down, and a dining room that isn't served i
 
 test "with a long wait, one lost frame isn't a line down" {
   var restaurant = Restaurant { room: room_with([dish(1)], wait: 30) }
-  expect restaurant.round(flipped_bit: 300) == Round { sent: [1] }
+  expect restaurant.round(Hit { order: 1 }) == Round { sent: [1] }
   for _ in 2..=30 { expect restaurant.round() == Round {} }
   expect restaurant.round() == serving([1], [dish(1)])
 }
@@ -380,7 +380,7 @@ test "a line that answers within the wait isn't reported down for losing one fra
   // Either the order is lost, or its answer is.
   loses_order = each(true, false)
   restaurant.is_return_line_dead = not loses_order
-  var reports = restaurant.round(flipped_bit: if loses_order { 300 } else { none }).reports
+  var reports = restaurant.round(if loses_order { Hit { order: 1 } } else { none }).reports
   restaurant.is_return_line_dead = false
   for _ in 0..3 * wait { reports.append(restaurant.round().reports) }
   expect reports == [:confirmed(1)]

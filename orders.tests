@@ -1,6 +1,8 @@
 // Helpers for the tests of the two ends. The service is 7, unless a test says otherwise.
 
+import ./code { word_size }
 import ./dining_room { DiningRoom }
+import ./frame
 import ./frames { line_with, payloads_on }
 import ./message { Answer, Number, Order, SentOrder }
 import ./outbox { Report, Wait }
@@ -53,4 +55,24 @@ pub fn answers_on(line: [u8]) -> List<Answer> {
 
 pub fn confirming(first: Number, last: Number) -> List<Report> {
   numbers(first, last).map(number => Report.confirmed(number))
+}
+
+// A bit to flip in one order's frame. It's counted on the line, where a byte takes ten bits, from
+// the start of that part of the order.
+pub data Hit { order: Number, part: OrderPart = :contents, bit: Size = 0 }
+pub type OrderPart = header | contents
+
+// The line has to be the first from its encoder, and to have the order just once.
+pub fn damaged(take line: List<u8>, hit: Hit) -> List<u8> {
+  sent = numbers_on(line)
+  earlier = payloads_on(line)[..sent.find(hit.order) else panic("that order isn't on the line")]
+
+  // An encoder opens its line with one alignment word.
+  frame_start = 1 + earlier.sum(payload => frame.overhead + payload.size)
+  payload_start = frame_start + frame.opening_size + frame.header_size
+  part_start = payload_start + if hit.part == :contents { message.order_header_size } else { 0 }
+  bit = word_size * part_start + hit.bit
+  line[bit / 8] ^= 0x80 >> (bit % 8)
+  expect numbers_on(line) == sent.filter(number => number != hit.order)
+  line
 }
