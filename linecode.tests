@@ -12,10 +12,41 @@ type Restaurant {
   room: DiningRoom,
   kitchen: Kitchen = Kitchen.new(),
   chunk_size: Int = 1 << 20,
-  is_return_line_dead: Bool = false,
+  to_kitchen: Channel = Channel {},
+  from_kitchen: Channel = Channel {},
+}
 
-  // What's on its way back, with an item for each round that an answer takes.
-  return_line: List<List<u8>> = [],
+// What carries a line one way. By default it's clean, and all of the line arrives at once.
+type Channel {
+  is_dead: Bool = false,
+  coupling: Coupling? = none,
+  bytes_per_round: Size? = none,
+
+  // What hasn't left yet.
+  queue: List<u8> = [],
+
+  // What has left, with an item for each round that it takes to arrive.
+  on_its_way: List<List<u8>> = [],
+}
+
+fn Channel.worn(seed: Int) -> Channel {
+  options = CouplingOptions { noise: 0.2, wobble: 0.4, slip_chance: 0.0001, seed }
+  Channel { coupling: Coupling.new(options) }
+}
+
+fn Channel.late(rounds: Size) -> Channel { Channel { on_its_way: List.filled(rounds, []) } }
+
+// Takes a round's outgoing line, and returns what arrives in that round.
+fn Channel.carry(edit self, line: [u8]) -> List<u8> {
+  @queue.extend(line)
+  var leaving = copy @queue.first_items(@bytes_per_round else @queue.size)
+  @queue.remove_range(0, leaving.size)
+  if edit @coupling is some(coupling) { leaving = coupling.carry(leaving) }
+
+  // A dead line reads as zeros, even when nothing is sent.
+  if @is_dead { leaving = List.filled(max(leaving.size, 40), 0) }
+  @on_its_way.push(leaving)
+  @on_its_way.remove(0)
 }
 
 // What happened in a round. By default, nothing did.
@@ -26,22 +57,28 @@ data Round {
   reports: List<Report> = [],
 }
 
+// Orders go to the kitchen, its answer comes back, and a tick passes.
 fn Restaurant.round(edit self, hit: Hit? = none) -> Round {
   var round = Round {}
-  var line = @room.flush()
+  var line: List<u8> = if @to_kitchen.queue.is_empty() { @room.flush() } else { [] }
   round.sent = numbers_on(line)
   if hit is some(target) { line = damaged(line, target) }
-  if line.is_empty() { round.handed = @kitchen.push([]) }
-  for chunk in line.chunks(@chunk_size) { round.handed.append(@kitchen.push(chunk)) }
+  heard = @to_kitchen.carry(line)
+  if heard.is_empty() { round.handed = @kitchen.push([]) }
+  for chunk in heard.chunks(@chunk_size) { round.handed.append(@kitchen.push(chunk)) }
 
-  var answers = @kitchen.flush()
+  answers: List<u8> = if @from_kitchen.queue.is_empty() { @kitchen.flush() } else { [] }
   round.answer_count = answers_on(answers).size
-  if @is_return_line_dead { answers = List.filled(max(answers.size, 40), 0) }
-  @return_line.push(answers)
-  arrived = @return_line.remove(0)
-  for chunk in arrived.chunks(@chunk_size) { round.reports.append(@room.push(chunk)) }
+  returned = @from_kitchen.carry(answers)
+  for chunk in returned.chunks(@chunk_size) { round.reports.append(@room.push(chunk)) }
   if @room.tick() is some(report) { round.reports.push(report) }
   round
+}
+
+fn Restaurant.rounds_until_confirmed(edit self) -> List<Round> {
+  var rounds = List<Round>()
+  while not @room.unconfirmed().is_empty() { rounds.push(@round()) }
+  rounds
 }
 
 // A round in which the kitchen answers, and what it hands over is confirmed.
@@ -84,7 +121,11 @@ test "an order that only the last kitchen held is sent again, with a place or wi
 }
 
 test "a dead return line is reported once, and the order goes on being sent" {
-  var restaurant = Restaurant { room: room_with([dish(1)]), is_return_line_dead: true }
+  var restaurant = Restaurant {
+    room: room_with([dish(1)]),
+    from_kitchen: Channel { is_dead: true },
+  }
+
   for number in 1..25 {
     var expected = if number % 3 == 1 { serving([1], []) } else { Round {} }
     if number == 1 { expected.handed.push(dish(1)) }
@@ -92,7 +133,7 @@ test "a dead return line is reported once, and the order goes on being sent" {
     expect restaurant.round() == expected
   }
 
-  restaurant.is_return_line_dead = false
+  restaurant.from_kitchen.is_dead = false
   expect restaurant.round()
     == Round { sent: [1], answer_count: 1, reports: [:line_up, :confirmed(1)] }
 }
@@ -130,29 +171,25 @@ test "a service number that's used again has orders confirmed that are never han
   expect room.push(kitchen.flush()) == confirming(1, 4)
 }
 
-fn worn_coupling(seed: Int) -> Coupling {
-  Coupling.new(CouplingOptions { noise: 0.2, wobble: 0.4, slip_chance: 0.0001, seed })
-}
-
 test "5,000 orders cross worn couplings once each, in order" {
   set_time_limit(120s)
   var rng = random.new(1)
   orders = numbers(1, 5000)
     .map(number => Order { service: 7, number, contents: rng.bytes(20 + rng.below(131)) })
-  var room = room_with(orders), kitchen = Kitchen.new()
-
-  var down = worn_coupling(1), back = worn_coupling(2)
-  var handed = List<Order>(), reports = List<Report>()
-  while not room.unconfirmed().is_empty() {
-    handed.append(kitchen.push(down.carry(room.flush())))
-    reports.append(room.push(back.carry(kitchen.flush())))
-    _ = room.tick()
+  var restaurant = Restaurant {
+    room: room_with(orders),
+    to_kitchen: Channel.worn(seed: 1),
+    from_kitchen: Channel.worn(seed: 2),
   }
 
-  expect handed == orders
-  expect reports.filter(report => report is :confirmed(_)) == confirming(1, 5000)
+  rounds = restaurant.rounds_until_confirmed()
+  expect rounds.flat_map(round => round.handed) == orders
+  expect rounds.flat_map(round => round.reports).filter(report => report is :confirmed(_))
+    == confirming(1, 5000)
 
   // The answers are too short to reach the part of a turn where bits go wrong, but they do slip.
+  down = try restaurant.to_kitchen.coupling
+  back = try restaurant.from_kitchen.coupling
   expect down.wrong_bits > 0 and down.slips > 0 and back.slips > 0
 }
 
@@ -306,7 +343,7 @@ test "an answer for the highest service brings the line up, and then shuts the d
   }
 
   for number in 1..=99 {
-    restaurant.is_return_line_dead = number < 25
+    restaurant.from_kitchen.is_dead = number < 25
     expected: List<Report> = match number {
       20 => [:line_down]
       25 => [:line_up, :shut_out(0xffff_ffff)]
@@ -347,7 +384,7 @@ test "with a long wait, one lost frame isn't a line down" {
 test "with a long wait, a slow answer isn't a line down" {
   var restaurant = Restaurant {
     room: room_with([dish(1)], wait: 30),
-    return_line: List.filled(25, []),
+    from_kitchen: Channel.late(rounds: 25),
   }
 
   for _ in 1..=25 { expect restaurant.round().reports == [] }
@@ -357,7 +394,7 @@ test "with a long wait, a slow answer isn't a line down" {
 test "a dead line is down after 20 ticks or twice the wait, whichever is more" {
   (wait, down_round) = each((1, 20), (10, 20), (11, 22), (30, 60))
   var restaurant = Restaurant { room: room_with([dish(1)], wait) }
-  restaurant.is_return_line_dead = true
+  restaurant.from_kitchen.is_dead = true
   for number in 1..=100 {
     expect restaurant.round().reports == if number == down_round { [:line_down] } else { [] }
   }
@@ -365,7 +402,7 @@ test "a dead line is down after 20 ticks or twice the wait, whichever is more" {
 
 test "twice the longest waits doesn't overflow" {
   var restaurant = Restaurant { room: room_with([dish(1)], wait: each(1 << 62, Int.max_value())) }
-  restaurant.is_return_line_dead = true
+  restaurant.from_kitchen.is_dead = true
   for _ in 1..=1000 { expect restaurant.round().reports == [] }
 }
 
@@ -374,34 +411,28 @@ test "a line that answers within the wait isn't reported down for losing one fra
   wait = 1 + rng.below(100)
   var restaurant = Restaurant {
     room: room_with([dish(1)], wait),
-    return_line: List.filled(each(rng.below(wait), wait - 1), []),
+    from_kitchen: Channel.late(rounds: each(rng.below(wait), wait - 1)),
   }
 
   // Either the order is lost, or its answer is.
   loses_order = each(true, false)
-  restaurant.is_return_line_dead = not loses_order
+  restaurant.from_kitchen.is_dead = not loses_order
   var reports = restaurant.round(if loses_order { Hit { order: 1 } } else { none }).reports
-  restaurant.is_return_line_dead = false
+  restaurant.from_kitchen.is_dead = false
   for _ in 0..3 * wait { reports.append(restaurant.round().reports) }
   expect reports == [:confirmed(1)]
 }
 
 test "a slow line carries each order once, if it's taken only when the last one has all left" {
   orders = dishes(1, 1000, size: 100)
-  var room = room_with(orders), kitchen = Kitchen.new(), queue = List<u8>()
-  var sent = List<Number>(), handed = List<Order>(), reports = List<Report>()
-  for _ in 1..=172 {
-    expect not room.unconfirmed().is_empty()
-    if queue.is_empty() {
-      queue = room.flush()
-      sent.append(numbers_on(queue))
-    }
-
-    handed.append(kitchen.push(queue.first_items(1000)))
-    queue.remove_range(0, min(queue.size, 1000))
-    reports.append(room.push(kitchen.flush()))
-    expect room.tick() is none
+  var restaurant = Restaurant {
+    room: room_with(orders),
+    to_kitchen: Channel { bytes_per_round: 1000 },
   }
 
-  expect sent == numbers(1, 1000) and handed == orders and reports == confirming(1, 1000)
+  rounds = restaurant.rounds_until_confirmed()
+  expect rounds.size == 172
+  expect rounds.flat_map(round => round.sent) == numbers(1, 1000)
+  expect rounds.flat_map(round => round.handed) == orders
+  expect rounds.flat_map(round => round.reports) == confirming(1, 1000)
 }
