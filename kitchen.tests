@@ -2,7 +2,17 @@ import random
 import ./bits { bits_of, line_of }
 import ./frames { line_with }
 import ./message { Answer, SentOrder }
-import ./orders { answers_on, dish, dish_line, order }
+import ./orders { Hit, answers_on, damaged, dish, dish_line, dishes, numbers, order }
+
+// The services mostly rise, and no two frames have the same contents. Only another kitchen could
+// have confirmed any of these orders.
+fn drawn_orders(edit rng: random.Rng, has_other_kitchen: Bool) -> List<SentOrder> {
+  List.filled_by(40, at => {
+    confirmed = if has_other_kitchen and rng.chance(0.2) { rng.below(4) } else { 0 }
+    service = u32(at / 10 + rng.below(2))
+    SentOrder { order: order(service, confirmed + 1 + rng.below(5), "{at}"), confirmed }
+  })
+}
 
 test "early orders are held until their turn, and repeats are dropped" {
   var kitchen = Kitchen.new()
@@ -97,6 +107,30 @@ test "a higher service comes after what's still waiting, and shares the call's l
   expect kitchen.push(dish_line([1, 2], service: 9)) == [dish(4, 8), dish(1, 9)]
 }
 
+test "restarting the kitchen loses an earlier service's waiting orders" {
+  earlier = dish_line(numbers(1, 5))
+  later = dish_line([1], service: 8)
+  var kitchen = Kitchen.new(limit: 1)
+  expect kitchen.push(earlier + later) == [dish(1)]
+
+  kitchen = Kitchen.new(kitchen.place(), limit: 1)
+  expect kitchen.push([]) == [] and kitchen.push(earlier) == []
+  expect kitchen.push(later) == [dish(1, service: 8)]
+}
+
+test "several services' orders wait in turn, but not those after a gap, even if it's filled later" {
+  undamaged = dish_line(numbers(1, 5))
+  line = damaged(undamaged, Hit { order: 4 })
+    + dish_line([1, 2], service: 8)
+    + dish_line([1], service: 9)
+
+  var kitchen = Kitchen.new(limit: 2)
+  expect kitchen.push(line) == dishes(1, 2)
+  expect kitchen.push(each([], undamaged)) == [dish(3), dish(1, service: 8)]
+  expect kitchen.push([]) == [dish(2, service: 8), dish(1, service: 9)]
+  expect kitchen.push([]) == []
+}
+
 test "skipping drops the waiting orders that are confirmed" {
   var kitchen = Kitchen.new(limit: 1)
   expect kitchen.push(dish_line([1, 2, 3, 4]) + dish_line([5], confirmed: 3)) == [dish(1)]
@@ -130,16 +164,6 @@ test "a repeat with other contents doesn't replace an order that's waiting, or o
   expect kitchen.push(each(dish_line([1, 2]) + repeat, dish_line([2]) + repeat + dish_line([1])))
     == [dish(1)]
   expect kitchen.push([]) == [dish(2)]
-}
-
-// The services mostly rise, and no two frames have the same contents. Only another kitchen could
-// have confirmed any of these orders.
-fn drawn_orders(edit rng: random.Rng, has_other_kitchen: Bool) -> List<SentOrder> {
-  List.filled_by(40, at => {
-    confirmed = if has_other_kitchen and rng.chance(0.2) { rng.below(4) } else { 0 }
-    service = u32(at / 10 + rng.below(2))
-    SentOrder { order: order(service, confirmed + 1 + rng.below(5), "{at}"), confirmed }
-  })
 }
 
 test "a limit changes only when orders are handed over" (seed: Int, has_other_kitchen: Bool) {

@@ -87,13 +87,6 @@ fn serving(sent: [Number], handed: [Order]) -> Round {
   Round { sent: copy sent, handed: copy handed, answer_count: 1, reports }
 }
 
-test "on clean lines, orders are handed over and confirmed at once, and then all is quiet" {
-  orders = [order(7, 1, "soup"), order(7, 2, ""), order(7, 3, "soup")]
-  var restaurant = Restaurant { room: room_with(orders), chunk_size: each(1 << 20, 1) }
-  expect restaurant.round() == serving([1, 2, 3], orders)
-  for _ in 0..30 { expect restaurant.round() == Round {} }
-}
-
 // Round 1 with three orders, of which the second is damaged.
 fn after_losing_the_second(wait: Int) -> Restaurant {
   var restaurant = Restaurant { room: room_with(dishes(1, 3), wait) }
@@ -104,38 +97,20 @@ fn after_losing_the_second(wait: Int) -> Restaurant {
   restaurant
 }
 
+// Clean, damaged, worn and slow lines.
+
+test "on clean lines, orders are handed over and confirmed at once, and then all is quiet" {
+  orders = [order(7, 1, "soup"), order(7, 2, ""), order(7, 3, "soup")]
+  var restaurant = Restaurant { room: room_with(orders), chunk_size: each(1 << 20, 1) }
+  expect restaurant.round() == serving([1, 2, 3], orders)
+  for _ in 0..30 { expect restaurant.round() == Round {} }
+}
+
 test "a damaged order is sent again after the wait, and one that's held isn't" {
   wait = each(3, 1)
   var restaurant = after_losing_the_second(wait)
   for _ in 1..wait { expect restaurant.round() == Round {} }
   expect restaurant.round() == serving([2], dishes(2, 3))
-}
-
-test "an order that only the last kitchen held is sent again, with a place or without" {
-  var restaurant = after_losing_the_second(3)
-  expect restaurant.kitchen.place() == Place { service: 7, number: 1 }
-  restaurant.kitchen = Kitchen.new(each(some(restaurant.kitchen.place()), none))
-  for _ in 2..=3 { expect restaurant.round() == Round {} }
-  expect restaurant.round() == serving([2], [dish(2)])
-  expect restaurant.round() == serving([3], [dish(3)])
-}
-
-test "a dead return line is reported once, and the order goes on being sent" {
-  var restaurant = Restaurant {
-    room: room_with([dish(1)]),
-    from_kitchen: Channel { is_dead: true },
-  }
-
-  for number in 1..25 {
-    var expected = if number % 3 == 1 { serving([1], []) } else { Round {} }
-    if number == 1 { expected.handed.push(dish(1)) }
-    if number == 20 { expected.reports.push(:line_down) }
-    expect restaurant.round() == expected
-  }
-
-  restaurant.from_kitchen.is_dead = false
-  expect restaurant.round()
-    == Round { sent: [1], answer_count: 1, reports: [:line_up, :confirmed(1)] }
 }
 
 test "a full window of the largest orders waits for its first" {
@@ -148,27 +123,6 @@ test "a full window of the largest orders waits for its first" {
   for _ in 2..=3 { expect restaurant.round() == Round {} }
   expect restaurant.round() == serving([1], orders[..64])
   expect restaurant.round() == serving(numbers(65, 100), orders[64..])
-}
-
-test "a new service isn't misled by its own echo, or by recordings of the last one" {
-  var room = room_with(dishes(1, 2)), kitchen = Kitchen.new()
-  old_orders = room.flush()
-  expect kitchen.push(old_orders).size == 2
-  old_answers = kitchen.flush()
-  expect room.push(old_answers) == [:confirmed(1), :confirmed(2)]
-
-  room = room_with([dish(1, service: 8)])
-  line = room.flush()
-  expect room.push(line) == [] and room.push(old_answers) == []
-  expect kitchen.push(line) == [dish(1, service: 8)]
-  expect kitchen.push(old_orders) == []
-  expect kitchen.place() == Place { service: 8, number: 1 }
-}
-
-test "a service number that's used again has orders confirmed that are never handed over" {
-  var room = room_with(dishes(1, 4)), kitchen = Kitchen.new(Place { service: 7, number: 3 })
-  expect kitchen.push(room.flush()) == [dish(4)]
-  expect room.push(kitchen.flush()) == confirming(1, 4)
 }
 
 test "5,000 orders cross worn couplings once each, in order" {
@@ -192,6 +146,91 @@ test "5,000 orders cross worn couplings once each, in order" {
   back = try restaurant.from_kitchen.coupling
   expect down.wrong_bits > 0 and down.slips > 0 and back.slips > 0
 }
+
+test "a slow line carries each order once, if it's taken only when the last one has all left" {
+  orders = dishes(1, 1000, size: 100)
+  var restaurant = Restaurant {
+    room: room_with(orders),
+    to_kitchen: Channel { bytes_per_round: 1000 },
+  }
+
+  rounds = restaurant.rounds_until_confirmed()
+  expect rounds.size == 172
+  expect rounds.flat_map(round => round.sent) == numbers(1, 1000)
+  expect rounds.flat_map(round => round.handed) == orders
+  expect rounds.flat_map(round => round.reports) == confirming(1, 1000)
+}
+
+// A line that goes down.
+
+test "a dead return line is reported once, and the order goes on being sent" {
+  var restaurant = Restaurant {
+    room: room_with([dish(1)]),
+    from_kitchen: Channel { is_dead: true },
+  }
+
+  for number in 1..25 {
+    var expected = if number % 3 == 1 { serving([1], []) } else { Round {} }
+    if number == 1 { expected.handed.push(dish(1)) }
+    if number == 20 { expected.reports.push(:line_down) }
+    expect restaurant.round() == expected
+  }
+
+  restaurant.from_kitchen.is_dead = false
+  expect restaurant.round()
+    == Round { sent: [1], answer_count: 1, reports: [:line_up, :confirmed(1)] }
+}
+
+test "a dead line is down after 20 ticks or twice the wait, whichever is more" {
+  (wait, down_round) = each((1, 20), (10, 20), (11, 22), (30, 60))
+  var restaurant = Restaurant { room: room_with([dish(1)], wait) }
+  restaurant.from_kitchen.is_dead = true
+  for number in 1..=100 {
+    expect restaurant.round().reports == if number == down_round { [:line_down] } else { [] }
+  }
+}
+
+test "twice the longest waits doesn't overflow" {
+  var restaurant = Restaurant { room: room_with([dish(1)], wait: each(1 << 62, Int.max_value())) }
+  restaurant.from_kitchen.is_dead = true
+  for _ in 1..=1000 { expect restaurant.round().reports == [] }
+}
+
+test "with a long wait, one lost frame isn't a line down" {
+  var restaurant = Restaurant { room: room_with([dish(1)], wait: 30) }
+  expect restaurant.round(Hit { order: 1 }) == Round { sent: [1] }
+  for _ in 2..=30 { expect restaurant.round() == Round {} }
+  expect restaurant.round() == serving([1], [dish(1)])
+}
+
+test "with a long wait, a slow answer isn't a line down" {
+  var restaurant = Restaurant {
+    room: room_with([dish(1)], wait: 30),
+    from_kitchen: Channel.late(rounds: 25),
+  }
+
+  for _ in 1..=25 { expect restaurant.round().reports == [] }
+  expect restaurant.round().reports == [:confirmed(1)]
+}
+
+test "a line that answers within the wait isn't reported down for losing one frame" (seed: Int) {
+  var rng = random.new(seed)
+  wait = 1 + rng.below(100)
+  var restaurant = Restaurant {
+    room: room_with([dish(1)], wait),
+    from_kitchen: Channel.late(rounds: each(rng.below(wait), wait - 1)),
+  }
+
+  // Either the order is lost, or its answer is.
+  loses_order = each(true, false)
+  restaurant.from_kitchen.is_dead = not loses_order
+  var reports = restaurant.round(if loses_order { Hit { order: 1 } } else { none }).reports
+  restaurant.from_kitchen.is_dead = false
+  for _ in 0..3 * wait { reports.append(restaurant.round().reports) }
+  expect reports == [:confirmed(1)]
+}
+
+// The kitchen's limit.
 
 test "orders over the limit come from the following calls, and one answer confirms them all" {
   var room = room_with(dishes(1, 5)), kitchen = Kitchen.new(limit: 2)
@@ -256,6 +295,17 @@ test "a kitchen can have both a place and a limit" {
   expect kitchen.place() == Place { service: 7, number: 4 }
 }
 
+// Restarting the kitchen.
+
+test "an order that only the last kitchen held is sent again, with a place or without" {
+  var restaurant = after_losing_the_second(3)
+  expect restaurant.kitchen.place() == Place { service: 7, number: 1 }
+  restaurant.kitchen = Kitchen.new(each(some(restaurant.kitchen.place()), none))
+  for _ in 2..=3 { expect restaurant.round() == Round {} }
+  expect restaurant.round() == serving([2], [dish(2)])
+  expect restaurant.round() == serving([3], [dish(3)])
+}
+
 test "an order that's waiting on the limit isn't confirmed, so a restart doesn't lose it" {
   var restaurant = Restaurant { room: room_with(dishes(1, 4)), kitchen: Kitchen.new(limit: 2) }
   expect restaurant.round() == serving([1, 2, 3, 4], dishes(1, 2))
@@ -263,6 +313,29 @@ test "an order that's waiting on the limit isn't confirmed, so a restart doesn't
   for _ in 2..=3 { expect restaurant.round() == Round {} }
   expect restaurant.round() == serving([3], [dish(3)])
   expect restaurant.round() == serving([4], [dish(4)])
+}
+
+// Restarting the dining room.
+
+test "a new service isn't misled by its own echo, or by recordings of the last one" {
+  var room = room_with(dishes(1, 2)), kitchen = Kitchen.new()
+  old_orders = room.flush()
+  expect kitchen.push(old_orders).size == 2
+  old_answers = kitchen.flush()
+  expect room.push(old_answers) == [:confirmed(1), :confirmed(2)]
+
+  room = room_with([dish(1, service: 8)])
+  line = room.flush()
+  expect room.push(line) == [] and room.push(old_answers) == []
+  expect kitchen.push(line) == [dish(1, service: 8)]
+  expect kitchen.push(old_orders) == []
+  expect kitchen.place() == Place { service: 8, number: 1 }
+}
+
+test "a service number that's used again has orders confirmed that are never handed over" {
+  var room = room_with(dishes(1, 4)), kitchen = Kitchen.new(Place { service: 7, number: 3 })
+  expect kitchen.push(room.flush()) == [dish(4)]
+  expect room.push(kitchen.flush()) == confirming(1, 4)
 }
 
 test "an earlier service's waiting orders come first, though the place moves on at once" {
@@ -276,30 +349,6 @@ test "an earlier service's waiting orders come first, though the place moves on 
 
   expect kitchen.push([]) == []
   expect room.push(kitchen.flush()) == [:confirmed(1)]
-}
-
-test "restarting the kitchen loses an earlier service's waiting orders" {
-  earlier = dish_line(numbers(1, 5))
-  later = dish_line([1], service: 8)
-  var kitchen = Kitchen.new(limit: 1)
-  expect kitchen.push(earlier + later) == [dish(1)]
-
-  kitchen = Kitchen.new(kitchen.place(), limit: 1)
-  expect kitchen.push([]) == [] and kitchen.push(earlier) == []
-  expect kitchen.push(later) == [dish(1, service: 8)]
-}
-
-test "several services' orders wait in turn, but not those after a gap, even if it's filled later" {
-  undamaged = dish_line(numbers(1, 5))
-  line = damaged(undamaged, Hit { order: 4 })
-    + dish_line([1, 2], service: 8)
-    + dish_line([1], service: 9)
-
-  var kitchen = Kitchen.new(limit: 2)
-  expect kitchen.push(line) == dishes(1, 2)
-  expect kitchen.push(each([], undamaged)) == [dish(3), dish(1, service: 8)]
-  expect kitchen.push([]) == [dish(2, service: 8), dish(1, service: 9)]
-  expect kitchen.push([]) == []
 }
 
 test "the line stays up while a new service waits behind a full window of the last one" {
@@ -317,6 +366,8 @@ test "the line stays up while a new service waits behind a full window of the la
 
   expect restaurant.round() == serving([1], [dish(1, service: 8)])
 }
+
+// Being shut out.
 
 test "a dining room is told once that it's shut out, and again if it was served in between" {
   place = Place { service: 9, number: 1 }
@@ -354,13 +405,12 @@ test "an answer for the highest service brings the line up, and then shuts the d
   }
 }
 
-const services: List<u32> = [0, 1, 7, 0xffff_fffe, 0xffff_ffff]
-
 test "clean lines are never reported down, and a dining room that isn't served is told why" (
   seed: Int,
   limit: Limit?,
 ) {
   var rng = random.new(seed)
+  services: List<u32> = [0, 1, 7, 0xffff_fffe, 0xffff_ffff]
   service = services[rng.below(services.size)]
   place = Place { service: services[rng.below(services.size)], number: rng.below(4) }
   var restaurant = Restaurant {
@@ -372,67 +422,4 @@ test "clean lines are never reported down, and a dining room that isn't served i
   for _ in 0..50 { reports.append(restaurant.round().reports) }
   expect reports
     == if place.service > service { [:shut_out(place.service)] } else { confirming(1, 3) }
-}
-
-test "with a long wait, one lost frame isn't a line down" {
-  var restaurant = Restaurant { room: room_with([dish(1)], wait: 30) }
-  expect restaurant.round(Hit { order: 1 }) == Round { sent: [1] }
-  for _ in 2..=30 { expect restaurant.round() == Round {} }
-  expect restaurant.round() == serving([1], [dish(1)])
-}
-
-test "with a long wait, a slow answer isn't a line down" {
-  var restaurant = Restaurant {
-    room: room_with([dish(1)], wait: 30),
-    from_kitchen: Channel.late(rounds: 25),
-  }
-
-  for _ in 1..=25 { expect restaurant.round().reports == [] }
-  expect restaurant.round().reports == [:confirmed(1)]
-}
-
-test "a dead line is down after 20 ticks or twice the wait, whichever is more" {
-  (wait, down_round) = each((1, 20), (10, 20), (11, 22), (30, 60))
-  var restaurant = Restaurant { room: room_with([dish(1)], wait) }
-  restaurant.from_kitchen.is_dead = true
-  for number in 1..=100 {
-    expect restaurant.round().reports == if number == down_round { [:line_down] } else { [] }
-  }
-}
-
-test "twice the longest waits doesn't overflow" {
-  var restaurant = Restaurant { room: room_with([dish(1)], wait: each(1 << 62, Int.max_value())) }
-  restaurant.from_kitchen.is_dead = true
-  for _ in 1..=1000 { expect restaurant.round().reports == [] }
-}
-
-test "a line that answers within the wait isn't reported down for losing one frame" (seed: Int) {
-  var rng = random.new(seed)
-  wait = 1 + rng.below(100)
-  var restaurant = Restaurant {
-    room: room_with([dish(1)], wait),
-    from_kitchen: Channel.late(rounds: each(rng.below(wait), wait - 1)),
-  }
-
-  // Either the order is lost, or its answer is.
-  loses_order = each(true, false)
-  restaurant.from_kitchen.is_dead = not loses_order
-  var reports = restaurant.round(if loses_order { Hit { order: 1 } } else { none }).reports
-  restaurant.from_kitchen.is_dead = false
-  for _ in 0..3 * wait { reports.append(restaurant.round().reports) }
-  expect reports == [:confirmed(1)]
-}
-
-test "a slow line carries each order once, if it's taken only when the last one has all left" {
-  orders = dishes(1, 1000, size: 100)
-  var restaurant = Restaurant {
-    room: room_with(orders),
-    to_kitchen: Channel { bytes_per_round: 1000 },
-  }
-
-  rounds = restaurant.rounds_until_confirmed()
-  expect rounds.size == 172
-  expect rounds.flat_map(round => round.sent) == numbers(1, 1000)
-  expect rounds.flat_map(round => round.handed) == orders
-  expect rounds.flat_map(round => round.reports) == confirming(1, 1000)
 }
