@@ -136,7 +136,7 @@ pub fn Service.begin_call(edit self) {
     served: @served,
   })
 
-  claim @inbox.place.service == old @inbox.place.service, @inbox.is_full_count(@this_call.size)
+  claim @inbox.place.service == old @inbox.place.service, @inbox.call_may_stop_at(@this_call.size)
   claim @inbox.leftovers.size == max(old @inbox.leftovers.size - @this_call.size, 0)
   claim @inbox.place.number
     == old @inbox.place.number + max(@this_call.size - old @inbox.leftovers.size, 0)

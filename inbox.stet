@@ -1,4 +1,7 @@
 // The kitchen's rules: which orders to hand over, and what to answer. It knows nothing of lines.
+// The terms that its claims use are defined in claims/inbox_terms.stet.
+
+part claims/inbox_terms
 
 import ./message { Answer, Contents, Number, Order, SentOrder, window_size }
 
@@ -25,62 +28,13 @@ pub type Inbox {
   claim @limit is not none or @leftovers.is_empty()
   claim every order in @leftovers.items() { order.service < @place.service }
 
-// How far it has got in a service, which counts as 0 in any but its own.
-pub spec fn Inbox.reached(self, service: u32) -> Int {
-  if service == @place.service { @place.number } else { 0 }
-}
-
-// What it has for a number, given this order too. A repeat replaces nothing.
-pub spec fn Inbox.contents_with(self, order: Order, number: Number) -> Contents? {
-  if order.service == @place.service and @held.has(number) { return @held.get(number) }
-  if number == order.number { order.contents } else { none }
-}
-
-pub spec fn Inbox.holds(self, wanted: Int) -> Bool {
-  any number, _ in @held { number == wanted }
-}
-
-// It has an order, of any service, whose turn has come.
-pub spec fn Inbox.has_waiting(self) -> Bool {
-  not @leftovers.is_empty() or @holds(@place.number + 1)
-}
-
-// These are the next orders to hand over: the leftovers, and then the held ones in their turns.
-pub spec fn Inbox.are_next(self, orders: [Order]) -> Bool {
-  every at, order in orders {
-    if at < @leftovers.size {
-      order == @leftovers.items()[at]
-    } else {
-      order.service == @place.service
-        and order.number == @place.number + 1 + at - @leftovers.size
-        and @held.get(order.number) == order.contents
-    }
-  }
-}
-
-// These are all the orders whose turn has come.
-pub spec fn Inbox.are_waiting(self, orders: [Order]) -> Bool {
-  @are_next(orders)
-    and orders.size >= @leftovers.size
-    and not @holds(@place.number + 1 + orders.size - @leftovers.size)
-}
-
-// A call that has handed over this many kept to the limit, and stopped short only for want of more.
-pub spec fn Inbox.is_full_count(self, count: Int) -> Bool {
-  if @limit is some(most) {
-    count == most or (count < most and not @has_waiting())
-  } else {
-    not @has_waiting()
-  }
-}
-
 pub fn Inbox.new(place: Place, limit: Limit?) -> Inbox { Inbox { place, limit } }
 
 // Begins a call's list of orders, with those that the limit kept from the calls before.
 pub fn Inbox.take_waiting(edit self) -> List<Order> {
-  claim @limit == old @limit, @place.service == old @place.service, @is_full_count(result.size)
+  claim @limit == old @limit, @place.service == old @place.service, @call_may_stop_at(result.size)
   claim @owes_answer == (old @owes_answer or result.size > 0)
-  claim (old self).are_next(result)
+  claim (old self).waiting_starts_with(result)
   claim @leftovers.items() == (old @leftovers).items()[min(result.size, old @leftovers.size)..]
   claim @place.number == old @place.number + max(result.size - old @leftovers.size, 0)
   claim every number: Number {
@@ -100,9 +54,9 @@ pub fn Inbox.take_waiting(edit self) -> List<Order> {
 // an order to get ahead of a leftover.
 pub fn Inbox.hear(edit self, payload: [u8], edit handed: List<Order>) {
   claim @limit == old @limit
-  claim if (old self).is_full_count(old handed.size) { @is_full_count(handed.size) }
+  claim if (old self).call_may_stop_at(old handed.size) { @call_may_stop_at(handed.size) }
   claim if message.order_in(payload) is some(heard) and heard.order.service >= old @place.service {
-    @has_heard(heard, old self, old handed, handed)
+    @is_after_hearing(heard, old self, old handed, handed)
   } else {
     identical(self, Inbox { ..old self, owes_answer: @owes_answer })
       and @owes_answer == (old @owes_answer or message.order_in(payload) is not none)
@@ -130,15 +84,46 @@ pub fn Inbox.hear(edit self, payload: [u8], edit handed: List<Order>) {
   hand_over(edit @place, edit @held, @limit, edit handed)
 }
 
+// Returns the payloads to send now: one answer if an order was heard or handed over since the last.
+pub fn Inbox.take_due(edit self) -> List<List<u8>> {
+  claim result.size == Int(old @owes_answer), not @owes_answer
+  claim every payload in result { payload.size == message.answer_size }
+  claim @place == old @place, @limit == old @limit, identical(@held, old @held)
+  claim every payload in result {
+    message.answer_in(payload) is some(answer)
+      and answer.service == @place.service
+      and answer.handed == @place.number
+      and every number: Number { answer.holds(number) == @held.has(number) }
+  }
+
+  if not @owes_answer { return [] }
+  @owes_answer = false
+
+  var held: u64 = 0
+  for number, _ in @held {
+    invariant every k in 0..64 {
+      has_bit(held, k)
+        == (Number.of(@place.number + 1 + k) is some(each)
+          and @held.has(each)
+          and not _rest.has(each))
+    }
+
+    held |= 1 << (number - @place.number - 1)
+  }
+
+  [Answer { service: @place.service, handed: @place.number, held }.payload()]
+}
+
 // Keeps the orders whose turn has come, which a kitchen without a limit would have handed over.
 fn Inbox.begin_service(edit self, service: u32) {
   require service > @place.service
-  claim (old self).are_waiting(@leftovers.items())
+  claim (old self).waiting_is_exactly(@leftovers.items())
   claim (old self).has_waiting() or @leftovers.is_empty()
   claim @place == Place { service, number: 0 }, @held.is_empty(), @limit == old @limit
 
   while take_next(edit @place, edit @held) is some(order) {
-    invariant (old self).are_next(@leftovers.items()), @leftovers.size >= old @leftovers.size
+    invariant (old self).waiting_starts_with(@leftovers.items()),
+      @leftovers.size >= old @leftovers.size
     invariant @place.service == old @place.service
     invariant @place.number == old @place.number + @leftovers.size - old @leftovers.size
     invariant every number: Number {
@@ -192,77 +177,4 @@ fn take_next(edit place: Place, edit held: Map<Number, Contents>) -> Order? {
   contents = try held.swap_remove(number)
   place.number = number
   Order { service: place.service, number, contents }
-}
-
-// It was `earlier` until it heard this order, which took the call's list from `before` to `after`.
-pub spec fn Inbox.has_heard(
-  self,
-  heard: SentOrder,
-  earlier: Inbox,
-  before: [Order],
-  after: [Order],
-) -> Bool {
-  start = max(earlier.reached(heard.order.service), heard.confirmed)
-  @place.service == heard.order.service
-    and @owes_answer
-    and (not @holds(@place.number + 1) or (@limit is some(most) and after.size >= most))
-    and is_handed_on(earlier, heard.order, start, @place.number, before, after)
-    and (if @place.service == earlier.place.service {
-      identical(@leftovers, earlier.leftovers)
-    } else {
-      earlier.are_waiting(@leftovers.items())
-    })
-    and every number: Number {
-      @held.get(number)
-        == if number > @place.number { earlier.contents_with(heard.order, number) } else { none }
-    }
-}
-
-// The list has grown by the orders after `start` and up to `end`, each as it was heard.
-pub spec fn is_handed_on(
-  inbox: Inbox,
-  heard: Order,
-  start: Int,
-  end: Int,
-  before: [Order],
-  after: [Order],
-) -> Bool {
-  start <= end
-    and after.size == before.size + end - start
-    and after[..before.size] == before
-    and every at in before.size..after.size {
-      after[at].service == heard.service
-        and after[at].number == start + 1 + at - before.size
-        and inbox.contents_with(heard, after[at].number) == after[at].contents
-    }
-}
-
-// Returns the payloads to send now: one answer if an order was heard or handed over since the last.
-pub fn Inbox.take_due(edit self) -> List<List<u8>> {
-  claim result.size == Int(old @owes_answer), not @owes_answer
-  claim every payload in result { payload.size == message.answer_size }
-  claim @place == old @place, @limit == old @limit, identical(@held, old @held)
-  claim every payload in result {
-    message.answer_in(payload) is some(answer)
-      and answer.service == @place.service
-      and answer.handed == @place.number
-      and every number: Number { answer.holds(number) == @held.has(number) }
-  }
-
-  if not @owes_answer { return [] }
-  @owes_answer = false
-
-  var held: u64 = 0
-  for number, _ in @held {
-    invariant every k in 0..64 {
-      has_bit(held, k)
-        == (Number.of(@place.number + 1 + k) is some(each)
-          and @held.has(each)
-          and not _rest.has(each))
-    }
-
-    held |= 1 << (number - @place.number - 1)
-  }
-
-  [Answer { service: @place.service, handed: @place.number, held }.payload()]
 }

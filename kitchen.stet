@@ -32,7 +32,7 @@ pub fn Kitchen.push(edit self, line: [u8]) -> List<Order> {
 
   var handed = @inbox.take_waiting()
   @link.receive(line, payload => {
-    invariant @inbox.limit == old @inbox.limit, @inbox.is_full_count(handed.size)
+    invariant @inbox.limit == old @inbox.limit, @inbox.call_may_stop_at(handed.size)
 
     @inbox.hear(payload, edit handed)
   })

@@ -22,7 +22,7 @@ pub type Twins {
   claim @this_call.size == @limited.limit or @owed.is_empty()
 
   // The rest say why the rule stays true.
-  claim @unlimited.limit is none, @limited.is_full_count(@this_call.size)
+  claim @unlimited.limit is none, @limited.call_may_stop_at(@this_call.size)
   claim trails(@limited, @unlimited, @owed)
 
 // Nothing is added, repeated or out of turn: each order that's handed over is the next that's owed.
@@ -34,7 +34,7 @@ fn cross_off(edit owed: List<Order>, handed: [Order]) {
 
 // The two are alike, except that `limited` has yet to hand over these orders.
 spec fn trails(limited: Inbox, unlimited: Inbox, orders: [Order]) -> Bool {
-  limited.are_next(orders)
+  limited.waiting_starts_with(orders)
     and orders.size >= limited.leftovers.size
     and unlimited.place.service == limited.place.service
     and unlimited.place.number == limited.place.number + orders.size - limited.leftovers.size

@@ -3,7 +3,7 @@ part of delivery
 proof fn own_orders_follow_leftovers(inbox: Inbox, orders: [Order], service: u32) {
   spec leftovers = inbox.leftovers.items()
   spec count = min(leftovers.size, orders.size)
-  claim if inbox.are_next(orders) {
+  claim if inbox.waiting_starts_with(orders) {
     if service == inbox.place.service {
       of_service(orders, service) == orders[count..]
     } else {
@@ -12,7 +12,7 @@ proof fn own_orders_follow_leftovers(inbox: Inbox, orders: [Order], service: u32
     }
   }
 
-  if inbox.are_next(orders) {
+  if inbox.waiting_starts_with(orders) {
     spec (earlier, own) = (orders[..count], orders[count..])
     prove orders == earlier + own
   }

@@ -6,9 +6,11 @@ proof fn owed_orders_are_waiting(limited: Inbox, unlimited: Inbox, owed: [Order]
 }
 
 proof fn next_orders_are_owed(limited: Inbox, unlimited: Inbox, owed: [Order], orders: [Order]) {
-  require unlimited.limit is none, trails(limited, unlimited, owed), limited.are_next(orders)
+  require unlimited.limit is none,
+    trails(limited, unlimited, owed),
+    limited.waiting_starts_with(orders)
   claim orders.is_prefix_of(owed)
-  claim if limited.are_waiting(orders) { orders == owed }
+  claim if limited.waiting_is_exactly(orders) { orders == owed }
 
   if orders.size > owed.size { prove unlimited.held.has(orders[owed.size].number) }
   if limited.leftovers.size <= orders.size < owed.size {
@@ -40,9 +42,9 @@ proof fn hearing_keeps_step(
   owed: [Order],
 ) {
   require heard.order.service >= before.limited.place.service, unlimited.limit is none
-  require limited.has_heard(heard, before.limited, before.this_call, call)
-  require limited.limit == before.limited.limit, limited.is_full_count(call.size)
-  require unlimited.has_heard(heard, before.unlimited, [], fresh)
+  require limited.is_after_hearing(heard, before.limited, before.this_call, call)
+  require limited.limit == before.limited.limit, limited.call_may_stop_at(call.size)
+  require unlimited.is_after_hearing(heard, before.unlimited, [], fresh)
   require owed
     == if heard.order.service == before.limited.place.service {
       before.owed.filter(order => not is_confirmed(order, heard)) + fresh
