@@ -37,9 +37,7 @@ pub fn Inbox.take_waiting(edit self) -> List<Order> {
   claim (old self).waiting_starts_with(result)
   claim @leftovers.items() == (old @leftovers).items()[min(result.size, old @leftovers.size)..]
   claim @place.number == old @place.number + max(result.size - old @leftovers.size, 0)
-  claim every number: Number {
-    @held.get(number) == if number > @place.number { (old @held).get(number) } else { none }
-  }
+  claim keeps_only_later(@held, old @held, @place)
 
   var handed = List<Order>()
   if @limit is none { return handed }
@@ -126,9 +124,7 @@ fn Inbox.begin_service(edit self, service: u32) {
       @leftovers.size >= old @leftovers.size
     invariant @place.service == old @place.service
     invariant @place.number == old @place.number + @leftovers.size - old @leftovers.size
-    invariant every number: Number {
-      @held.get(number) == if number > @place.number { (old @held).get(number) } else { none }
-    }
+    invariant keeps_only_later(@held, old @held, @place)
 
     @leftovers.push_back(order)
   }
@@ -158,9 +154,7 @@ fn hand_over(
       and (old held).get(handed[at].number) == handed[at].contents
   }
 
-  claim every number: Number {
-    held.get(number) == if number > place.number { (old held).get(number) } else { none }
-  }
+  claim keeps_only_later(held, old held, place)
 
   while has_room(handed, limit) and take_next(edit place, edit held) is some(order) {
     handed.push(order)

@@ -6,6 +6,17 @@ pub spec fn Inbox.holds(self, wanted: Int) -> Bool {
   any number, _ in @held { number == wanted }
 }
 
+// Of the orders that were held earlier, just those after this place still are, and no others.
+pub spec fn keeps_only_later(
+  held: Map<Number, Contents>,
+  earlier: Map<Number, Contents>,
+  place: Place,
+) -> Bool {
+  every number: Number {
+    held.get(number) == if number > place.number { earlier.get(number) } else { none }
+  }
+}
+
 // An order is waiting if its turn has come and it hasn't been handed over. The leftovers wait
 // first, and then the held orders that follow the place without a gap.
 pub spec fn Inbox.has_waiting(self) -> Bool {
