@@ -128,43 +128,20 @@ pub fn Service.send_answer(edit self) -> List<List<u8>> {
 
 // A call of the kitchen's `push` is this, and then `give_kitchen` for each payload in its chunk.
 pub fn Service.begin_call(edit self) {
-  claim identical(self, Service {
-    ..old self,
-    inbox: @inbox,
-    handed: @handed,
-    this_call: @this_call,
-    served: @served,
-  })
-
+  claim @differs_only_in_kitchen(old self)
   claim @inbox.place.service == old @inbox.place.service, @inbox.call_may_stop_at(@this_call.size)
   claim @inbox.leftovers.size == max(old @inbox.leftovers.size - @this_call.size, 0)
   claim @inbox.place.number
     == old @inbox.place.number + max(@this_call.size - old @inbox.leftovers.size, 0)
 
   @this_call = @inbox.take_waiting()
-  orders = @this_call.filter(order => order.service == @outbox.service)
   proof own_orders_follow_leftovers(old @inbox, @this_call, @outbox.service)
-  @handed.extend(orders)
-  if @inbox.place.service == @outbox.service {
-    spec start = old @inbox.place.number
-    prove every at in start..@inbox.place.number {
-      at < @accepted.size and orders[at - start] == @accepted[at]
-    }
-
-    @served = max(@served, @inbox.place.number)
-  }
+  record(@this_call, @inbox.place, @outbox.service, @accepted, edit @handed, edit @served)
 }
 
 pub fn Service.give_kitchen(edit self, payload: [u8]) {
   proved require not @is_forged(payload)
-  claim identical(self, Service {
-    ..old self,
-    inbox: @inbox,
-    handed: @handed,
-    this_call: @this_call,
-    served: @served,
-  })
-
+  claim @differs_only_in_kitchen(old self)
   claim if message.order_in(payload) is some(sent)
       and sent.order.service == @outbox.service >= old @inbox.place.service {
     @inbox.place.service == @outbox.service
@@ -181,17 +158,46 @@ pub fn Service.give_kitchen(edit self, payload: [u8]) {
   earlier_count = @this_call.size
   @inbox.hear(payload, edit @this_call)
   orders = @this_call[earlier_count..]
-  proof own_orders_follow_leftovers(old @inbox, @inbox.leftovers.items(), @outbox.service)
-  if @inbox.place.service == @outbox.service {
-    spec start = @inbox.place.number - orders.size
-    prove every at in start..@inbox.place.number {
-      at < @accepted.size and orders[at - start] == @accepted[at]
-    }
+  prove of_service(orders, @outbox.service)
+    == if @inbox.place.service == @outbox.service { orders } else { [] }
+  proof waiting_orders_were_accepted_next(old self, @inbox.leftovers.items())
+  record(orders, @inbox.place, @outbox.service, @accepted, edit @handed, edit @served)
+}
 
-    @handed.extend(orders)
-
-    @served = max(@served, @inbox.place.number)
+// Adds to a service's record the orders that a kitchen handed over on its way to this place. It
+// isn't a method, since a Service's claims only hold again once it has returned.
+fn record(
+  orders: [Order],
+  place: Place,
+  service: u32,
+  accepted: [Order],
+  edit handed: List<Order>,
+  edit served: Size,
+) {
+  spec own = of_service(orders, service)
+  spec start = place.number - own.size
+  proved require served <= accepted.size, every at in 0..served { handed.has(accepted[at]) }
+  proved require if place.service == service {
+    0 <= start <= served and place.number <= accepted.size and own == accepted[start..place.number]
   }
+
+  claim handed == old handed + own
+  claim served == if place.service == service { max(old served, place.number) } else { old served }
+  claim every at in 0..served { handed.has(accepted[at]) }
+
+  handed.extend(orders.filter(order => order.service == service))
+  if place.service == service { served = max(served, place.number) }
+}
+
+// Only the kitchen, and the record of what it did, have changed since then.
+pub spec fn Service.differs_only_in_kitchen(self, earlier: Service) -> Bool {
+  identical(self, Service {
+    ..earlier,
+    inbox: @inbox,
+    handed: @handed,
+    this_call: @this_call,
+    served: @served,
+  })
 }
 
 pub fn Service.give_dining_room(edit self, payload: [u8]) {
