@@ -1,6 +1,7 @@
 // The dining room's rules: which orders to send, and what to report. It knows nothing of lines.
+// The terms that its claims use are defined in claims/outbox_terms.stet.
 
-part proofs/outbox
+part claims/outbox_terms, proofs/outbox
 
 import ./message { Answer, Number, Order, SentOrder, max_order_size, window_size }
 
@@ -108,28 +109,6 @@ fn Outbox.is_due(self, at: Size) -> Bool {
   ticks_left == 0 and (at == 0 or not is_held)
 }
 
-// The rules on sending in README.md and NOTES.md, for the unconfirmed order at this position.
-pub spec fn Outbox.should_send(self, at: Int) -> Bool {
-  require at >= 0
-
-  if at >= @ticks_left.size { return true }
-  is_held = @latest_answer is some(answer) and has_bit(answer.held, @confirmed + at - answer.handed)
-  @ticks_left[at] == 0 and not (is_held and at > 0)
-}
-
-// These are the payloads for just those of the first `count` orders that should be sent, in order.
-pub spec fn Outbox.are_due(self, payloads: [List<u8>], count: Int) -> Bool {
-  require count <= @unconfirmed.size
-
-  if count <= 0 { return payloads.size == 0 }
-  if not @should_send(count - 1) { return @are_due(payloads, count - 1) }
-  payloads.last() is some(last)
-    and message.order_in(last) is some(sent)
-    and sent.order == @unconfirmed[count - 1]
-    and sent.confirmed == @confirmed
-    and @are_due(payloads[..payloads.size - 1], count - 1)
-}
-
 pub fn Outbox.tick(edit self) -> Report? {
   claim identical(self, Outbox { ..old self, ticks_left: @ticks_left, silence: @silence })
   claim @ticks_left.size == old @ticks_left.size
@@ -155,70 +134,71 @@ pub fn Outbox.tick(edit self) -> Report? {
 
 // Takes in a frame's payload, and adds to `reports` what it shows.
 pub fn Outbox.hear(edit self, payload: [u8], edit reports: List<Report>) {
-  spec was_down = old @silence == max_silence(old @wait)
-  claim if message.answer_in(payload) is some(heard)
-      and heard.service == old @service
-      and heard.handed <= old @confirmed + old @ticks_left.size {
-    @confirmed == max(old @confirmed, heard.handed)
-      and @latest_answer == heard
-      and @shut_out_by is none
-      and @silence == 0
-      and @is_further_on(old self)
-      and reports == old reports + reports_for(was_down, old @confirmed, @confirmed)
-  } else if message.answer_in(payload) is some(heard) and heard.service > old @service {
-    identical(self, Outbox { ..old self, shut_out_by: heard.service, silence: 0 })
-      and reports
-        == old reports
-          + reports_for(was_down, 0, 0)
-          + if old @shut_out_by == heard.service { [] } else { [Report.shut_out(heard.service)] }
-  } else {
-    identical(self, old self) and reports == old reports
-  }
+  spec own = (old self).own_answer_in(payload)
+  spec higher = (old self).higher_service_in(payload)
+  spec line_up = (old self).line_up_if_down()
 
-  // Rule 13.
+  // Rule 13. An answer for another service never confirms an order.
   claim if message.answer_in(payload)?.service != old @service {
     identical(@unconfirmed, old @unconfirmed)
       and every report in reports[old reports.size..] { report is not :confirmed(_) }
   }
 
-  answer = message.answer_in(payload) else return
-  if answer.service < @service { return }
-  if answer.service == @service and answer.handed > @confirmed + @ticks_left.size { return }
+  // An answer for its own service brings the line up, and confirms what was handed over.
+  claim if own is some(answer) {
+    @is_after_confirming(answer, old self)
+      and @silence == 0
+      and reports == old reports + line_up + confirmations(old @confirmed, @confirmed)
+  }
 
+  // One for a higher service brings the line up, and shuts it out.
+  claim if higher is some(service) {
+    identical(self, Outbox { ..old self, shut_out_by: service, silence: 0 })
+      and reports == old reports + line_up + (old self).shut_out_if_new(service)
+  }
+
+  // Anything else is a stray.
+  claim if own is none and higher is none { identical(self, old self) and reports == old reports }
+
+  answer = message.answer_in(payload) else return
+  if @is_stray(answer) { return }
+  @bring_line_up(edit reports)
+  if answer.service > @service {
+    @shut_out(answer.service, edit reports)
+  } else {
+    @confirm(answer, edit reports)
+  }
+}
+
+// It's for a lower service, or it confirms an order that was never sent.
+fn Outbox.is_stray(self, answer: Answer) -> Bool {
+  answer.service < @service
+    or (answer.service == @service and answer.handed > @confirmed + @ticks_left.size)
+}
+
+fn Outbox.bring_line_up(edit self, edit reports: List<Report>) {
   if @is_line_down() { reports.push(:line_up) }
   @silence = 0
-  if answer.service > @service {
-    if @shut_out_by != answer.service { reports.push(:shut_out(answer.service)) }
-    @shut_out_by = answer.service
-    return
-  }
+}
+
+fn Outbox.shut_out(edit self, service: u32, edit reports: List<Report>) {
+  if @shut_out_by != service { reports.push(:shut_out(service)) }
+  @shut_out_by = service
+}
+
+fn Outbox.confirm(edit self, answer: Answer, edit reports: List<Report>) {
+  proved require answer.handed <= @confirmed + @ticks_left.size
+  claim @is_after_confirming(answer, old self), @silence == old @silence
+  claim reports == old reports + confirmations(old @confirmed, @confirmed)
 
   @shut_out_by = none
   @latest_answer = answer
   while @confirmed < answer.handed {
-    invariant reports == old reports + reports_for(was_down, old @confirmed, @confirmed)
+    invariant reports == old reports + confirmations(old @confirmed, @confirmed)
 
     @unconfirmed.pop_front()
     @ticks_left.remove(0)
     @confirmed += 1
     reports.push(:confirmed(@confirmed))
   }
-}
-
-// It has forgotten just the orders that have been confirmed since then.
-pub spec fn Outbox.is_further_on(self, earlier: Outbox) -> Bool {
-  count = @confirmed - earlier.confirmed
-  0 <= count <= earlier.ticks_left.size
-    and @service == earlier.service
-    and @wait == earlier.wait
-    and @unconfirmed.items() == earlier.unconfirmed.items()[count..]
-    and @ticks_left == earlier.ticks_left[count..]
-}
-
-pub spec fn reports_for(was_down: Bool, from: Number, to: Number) -> [Report] {
-  if to > from {
-    return reports_for(was_down, from, to - 1) + [Report.confirmed(to)]
-  }
-
-  if was_down { [:line_up] } else { [] }
 }
