@@ -122,34 +122,34 @@ pub fn sent_frame_arrives(payload: [u8]) -> List<Arrival> {
   encoder.put_frame(payload)
   spec padding = (-encoder.sent().size).floor_mod(4)
   line = encoder.flush()
-  prove encoder.sent() == traffic([Order { payload, idle_count: padding }])
+  prove encoder.sent() == traffic([SpacedFrame { payload, idle_count: padding }])
 
-  proof clean_frames_arrive([Order { payload, idle_count: padding }], receiver.max_size())
+  proof clean_frames_arrive([SpacedFrame { payload, idle_count: padding }], receiver.max_size())
   receiver.push(line)
 }
 
 // Rule 1 for frames. On a clean line that has been flushed, every frame arrives, and nothing else.
-pub proof fn clean_frames_arrive(orders: [Order], max_size: Int) {
-  require traffic(orders).size % 4 == 0
-  require every order in orders { order.payload.size <= min(max_size, 0xffff_ffff) }
+pub proof fn clean_frames_arrive(frames: [SpacedFrame], max_size: Int) {
+  require traffic(frames).size % 4 == 0
+  require every spaced in frames { spaced.payload.size <= min(max_size, 0xffff_ffff) }
 
-  spec arrivals = assembly.arrivals_on(wire.line_for(traffic(orders)), max_size)
-  claim arrivals.size == orders.size
-    and every n, order in orders { arrivals[n] is :frame(payload) and payload == order.payload }
+  spec arrivals = assembly.arrivals_on(wire.line_for(traffic(frames)), max_size)
+  claim arrivals.size == frames.size
+    and every n, spaced in frames { arrivals[n] is :frame(payload) and payload == spaced.payload }
 
-  spec line = wire.line_for(traffic(orders))
-  clean_line_is_read(traffic(orders), line)
-  traffic_is_assembled(reading.readings(line), orders, max_size)
+  spec line = wire.line_for(traffic(frames))
+  clean_line_is_read(traffic(frames), line)
+  traffic_is_assembled(reading.readings(line), frames, max_size)
 }
 
 // A frame, and the idle words after it.
-pub spec data Order { payload: List<u8>, idle_count: Int }
+pub spec data SpacedFrame { payload: List<u8>, idle_count: Int }
 
-spec fn traffic(orders: [Order]) -> [Symbol] {
+spec fn traffic(frames: [SpacedFrame]) -> [Symbol] {
   claim result.first() == Symbol.control(:align)
 
-  last = orders.last() else return [Symbol.control(:align)]
-  traffic(orders[..orders.size - 1]) + wire.frame_for(last.payload) + wire.idling(last.idle_count)
+  last = frames.last() else return [Symbol.control(:align)]
+  traffic(frames[..frames.size - 1]) + wire.frame_for(last.payload) + wire.idling(last.idle_count)
 }
 
 // The line has count of the words that were sent, from word first on, unharmed from this bit.

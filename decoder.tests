@@ -3,7 +3,7 @@ import ./bits { Harm, harmed, line_of, number_at, padded_line_of, plain_encode }
 import ./code { Symbol, Word }
 import ./encoder { Encoder }
 
-type Report = symbol(Symbol) | fault(Fault)
+type Decoded = symbol(Symbol) | fault(Fault)
 type ChunkSize = Int where 1 <= it <= 300
 
 const align_up = "0010111110"
@@ -13,8 +13,8 @@ const zero = "0010101011"
 const last_byte_up = "1100011110"
 const last_byte_down = "0011100001"
 
-fn decoded(line: [u8], chunk_size: Int) -> List<Report> {
-  var decoder = Decoder.new(), seen = List<Report>()
+fn decoded(line: [u8], chunk_size: Int) -> List<Decoded> {
+  var decoder = Decoder.new(), seen = List<Decoded>()
   for chunk in line.chunks(chunk_size) {
     decoder.push(chunk, event => match event {
       :bytes(bytes) => for byte in bytes { seen.push(:symbol(:byte(byte))) }
@@ -26,17 +26,17 @@ fn decoded(line: [u8], chunk_size: Int) -> List<Report> {
   seen
 }
 
-fn decoded_words(words: [Str]) -> List<Report> { decoded(padded_line_of(words.join("")), 1000) }
+fn decoded_words(words: [Str]) -> List<Decoded> { decoded(padded_line_of(words.join("")), 1000) }
 
-fn fault(kind: FaultKind, at_bit: Int) -> Report { :fault(Fault { kind, at_bit }) }
+fn fault(kind: FaultKind, at_bit: Int) -> Decoded { :fault(Fault { kind, at_bit }) }
 
-fn spelling(bytes: [u8]) -> List<Report> { bytes.map(byte => Report.symbol(:byte(byte))) }
+fn spelling(bytes: [u8]) -> List<Decoded> { bytes.map(byte => Decoded.symbol(:byte(byte))) }
 
-const aligned = Report.symbol(:control(:align))
+const aligned = Decoded.symbol(:control(:align))
 
 // The plain decoder, which looks for an alignment word at every bit.
-fn plain_decode(bits: Str) -> List<Report> {
-  var seen = List<Report>(), next_word: Int? = none, last_lean = 0
+fn plain_decode(bits: Str) -> List<Decoded> {
+  var seen = List<Decoded>(), next_word: Int? = none, last_lean = 0
   for at in 0..bits.size - 9 {
     word = bits[at..at + 10]
     is_align = word == align_up or word == align_down
@@ -75,7 +75,7 @@ fn traffic(seed: u32, size: Int) -> List<Symbol> {
 }
 
 test "on a clean line everything arrives as sent" (symbols: List<Symbol>, chunk_size: ChunkSize) {
-  var encoder = Encoder.new(), expected: List<Report> = [aligned]
+  var encoder = Encoder.new(), expected: List<Decoded> = [aligned]
   for symbol in symbols {
     match symbol {
       :byte(byte) => encoder.put_bytes([byte])
@@ -110,7 +110,7 @@ test "nothing is reported, not even a fault, until an alignment word crosses int
   encoder.put_bytes("tea")
   line = line_of(harmed(bits.bits_of(encoder.flush()), [:flip(u16(each(0..10)))]))
   expect decoded(line, 1000)
-    == [aligned] + spelling("tea") + [Report.symbol(:control(:idle))].repeat(3)
+    == [aligned] + spelling("tea") + [Decoded.symbol(:control(:idle))].repeat(3)
 }
 
 test "a line with every bit inverted can give wrong bytes and no fault" {

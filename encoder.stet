@@ -10,7 +10,7 @@ import ./line { Line }
 import ./marks
 import ./packer
 import ./rows { block_size, packed_block_size }
-import ./window
+import ./span
 import ./wire { as_symbols, idling }
 
 // The most words that wait. The backlog and the line that it becomes fit in the first-level cache.
@@ -106,7 +106,7 @@ pub simd fn Encoder.put_frame(edit self, payload: [u8]) {
   @values.store_le32(payload_start - header_size, u32(payload.size))
   @values[payload_start..payload_end].copy_from(payload)
   @marks[payload_end + checksum_size] = marks.end
-  @values.store_le32(payload_end, window.crc32(@values, payload_start - header_size, payload_end))
+  @values.store_le32(payload_end, span.crc32(@values, payload_start - header_size, payload_end))
   prove @backlog(at) == with_room.backlog(at)
 }
 

@@ -13,7 +13,8 @@ pub const order_header_size = 21
 pub const answer_size = 21
 pub const max_order_size = 4096
 
-// How many numbers may be sent, from the oldest unconfirmed one. An answer has a bit for each.
+// The window is the numbers that may be sent, from the oldest unconfirmed one. An answer has a bit
+// for each.
 pub const window_size = 64
 
 // Orders are numbered from 1, so an order's number also counts the orders up to it.

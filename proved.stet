@@ -18,7 +18,7 @@ import ./linecode
 import ./reader
 import ./reading { Reading, progress }
 import ./receiver { Arrival, Receiver }
-import ./wire { bit, disparity_before, sent_word, symbol_at, ten_bits, ten_bits_at, window }
+import ./wire { bit, bits_across, disparity_before, sent_word, symbol_at, ten_bits, ten_bits_at }
 
 // Every byte and control is read back as itself.
 pub proof fn symbols_read_back(symbol: Symbol, before: Disparity) {
@@ -118,7 +118,7 @@ pub proof fn encoder_has_short_runs(encoder: Encoder, at: Int) {
   prove every k in 0..6 {
     bit(line, at + k) == Int(ten_bits_at(encoder.sent(), at) >> (9 - k)) & 1
   } by {
-    bit_is_in_window(encoder.sent(), line, at, k)
+    bit_is_in_ten_bits(encoder.sent(), line, at, k)
   }
 
   runs_are_short(encoder.sent(), at)
@@ -223,17 +223,17 @@ proof fn ones_are_counted(symbols: [Symbol], line: [u8], size: Int) {
   }
 }
 
-proof fn bit_is_in_window(symbols: [Symbol], line: [u8], at: Int, k: Int) {
+proof fn bit_is_in_ten_bits(symbols: [Symbol], line: [u8], at: Int, k: Int) {
   require line.is_prefix_of(wire.line_for(symbols)), 0 <= at, 0 <= k < 10, at + k < 8 * line.size
   claim bit(line, at + k) == Int(ten_bits_at(symbols, at) >> (9 - k)) & 1
 
   wire.line_has_bits(symbols, at + k)
-  window_has_bits(sent_word(symbols, at / 10), sent_word(symbols, at / 10 + 1), at % 10, k)
+  pair_has_bits(sent_word(symbols, at / 10), sent_word(symbols, at / 10 + 1), at % 10, k)
 }
 
-proof fn window_has_bits(first: Word, second: Word, offset: Int, k: Int) {
+proof fn pair_has_bits(first: Word, second: Word, offset: Int, k: Int) {
   require 0 <= offset < 10, 0 <= k < 10
-  claim (window(first, second, offset) >> (9 - k)) & 1
+  claim (bits_across(first, second, offset) >> (9 - k)) & 1
     == if offset + k < 10 {
       (first >> (9 - offset - k)) & 1
     } else {

@@ -13,7 +13,7 @@ import ./marks
 import ./reader { Reader }
 import ./reading
 import ./rows { block_size, row_at }
-import ./window { window_size }
+import ./span { span_size }
 import ./wire
 
 // The most words that are decoded at a time. They stay in the first-level cache.
@@ -73,8 +73,8 @@ pub fn Receiver.push(edit self, line: [u8]) -> List<Arrival> {
   var arrivals = List<Arrival>()
   arrivals.reserve(min(@last_count + @last_count / 2, line.size))
 
-  // The words begin a window in, so that the first frames can be checked in one too.
-  room = window_size + min(line.size * 8 / word_size + 1, max_batch_size) + block_size
+  // The words begin a span in, so that the first frames can be checked in one too.
+  room = span_size + min(line.size * 8 / word_size + 1, max_batch_size) + block_size
   @marks.grow_to(room, 0)
   @values.grow_to(room, 0)
   @reader.take_in(line)
@@ -85,7 +85,7 @@ pub fn Receiver.push(edit self, line: [u8]) -> List<Arrival> {
     invariant @assembler.max_size == old @assembler.max_size
 
     spec (earlier, before) = (@reader.readings(), @assembler.plain(arrivals))
-    extent = @reader.next_batch(line, edit at, edit @marks, edit @values, window_size)
+    extent = @reader.next_batch(line, edit at, edit @marks, edit @values, span_size)
     @assembler.add(Batch.of(@marks, @values, extent), edit arrivals)
     spec added = Batch.of(@marks, @values, extent).readings()
     proof assembly.one_after_another(
@@ -180,8 +180,8 @@ inline fn good_payload_size(batch: Batch, start: Size, max_size: Size) -> Size? 
   is_good = end < batch.end
     and size <= max_size
     and batch.marks[end] == marks.end
-    and window.is_zero(batch.marks, start, end)
-    and window.crc32(batch.values, start, end) == frame.good_body_crc
+    and span.is_zero(batch.marks, start, end)
+    and span.crc32(batch.values, start, end) == frame.good_body_crc
   if is_good { size } else { none }
 }
 

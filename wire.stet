@@ -21,11 +21,11 @@ pub spec fn sent_word(symbols: [Symbol], n: Int) -> Word {
 }
 
 pub spec fn ten_bits_at(symbols: [Symbol], at: Int) -> Word {
-  window(sent_word(symbols, at / 10), sent_word(symbols, at / 10 + 1), at.floor_mod(10))
+  bits_across(sent_word(symbols, at / 10), sent_word(symbols, at / 10 + 1), at.floor_mod(10))
 }
 
 // The ten bits that begin part of the way into the first of two words.
-pub spec fn window(first: Word, second: Word, offset: Int) -> Word {
+pub spec fn bits_across(first: Word, second: Word, offset: Int) -> Word {
   require 0 <= offset < 10
 
   Word((((u32(first) << 10) | u32(second)) >> (10 - offset)) & 1023)

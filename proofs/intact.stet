@@ -165,25 +165,25 @@ proof fn frame_is_among_arrivals(
   assembly_on_the_way(line, last + 1, 8 * line.size - 9, max_size)
 }
 
-proof fn traffic_is_assembled(readings: [Reading], orders: [Order], max_size: Int) {
-  require reading.has_symbols(readings, 0, traffic(orders))
-  require every order in orders { order.payload.size <= min(max_size, 0xffff_ffff) }
+proof fn traffic_is_assembled(readings: [Reading], frames: [SpacedFrame], max_size: Int) {
+  require reading.has_symbols(readings, 0, traffic(frames))
+  require every spaced in frames { spaced.payload.size <= min(max_size, 0xffff_ffff) }
 
   spec start = Assembly { max_size }
-  spec after = start.after_first(readings, traffic(orders).size)
-  claim after.body is none, after.arrivals.size == orders.size
-  claim after.arrivals.size == orders.size and every n, order in orders {
-    after.arrivals[n] is :frame(payload) and payload == order.payload
+  spec after = start.after_first(readings, traffic(frames).size)
+  claim after.body is none, after.arrivals.size == frames.size
+  claim after.arrivals.size == frames.size and every n, spaced in frames {
+    after.arrivals[n] is :frame(payload) and payload == spaced.payload
   }
 
-  if orders.last() is some(last) {
-    spec earlier = orders[..orders.size - 1]
+  if frames.last() is some(last) {
+    spec earlier = frames[..frames.size - 1]
     spec at = traffic(earlier).size
     spec end = at + last.payload.size + 12
     traffic_is_assembled(readings, earlier, max_size)
 
     frame_is_assembled(max_size, readings, at, last.payload)
 
-    assembly.ignored_words(start, readings, end, traffic(orders).size)
+    assembly.ignored_words(start, readings, end, traffic(frames).size)
   }
 }

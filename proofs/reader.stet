@@ -59,7 +59,7 @@ proof fn bits_shift_in(recent: u64, next: Word, count: Int, n: Int) {
 
   spec bits = (recent <<% count) | (u64(next) >> (10 - count))
   claim (bits >> (count - n)) & 1023
-    == if n == 10 { next } else { wire.window(Word(recent & 1023), next, n) } by bits
+    == if n == 10 { next } else { wire.bits_across(Word(recent & 1023), next, n) } by bits
 }
 
 proof fn highest_ending(all: u64, new_count: Int, k: Int) {

@@ -23,7 +23,7 @@ pub proof fn line_goes_by_groups(symbols: [Symbol], at: Int) {
     at % 5,
   )
 
-  group_has_windows(
+  group_has_bytes(
     sent_word(symbols, n),
     sent_word(symbols, n + 1),
     sent_word(symbols, n + 2),
@@ -33,12 +33,12 @@ pub proof fn line_goes_by_groups(symbols: [Symbol], at: Int) {
 }
 
 // This is of any words, which keeps the search out of the code's tables.
-proof fn group_has_windows(a: Word, b: Word, c: Word, d: Word, next: Word) {
-  claim window(a, b, 0) >> 2 == group_byte(a, b, c, d, 0) by bits
-  claim window(a, b, 8) >> 2 == group_byte(a, b, c, d, 1) by bits
-  claim window(b, c, 6) >> 2 == group_byte(a, b, c, d, 2) by bits
-  claim window(c, d, 4) >> 2 == group_byte(a, b, c, d, 3) by bits
-  claim window(d, next, 2) >> 2 == group_byte(a, b, c, d, 4) by bits
+proof fn group_has_bytes(a: Word, b: Word, c: Word, d: Word, next: Word) {
+  claim bits_across(a, b, 0) >> 2 == group_byte(a, b, c, d, 0) by bits
+  claim bits_across(a, b, 8) >> 2 == group_byte(a, b, c, d, 1) by bits
+  claim bits_across(b, c, 6) >> 2 == group_byte(a, b, c, d, 2) by bits
+  claim bits_across(c, d, 4) >> 2 == group_byte(a, b, c, d, 3) by bits
+  claim bits_across(d, next, 2) >> 2 == group_byte(a, b, c, d, 4) by bits
 }
 
 pub proof fn disparity_ignores_later(symbols: [Symbol], more: [Symbol], n: Int) {
@@ -67,7 +67,8 @@ pub proof fn bits_ignore_later(line: [u8], more: [u8], at: Int) {
 // Any ten bits lie within two words, of which the second begins at a given place.
 pub proof fn bits_straddle(line: [u8], at: Int, offset: Int) {
   require 0 <= offset < 10
-  claim ten_bits(line, at + offset) == window(ten_bits(line, at), ten_bits(line, at + 10), offset)
+  claim ten_bits(line, at + offset)
+    == bits_across(ten_bits(line, at), ten_bits(line, at + 10), offset)
 
   spec first = at.floor_div(8)
   bits_of_five_bytes(line, first, at)
@@ -93,7 +94,8 @@ spec fn field(bits: u64, offset: Int) -> Word {
 
 proof fn fields_straddle(bits: u64, at: Int, offset: Int) {
   require 0 <= at < 8, 0 <= offset < 10
-  claim field(bits, at + offset) == window(field(bits, at), field(bits, at + 10), offset) by bits
+  claim field(bits, at + offset)
+    == bits_across(field(bits, at), field(bits, at + 10), offset) by bits
 }
 
 proof fn bits_of_five_bytes(line: [u8], first: Int, at: Int) {
@@ -218,28 +220,28 @@ pub proof fn word_is_sendable(symbol: Symbol, before: Disparity) {
 
 pub proof fn pair_has_short_runs(first: Word, second: Word, offset: Int) {
   require 0 <= offset < 10, is_sendable(first), is_sendable(second)
-  claim 0 < window(first, second, offset) >> 4 < 0b111111 by bits
+  claim 0 < bits_across(first, second, offset) >> 4 < 0b111111 by bits
 }
 
 pub proof fn pair_hides_no_alignment(first: Word, second: Word, offset: Int) {
   require 0 <= offset < 10, is_sendable(first), is_sendable(second)
-  claim if offset == 0 { window(first, second, offset) == first } by bits
-  claim if offset > 0 { window(first, second, offset) != 0b0010111110 } by bits
-  claim if offset > 0 { window(first, second, offset) != 0b1101000001 } by bits
+  claim if offset == 0 { bits_across(first, second, offset) == first } by bits
+  claim if offset > 0 { bits_across(first, second, offset) != 0b0010111110 } by bits
+  claim if offset > 0 { bits_across(first, second, offset) != 0b1101000001 } by bits
 }
 
 pub proof fn pair_hides_no_end(first: Word, second: Word, offset: Int) {
   require 0 <= offset < 10, is_sendable(first), is_sendable(second)
-  claim if offset == 0 { window(first, second, offset) == first } by bits
-  claim if offset > 0 { window(first, second, offset) != 0b0011111001 } by bits
-  claim if offset > 0 { window(first, second, offset) != 0b1100000110 } by bits
+  claim if offset == 0 { bits_across(first, second, offset) == first } by bits
+  claim if offset > 0 { bits_across(first, second, offset) != 0b0011111001 } by bits
+  claim if offset > 0 { bits_across(first, second, offset) != 0b1100000110 } by bits
 }
 
 // No alignment word can hide across any two legal words, however they lean. The scanner relies on
 // this.
 pub proof fn legal_words_hide_no_alignment(first: Word, second: Word, offset: Int) {
   require 0 < offset < 10, code.symbol_for(first) is not none, code.symbol_for(second) is not none
-  claim code.symbol_for(window(first, second, offset)) != Symbol.control(:align)
+  claim code.symbol_for(bits_across(first, second, offset)) != Symbol.control(:align)
 
   pair_hides_no_alignment(first, second, offset)
 }

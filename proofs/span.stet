@@ -1,15 +1,15 @@
-part of window
+part of span
 
 spec fn zeros(count: Int) -> [u8] { repeated_byte(0, count) }
 
-spec fn window_byte(bytes: [u8], start: Int, end: Int, i: Int) -> u8 {
-  at = end - window_size + i
+spec fn span_byte(bytes: [u8], start: Int, end: Int, i: Int) -> u8 {
+  at = end - span_size + i
   if 0 <= start <= at < bytes.size { bytes[at] } else { 0 }
 }
 
-// Says whether this byte is zero in each of the window's first rows.
+// Says whether this byte is zero in each of the span's first rows.
 spec fn is_zero_column(bytes: [u8], start: Int, end: Int, count: Int, k: Int) -> Bool {
-  every n in 0..count { window_byte(bytes, start, end, n * block_size + k) == 0 }
+  every n in 0..count { span_byte(bytes, start, end, n * block_size + k) == 0 }
 }
 
 proof fn columns_cover_the_run(bytes: [u8], start: Size, end: Size) {
@@ -18,7 +18,7 @@ proof fn columns_cover_the_run(bytes: [u8], start: Size, end: Size) {
     == every i in start..end { bytes[i] == 0 }
 
   prove every i in start..end {
-    if is_zero_column(bytes, start, end, row_count, (i + window_size - end) % block_size) {
+    if is_zero_column(bytes, start, end, row_count, (i + span_size - end) % block_size) {
       bytes[i] == 0
     }
   }
@@ -60,7 +60,7 @@ proof fn zeros_in_front(count: Int, run: [u8]) {
 }
 
 proof fn correction_is_right(size: Int) {
-  require 0 <= size < window_size
+  require 0 <= size < span_size
   claim corrections.by_size[size]
-    == crc.crc32_of(0, zeros(size)) ^ crc.crc32_of(0, zeros(window_size))
+    == crc.crc32_of(0, zeros(size)) ^ crc.crc32_of(0, zeros(span_size))
 }
