@@ -1,7 +1,7 @@
 // Looks for the alignment word at every bit at once.
 
+import ./claims/wire
 import ./code { Word, word_size }
-import ./wire
 
 const word = code.word_for(:control(:align), :negative)
 

@@ -1,10 +1,10 @@
 // The words that a Reader hands on at one time.
 
 import masks
+import ./claims/reading { Reading }
 import ./code { Control, word_size }
 import ./decoder { Fault, FaultKind }
 import ./marks
-import ./reading { Reading }
 import ./rows { block_size, row_at }
 
 // The words are the items of marks and values from start to end, and each of those has at least a

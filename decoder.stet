@@ -1,12 +1,12 @@
 // Turns a stream of bits back into bytes and controls.
 
 import ./batch { Batch }
+import ./claims/reading { Seen, seen_in }
+import ./claims/wire
 import ./code { Control }
 import ./marks
 import ./reader { Reader }
-import ./reading { Seen, seen_in }
 import ./rows { block_size }
-import ./wire
 
 // A run of bytes may be split over several events, and is only lent for the call.
 pub type Event = bytes([u8]) | control(Control) | fault(Fault)

@@ -4,6 +4,7 @@
 // are encoded together when it's full or the caller takes the line.
 
 import crc
+import ./claims/wire { as_symbols, idling }
 import ./code { Control, Symbol, group_size, packed_group_size }
 import ./frame { checksum_size, header_size, opening_size }
 import ./line { Line }
@@ -11,7 +12,6 @@ import ./marks
 import ./packer
 import ./rows { block_size, packed_block_size }
 import ./span
-import ./wire { as_symbols, idling }
 
 // The most words that wait. The backlog and the line that it becomes fit in the first-level cache.
 const max_backlog_size = 8192

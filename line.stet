@@ -2,11 +2,11 @@
 
 part proofs/line
 
+import ./claims/wire { as_symbols, line_for }
 import ./code { Disparity, Symbol, group_size, word_size }
 import ./marks
 import ./packer
 import ./rows { block_size }
-import ./wire { as_symbols, line_for }
 
 type SpareSize = Int where 0 <= it < 8
 

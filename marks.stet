@@ -1,8 +1,8 @@
 // Vector code holds a stretch of the line as two lists of bytes, with an item in each for each
 // word. The word's mark says what kind it is, and if it's a byte then its value says which.
 
+import ./claims/reading { Reading }
 import ./code { Control, Symbol }
-import ./reading { Reading }
 
 pub const byte: u8 = 0
 pub const idle = of(:idle)

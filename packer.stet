@@ -6,10 +6,10 @@
 part proofs/packer
 
 import masks
+import ./claims/wire
 import ./code { Disparity, Symbol, Word, group_size, packed_group_size }
 import ./marks
 import ./rows { Row, block_size, packed_block_size, row_at, row_by, short_row_by }
-import ./wire
 
 // Each half of a block is stored as a whole row, which overshoots by this much.
 const overshoot = block_size - packed_block_size / 2

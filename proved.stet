@@ -1,24 +1,37 @@
-// What the code guarantees for any sequence of symbols. The rules are stated on the bits of the
-// line, with their own numbers, and use none of the tests by which the words were chosen.
-// arriving.stet has the rules for the far end of the line, and delivery.stet those for orders.
+// The index of the proofs. Like every file in claims/ and proofs/, this one only serves them.
+//
+//   Rules of NOTES.md   Where they're claimed
+//   2, 3 and 4          below
+//   1, 5, 6 and 7       claims/arriving.stet
+//   8, 9 and 10         claims/delivery.stet
+//   11                  Kitchen.push, in kitchen.stet
+//   12                  claims/pacing.stet
+//   13                  Outbox.hear, in outbox.stet
+//
+// The claims below are what the code guarantees for any sequence of symbols. They're stated on the
+// bits of the line, with their own numbers, and use none of the tests by which the words were
+// chosen.
 
 // So the gate refuses any index or sum that isn't proved safe, in any module that this imports. In
 // linecode.stet, this line would make each program that uses the package prove them again.
 must only panic explicitly
 
-part arriving, proofs/clean, proofs/intact, proofs/genuine
+part claims/arriving, proofs/clean, proofs/intact, proofs/genuine
 
-import ./assembly { Assembly }
+import ./claims/assembly { Assembly }
+import ./claims/delivery
+import ./claims/pacing
+import ./claims/reading { Reading, progress }
+import ./claims/wire {
+  bit, bits_across, disparity_before, sent_word, symbol_at, ten_bits, ten_bits_at,
+}
 import ./code { Disparity, Symbol, Word, disparity_after, symbol_for, word_for }
 import ./decoder { Decoder }
-import ./delivery
 import ./encoder { Encoder, encoder_gave_its_line }
 import ./frame
 import ./linecode
 import ./reader
-import ./reading { Reading, progress }
 import ./receiver { Arrival, Receiver }
-import ./wire { bit, bits_across, disparity_before, sent_word, symbol_at, ten_bits, ten_bits_at }
 
 // Every byte and control is read back as itself.
 pub proof fn symbols_read_back(symbol: Symbol, before: Disparity) {

@@ -7,12 +7,12 @@ part proofs/reader
 
 import ./alignment
 import ./batch { Extent }
+import ./claims/reading
+import ./claims/wire { ten_bits }
 import ./code { Disparity, Word, word_mask, word_size }
 import ./marks
-import ./reading
 import ./rows { block_size }
 import ./scanner
-import ./wire { ten_bits }
 
 // Fewer words than this are read one at a time.
 const min_scan_size = 8

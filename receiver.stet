@@ -4,17 +4,17 @@ part proofs/receiver
 
 import crc
 import masks
-import ./assembly { arrivals_on }
 import ./batch { Batch }
+import ./claims/assembly { arrivals_on }
+import ./claims/reading
+import ./claims/wire
 import ./code { Control, word_size }
 import ./decoder { Fault }
 import ./frame { Damage, checksum_size, header_size, opening_size }
 import ./marks
 import ./reader { Reader }
-import ./reading
 import ./rows { block_size, row_at }
 import ./span { span_size }
-import ./wire
 
 // The most words that are decoded at a time. They stay in the first-level cache.
 const max_batch_size = 4096

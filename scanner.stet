@@ -4,12 +4,12 @@ part proofs/scanner, proofs/leans
 
 import masks
 import ./alignment
+import ./claims/reading
+import ./claims/wire { ten_bits }
 import ./code { Disparity, Word, word_size }
 import ./halves { half_size }
 import ./marks
-import ./reading
 import ./rows { Row, block_size, packed_block_size, prefetch_distance, row_at, store_row }
-import ./wire { ten_bits }
 
 // Each half of a block is loaded as a whole row.
 const block_reach = packed_block_size / 2 + block_size

@@ -3,8 +3,8 @@
 
 part proofs/reading
 
-import ./code { Disparity, Symbol, Word }
-import ./decoder { FaultKind }
+import ../code { Disparity, Symbol, Word }
+import ../decoder { FaultKind }
 import ./wire { ten_bits }
 
 // What's reported for the word at some bit: a fault, a symbol, or the one and then the other.

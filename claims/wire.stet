@@ -2,8 +2,8 @@
 
 part proofs/wire
 
-import ./code { Disparity, Symbol, Word, disparity_after, word_for }
-import ./frame
+import ../code { Disparity, Symbol, Word, disparity_after, word_for }
+import ../frame
 
 // The line idles after the last symbol.
 pub spec fn symbol_at(symbols: [Symbol], n: Int) -> Symbol {

@@ -5,8 +5,8 @@
 
 part proofs/pacing
 
-import ./inbox { Inbox, Limit, Place }
-import ./message { Number, Order, SentOrder }
+import ../inbox { Inbox, Limit, Place }
+import ../message { Number, Order, SentOrder }
 
 pub type Twins {
   limited: Inbox,

@@ -3,11 +3,11 @@
 
 part proofs/assembly
 
-import ./code { Control }
-import ./decoder { Fault, FaultKind }
-import ./frame { Damage }
+import ../code { Control }
+import ../decoder { Fault, FaultKind }
+import ../frame { Damage }
+import ../receiver { Arrival }
 import ./reading { Reading }
-import ./receiver { Arrival }
 import ./wire
 
 pub spec fn arrivals_on(line: [u8], max_size: Int) -> [Arrival] {

@@ -7,9 +7,9 @@
 
 part proofs/delivery
 
-import ./inbox { Inbox, Limit, Place }
-import ./message { Order }
-import ./outbox { Outbox, Report, Wait }
+import ../inbox { Inbox, Limit, Place }
+import ../message { Order }
+import ../outbox { Outbox, Report, Wait }
 
 pub type Service {
   outbox: Outbox,
