@@ -49,7 +49,7 @@ pub fn Batch.fault_at(self, at: Size) -> Fault? {
   require @start <= at < @end
 
   mark = @marks[at]
-  if mark < marks.illegal { return none }
+  if not marks.is_fault(mark) { return none }
   if mark == marks.slipped_align { return Fault { kind: :slip, at_bit: @slip_bit } }
   kind: FaultKind = if mark == marks.illegal { :illegal_word } else { :wrong_disparity }
   Fault { kind, at_bit: @first_bit + (at - @start) * word_size }
@@ -59,8 +59,8 @@ pub fn Batch.control_at(self, at: Size) -> Control? {
   require at < @end
 
   mark = @marks[at]
-  if marks.idle <= mark <= marks.align { return marks.control_for(mark) }
-  if mark >= marks.wrong_align { :align } else { none }
+  if marks.is_control(mark) { return marks.control_for(mark) }
+  if marks.is_faulty_align(mark) { :align } else { none }
 }
 
 pub spec fn Batch.readings(self) -> [Reading] {

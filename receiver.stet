@@ -217,7 +217,8 @@ inline fn pass_over(
     var faults = masks.bitmask_x64(k => row[k] == marks.illegal)
       | masks.bitmask_x64(k => row[k] == marks.wrong_lean)
 
-    // The marks from marks.end up are :end, the kinds of :align, and those two faults.
+    // By the order in marks.stet, the marks from marks.end up are :end, the kinds of :align, and
+    // those two faults.
     stops = masks.bitmask_x64(k => row[k] >= marks.end) & ~faults
     count = min(masks.first_set_bit(stops), batch.end - at)
     prove every k in 0..block_size {
