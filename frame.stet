@@ -16,9 +16,10 @@ import crc
 pub const opening_size = 3
 pub const header_size = 4
 pub const checksum_size = 4
+pub const closing_size = 1
 
 // The words in a frame apart from its payload.
-pub const overhead = opening_size + header_size + checksum_size + 1
+pub const overhead = opening_size + header_size + checksum_size + closing_size
 
 // The CRC-32 of some bytes and four more is this just when those four are the CRC-32 of the rest.
 pub const good_body_crc = crc.crc32(0, crc.crc32(0, []).le_bytes())

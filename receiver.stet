@@ -10,7 +10,7 @@ import ./claims/reading
 import ./claims/wire
 import ./code { Control, word_size }
 import ./decoder { Fault }
-import ./frame { Damage, checksum_size, header_size, opening_size }
+import ./frame { Damage, checksum_size, closing_size, header_size, opening_size }
 import ./marks
 import ./reader { Reader }
 import ./rows { block_size, row_at }
@@ -132,23 +132,17 @@ simd fn Assembler.add(edit self, batch: Batch, edit arrivals: List<Arrival>) {
       proof assembly.frame_opens(first, readings, at - batch.start)
       at += opening_size
       if good_payload_size(batch, at, @max_size) is some(size) {
-        proof assembly.good_body_arrives(
-          first,
-          readings,
-          at - batch.start,
-          batch.values[at..at + size + 8],
-        )
-        prove batch.values[at..at + size + 8][4..size + 4] == batch.values[at + 4..at + 4 + size]
         start = at + header_size
+        body_end = start + size + checksum_size
+        spec body = batch.values[at..body_end]
+        proof assembly.good_body_arrives(first, readings, at - batch.start, body)
+        prove body[header_size..header_size + size] == batch.values[start..start + size]
         arrivals.push(:frame(copy batch.values[start..start + size]))
         @state = :between_frames
-        at = batch.skip(start + size + checksum_size + 1, marks.idle)
-        proof assembly.ignored_words(
-          first,
-          readings,
-          start + size + 5 - batch.start,
-          at - batch.start,
-        )
+
+        next = body_end + closing_size
+        at = batch.skip(next, marks.idle)
+        proof assembly.ignored_words(first, readings, next - batch.start, at - batch.start)
       } else {
         @state = :collecting
       }
@@ -169,12 +163,14 @@ inline fn good_payload_size(batch: Batch, start: Size, max_size: Size) -> Size? 
 
   size = Size(batch.values.load_le32(start))
   end = start + header_size + size + checksum_size
-  prove every other in 0..batch.end - start - 8 {
-    frame.is_good_body(batch.values[start..start + other + 8])
-      == (other == size
-        and crc.crc32_of(0, batch.values[start..start + other + 8]) == frame.good_body_crc)
+
+  // No body from here is good unless it ends where its header says.
+  prove every other_end in start + header_size + checksum_size..batch.end {
+    frame.is_good_body(batch.values[start..other_end])
+      == (other_end == end
+        and crc.crc32_of(0, batch.values[start..other_end]) == frame.good_body_crc)
   } by {
-    frame.good_body_by_its_crc(batch.values[start..start + other + 8])
+    frame.good_body_by_its_crc(batch.values[start..other_end])
   }
 
   is_good = end < batch.end
@@ -185,6 +181,8 @@ inline fn good_payload_size(batch: Batch, start: Size, max_size: Size) -> Size? 
   if is_good { size } else { none }
 }
 
+// This states the format in its own numbers, so that a slip in frame.stet's sizes would show. A
+// body is its payload and 8 bytes more, four for the size and four for the checksum.
 spec fn has_good_body(batch: Batch, start: Size, size: Int) -> Bool {
   end = start + size + 8
   0 <= size
