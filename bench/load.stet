@@ -4,6 +4,7 @@
 import crc
 import linecode { Coupling, Decoder, Encoder, Receiver }
 import random
+import ./timing { timed }
 
 const round_count = 10
 const order_count = 500_000
@@ -130,10 +131,9 @@ fn carry(line: [u8]) -> F64 {
   coupling.weakest_level
 }
 
-fn timed<T>(edit times: Map<Text, Duration>, name: Str, work: fn() -> T) -> T {
-  start = Clock.monotonic()
-  outcome = work()
-  times.get_or_insert(name, 0s) += Clock.monotonic() - start
+fn add_time<T>(edit times: Map<Text, Duration>, name: Str, work: fn() -> T) -> T {
+  (outcome, time) = timed(work)
+  times.get_or_insert(name, 0s) += time
   outcome
 }
 
@@ -145,11 +145,11 @@ fn main() {
   worn = wear(line, edit rng)
 
   for round in 1..=round_count {
-    timed(edit times, "send the orders", () => send(orders, edit line))
-    clean_tally = timed(edit times, "receive them clean", () => receive(line))
-    worn_tally = timed(edit times, "receive them worn", () => receive(worn))
-    timed(edit times, "encode and decode bytes", () => round_trip(bulk))
-    weakest = timed(edit times, "cross the coupling", () => carry(line[..carried_size]))
+    add_time(edit times, "send the orders", () => send(orders, edit line))
+    clean_tally = add_time(edit times, "receive them clean", () => receive(line))
+    worn_tally = add_time(edit times, "receive them worn", () => receive(worn))
+    add_time(edit times, "encode and decode bytes", () => round_trip(bulk))
+    weakest = add_time(edit times, "cross the coupling", () => carry(line[..carried_size]))
     if clean_tally.frames != order_count { panic("a clean line lost an order") }
     if round == round_count {
       Console.print("{line.size} bytes of line, whose CRC is {crc.crc32(0, line).hex(8)}")

@@ -3,6 +3,7 @@
 import linecode { DiningRoom, Kitchen, Limit }
 import random
 import unix
+import ./timing { timed }
 
 const order_count = 1_000_000
 const noise_size = 16_000_000
@@ -50,7 +51,6 @@ fn hear_noise(name: Str, noise: [u8]) {
 }
 
 fn send_many(limit: Limit?) {
-  start = Clock.monotonic()
   var room = DiningRoom.new(7), kitchen = Kitchen.new(limit: limit), served = 0
   for number in 1..=order_count { _ = room.accept(contents_for(number)) }
   while not room.unconfirmed().is_empty() {
@@ -60,15 +60,10 @@ fn send_many(limit: Limit?) {
   }
 
   if served != order_count { panic("only {served} orders were served") }
-
-  seconds = (Clock.monotonic() - start).float_seconds().to_fixed(2)
-  pace = if limit is some(most) { ", {most} at a time" } else { "" }
-  Console.print("A million 100-byte orders{pace}: {seconds} s, {peak_memory() / 1_000_000} MB")
 }
 
 // All but one of the orders wait at the same time, since the services' lines come in one chunk.
 fn restart_many() {
-  start = Clock.monotonic()
   var line = List<u8>(), kitchen = Kitchen.new(limit: 1)
   for service in 0..order_count / 64 {
     var room = DiningRoom.new(u32(service))
@@ -86,11 +81,11 @@ fn restart_many() {
   }
 
   if not handed.is_empty() { panic("too many orders were served") }
+}
 
-  seconds = (Clock.monotonic() - start).float_seconds().to_fixed(2)
-  Console.print(
-    "A million orders waiting, 64 to a service: {seconds} s, {peak_memory() / 1_000_000} MB"
-  )
+fn show_cost<E>(name: Str, work: fn() fails E) {
+  (_, time) = timed(work)
+  Console.print("{name}: {time.float_seconds().to_fixed(2)} s, {peak_memory() / 1_000_000} MB")
 }
 
 fn main() {
@@ -100,7 +95,7 @@ fn main() {
   hear_noise("random bytes", noise)
 
   // These come last, since the peak never goes down.
-  send_many(limit: none)
-  send_many(limit: 3)
-  restart_many()
+  show_cost("A million 100-byte orders", () => send_many(limit: none))
+  show_cost("A million 100-byte orders, 3 at a time", () => send_many(limit: 3))
+  show_cost("A million orders waiting, 64 to a service", restart_many)
 }
