@@ -18,14 +18,13 @@
 ## Other rules of plain words and frames
 - The line carries no version, so both ends have to run the same one.
 - A new encoder opens its line with an alignment word, which a decoder reports like any other control.
-- A decoder skips what comes before its first alignment word, and reports nothing about it.
 - An alignment word moves the word boundary at once, and is reported as a slip if it does. Until one comes, a decoder that has slipped may give wrong bytes. Only frames are safe from that.
 - A word that leans the wrong way is reported and isn't delivered, unless it's an alignment word.
 - A fault, or any control but `:end`, inside a frame drops the frame.
 - A count of `:dropped` isn't a count of lost frames. One frame may be reported twice, and damage to an idle line may be reported as `:outside_frame`.
 
 ## Other rules of the dining room and the kitchen
-- A dining room numbers its orders from 1, and a refused one uses no number. It sends those that are due lowest number first, and reports each as confirmed once, in order.
+- A refused order uses no number. A dining room sends the orders that are due lowest number first, and reports each as confirmed once, in order.
 - An order isn't sent again while the latest answer says that the kitchen holds it and an older one is unconfirmed. The latest answer is the last one heard for the dining room's own service, even if it's an old one repeated. It never takes a confirmation back.
 - An answer shows an order that's waiting on the limit as held, like an early one.
 - A line that was down is reported up at the next answer, before anything else that the answer shows.
