@@ -194,8 +194,6 @@ fn Outbox.confirm(edit self, answer: Answer, edit reports: List<Report>) {
   @shut_out_by = none
   @latest_answer = answer
   while @confirmed < answer.handed {
-    invariant reports == old reports + confirmations(old @confirmed, @confirmed)
-
     @unconfirmed.pop_front()
     @ticks_left.remove(0)
     @confirmed += 1

@@ -55,6 +55,7 @@ proof fn disparity_by_sides(leans: Leans, count: Size, before: Disparity?) {
   if count > 0 {
     spec changes = (leans.up | leans.down | leans.illegal) & (u64.max_value() >> (64 - count))
     if changes != 0 {
+      // The last word that leans or is illegal decides whether the disparity is positive.
       last_change_decides(leans, count, before == :positive, changes.bit_width() - 1)
 
       // The same goes for the other side.

@@ -72,8 +72,9 @@ proof fn hearing_keeps_step(
     }
   }
 
-  // What's handed over is the start of that same run, and never gets ahead of the other kitchen.
   prove is_run(owed[count..], start, before.limited, order)
+
+  // What's handed over is the start of that same run, and never gets ahead of the other kitchen.
   prove is_run(handed, start, before.limited, order)
   prove limited.place.number <= unlimited.place.number by {
     if limited.place.number > unlimited.place.number {
